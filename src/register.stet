@@ -1,0 +1,114 @@
+// The register of a well's pictures: each one's original measurement, and where it's filed now.
+import unicode
+import ./correction { Correction }
+import ./depth { Depth, meters }
+import ./layers { LayerName, Layers }
+import ./names { Label }
+
+pub data Place { layer: LayerName, name: Text }
+
+pub fn Place.path(self) -> Text { "{@layer}/{@name}" }
+
+pub data Picture {
+  label: Label,  // from the name that it had when it was first seen
+  depth: Depth,
+  place: Place,
+}
+
+// The pictures that share a measurement make up one sample.
+pub data Register { pictures: List<Picture> = [] }
+  where is_top_to_bottom(pictures) and has_distinct_places(pictures)
+
+fn is_top_to_bottom(pictures: [Picture]) -> Bool {
+  pictures.map(picture => picture.label.measured).is_sorted()
+}
+
+fn has_distinct_places(pictures: [Picture]) -> Bool {
+  Set.of(pictures.map(picture => picture.place)).size == pictures.size
+}
+
+pub type Unfileable = out_of_range(Place) | above_layers(Place, Depth)
+
+pub fn Unfileable.message(self) -> Text {
+  match self {
+    :out_of_range(place) => "{place.path()} would be corrected to a depth outside the well"
+    :above_layers(place, depth) =>
+      "{place.path()} would be at {meters(depth)} m, above the first layer"
+  }
+}
+
+// Works out where every picture belongs. Each keeps its position in the list.
+pub fn Register.refiled(self, correction: Correction, layers: Layers) -> Register {
+  claim if succeeds {
+    result.pictures.size == @pictures.size and every i, picture in result.pictures {
+      picture.label == @pictures[i].label and is_filed_by(picture, correction, layers)
+    }
+  }
+
+  var pictures = @pictures.map(picture => picture.corrected(correction, layers))
+  for i, name in new_names(pictures) { pictures[i].place.name = name }
+  Register { pictures }
+}
+
+spec fn is_filed_by(picture: Picture, correction: Correction, layers: Layers) -> Bool {
+  correction.correct(picture.label.measured) == picture.depth
+    and layers.is_in(picture.place.layer, picture.depth)
+}
+
+fn Picture.corrected(self, correction: Correction, layers: Layers) -> Picture {
+  claim if succeeds {
+    result.label == @label and is_filed_by(result, correction, layers)
+  }
+
+  depth = correction.correct(@label.measured) else fail Unfileable.out_of_range(@place)
+  layer = layers.name_at(depth) else fail Unfileable.above_layers(@place, depth)
+  Picture { ..self, depth, place: Place { ..@place, layer } }
+}
+
+// All depths are padded to one width, so that sorting by name goes from top to bottom.
+fn new_names(pictures: [Picture]) -> List<Text> {
+  deepest = pictures.last() else return []
+  width = max("0000.000".size, meters(deepest.depth).size)
+  var names = List<Text>()
+  for at_one_depth in pictures.chunks_by(picture => picture.depth) {
+    for i, mark in tie_marks(at_one_depth) {
+      names.push(at_one_depth[i].label.name_at(at_one_depth[i].depth, width, mark))
+    }
+  }
+
+  names
+}
+
+// Marks the samples that land on one depth "~1", "~2" and so on, from the top. A sample's pictures
+// share its mark, unless their names would then be the same, even on a disk that ignores case.
+fn tie_marks(at_one_depth: [Picture]) -> List<Text> {
+  var numbers = List<Int>(), highest = 0
+  for sample in at_one_depth.chunks_by(picture => picture.label.measured) {
+    used_above = highest
+    var latest = Map<Text, Int>()
+    for picture in sample {
+      key = unicode.name_key("{picture.label.prefix}/{picture.label.suffix}")
+      edit number = latest.get_or_insert(key, used_above)
+      number += 1
+      numbers.push(number)
+      highest = max(highest, number)
+    }
+  }
+
+  numbers.map(number => if highest == 1 { "" } else { "~{number.zero_pad("{highest}".size)}" })
+}
+
+// After any earlier correction, a picture gets the depth that it would have got without it.
+pub proof fn corrections_never_pile_up(
+  register: Register,
+  earlier: Correction,
+  earlier_layers: Layers,
+  latest: Correction,
+  layers: Layers,
+) {
+  claim if (register.refiled(earlier, earlier_layers).refiled(latest, layers) catch _ { none })
+        is some(twice)
+      and (register.refiled(latest, layers) catch _ { none }) is some(once) {
+    every i, picture in once.pictures { twice.pictures[i].depth == picture.depth }
+  }
+}

@@ -1,0 +1,51 @@
+import ./names
+import ./tables { parse_layers, parse_pairs }
+
+fn register_of(file_names: [Str]) -> Register {
+  pictures = file_names.map(name => {
+    label = names.parse(name) else panic("the name has a depth")
+    Picture { label, depth: label.measured, place: Place { layer: "Old", name } }
+  })
+
+  Register { pictures }
+}
+
+fn Register.by(self, pairs: Str) -> Register {
+  @refiled(parse_pairs("old,new\n{pairs}"), parse_layers("layer,top\nA,1\nB,12\n"))
+}
+
+fn Register.paths(self) -> List<Text> { @pictures.map(picture => picture.place.path()) }
+
+test "every picture is named by its corrected depth, in its new layer" {
+  expect register_of(["10m.jpg", "10m_b.jpg", "W_11m.jpg"]).by("10,11").paths()
+    == ["A/0011.000m.jpg", "A/0011.000m_b.jpg", "B/W_0012.000m.jpg"]
+}
+
+test "samples that land on one depth are marked in order, each with its own files" {
+  expect register_of(["2m.jpg", "2m.xmp", "3m_a.jpg"]).by("2,5\n3,5").paths()
+    == ["A/0005.000m~1.jpg", "A/0005.000m~1.xmp", "A/0005.000m~2_a.jpg"]
+}
+
+test "pictures of one sample whose names would clash all survive" {
+  expect register_of(["2m.jpg", "2.0m.jpg", "2m.JPG"]).by("2,5").paths()
+    == ["A/0005.000m~1.jpg", "A/0005.000m~2.jpg", "A/0005.000m~3.JPG"]
+}
+
+test "a picture that would have no layer stops the correction" {
+  expect register_of(["2m.jpg"]).by("2,0.999") fails Unfileable.above_layers(_, 999)
+  expect register_of(["2m.jpg"]).by("10,1") fails Unfileable.out_of_range(_)
+}
+
+test "names sort from top to bottom, whatever came before" (count: u8, first: u8, second: u8) {
+  file_names = List.filled_by(count, i => "{i}m.jpg")
+  register = register_of(file_names.map(name => name[..]))
+  pairs = "0,9999.99\n255,{meters(9_999_990 + Int(second))}"
+  expect register.by(pairs).paths().is_sorted()
+  expect register.by("0,1\n255,{1 + Int(first)}").by(pairs) == register.by(pairs)
+}
+
+test "a register can't have two pictures in one place, or be out of order" {
+  pictures = register_of(["1m.jpg", "2m.jpg"]).pictures
+  expect not has_distinct_places(pictures + [pictures[0]])
+  expect not is_top_to_bottom(pictures.reversed())
+}
