@@ -1,4 +1,5 @@
 // The register of a well's pictures: each one's original measurement, and where it's filed now.
+import json { Json }
 import unicode
 import ./correction { Correction }
 import ./depth { Depth, meters }
@@ -19,12 +20,26 @@ pub data Picture {
 pub data Register { pictures: List<Picture> = [] }
   where is_top_to_bottom(pictures) and has_distinct_places(pictures)
 
+pub Register is Json { is_saved = true }
+
 fn is_top_to_bottom(pictures: [Picture]) -> Bool {
   pictures.map(picture => picture.label.measured).is_sorted()
 }
 
 fn has_distinct_places(pictures: [Picture]) -> Bool {
   Set.of(pictures.map(picture => picture.place)).size == pictures.size
+}
+
+// Returns those of `pictures` whose places none of `others` has.
+pub fn absent_from(others: [Picture], pictures: [Picture]) -> List<Picture> {
+  places = Set.of(others.map(picture => picture.place))
+  pictures.filter(picture => not places.has(picture.place))
+}
+
+pub fn Register.with_added(self, added: [Picture]) -> Register {
+  claim is_permutation(result.pictures, @pictures + added)
+
+  Register { pictures: (@pictures + added).sorted_by(picture => picture.label.measured) }
 }
 
 pub type Unfileable = out_of_range(Place) | above_layers(Place, Depth)
