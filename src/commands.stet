@@ -1,12 +1,14 @@
 // What each command does, from opening the well to reporting on it.
 import io
-import ./register { absent_from }
+import ./moves
+import ./register { Register, absent_from }
 import ./report
 import ./survey { Survey }
+import ./tables { BadTable }
 import ./well { Refusal, Well }
 
 pub fn add(path: Path) {
-  well = Well.open_to_edit(path)
+  well = open_and_recover(path)
   survey = look_at(well)
   register = well.load()
   added = absent_from(register.pictures, survey.pictures)
@@ -15,8 +17,48 @@ pub fn add(path: Path) {
 }
 
 pub fn list(path: Path) {
-  register = Well.open_to_read(path).load()
+  register = open_finished(path).load()
   io.write_stdout(report.pictures(register))
+}
+
+pub data Request { well: Path, pairs: Path, layers: Path }
+
+pub fn apply(request: Request) {
+  well = open_and_recover(request.well)
+  plan = make_plan(well, request)
+  moves.carry_out(well, plan.before, plan.after)
+}
+
+pub fn recover(path: Path) { moves.recover(Well.open_to_edit(path)) }
+
+data Plan { before: Register, after: Register }
+
+fn make_plan(well: Well, request: Request) -> Plan {
+  correction = read_table(request.pairs, tables.parse_pairs)
+  layers = read_table(request.layers, tables.parse_layers)
+  before = well.load()
+  after = before.refiled(correction, layers) catch e { fail Refusal { message: e.message() } }
+  Plan { before, after }
+}
+
+fn read_table<T: Owned>(path: Path, parse: fn(Str) -> T fails BadTable) -> T {
+  text = io.read_text(path)
+  parse(text) catch e { fail Refusal { message: "{path}: {e.message}" } }
+}
+
+fn open_and_recover(path: Path) -> Well {
+  well = Well.open_to_edit(path)
+  moves.recover(well)
+  well
+}
+
+fn open_finished(path: Path) -> Well {
+  well = Well.open_to_read(path)
+  if moves.is_unfinished(well) {
+    fail Refusal { message: "a correction was interrupted: run `refile recover` first" }
+  }
+
+  well
 }
 
 fn look_at(well: Well) -> Survey {

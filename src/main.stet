@@ -8,8 +8,10 @@ import ./well { Refusal }
 
 // Renames and regroups a well's slide pictures when its depths are corrected.
 type Command =
-  | add(well: cli.File)   // record the depths in new pictures' names as original measurements
+  | add(well: cli.File)  // record the depths in new pictures' names as original measurements
   | list(well: cli.File)  // list each picture with its measured and its corrected depth
+  | apply(well: cli.File, pairs: cli.File, layers: cli.File)  // refile by corrected depth
+  | recover(well: cli.File)  // put the pictures in their places after an interruption
 
 Command is cli.Cli
 
@@ -17,7 +19,13 @@ fn run(command: Command) {
   match command {
     :add(well) => commands.add(well.path())
     :list(well) => commands.list(well.path())
+    :apply(well, pairs, layers) => commands.apply(request(well, pairs, layers))
+    :recover(well) => commands.recover(well.path())
   }
+}
+
+fn request(well: cli.File, pairs: cli.File, layers: cli.File) -> commands.Request {
+  commands.Request { well: well.path(), pairs: pairs.path(), layers: layers.path() }
 }
 
 fn main() -> u8 {

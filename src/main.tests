@@ -1,5 +1,5 @@
 // These tests run the real main on a simulated machine.
-import server/scenarios { CommandResult, read_file, run_command, write_file }
+import server/scenarios { CommandResult, main_host, read_file, run_command, write_file }
 
 // Each picture holds its own word, so that it can be recognized under any name.
 fn with_new_well(scene: fn()) {
@@ -24,6 +24,30 @@ fn with_well(scene: fn()) {
 fn refusal(message: Str) -> CommandResult {
   CommandResult { exit_code: 1, stderr: "refile: {message}\n" }
 }
+
+// Every file in the well but the register and its drafts, with what it holds.
+fn files() -> List<Text> {
+  found = main_host().edit_disk((edit disk) => disk.files.filter_map((path, contents) => {
+    if path.contains("refile-register") { return none }
+    "{try path.strip_prefix("w/")} {contents.utf8_lossy()}"
+  }))
+
+  found.sorted()
+}
+
+const apply = "apply w pairs layers"
+
+const as_measured: List<Text> = [
+  "Chalk/0010.000m.jpg ten",
+  "Chalk/0011.000m.jpg eleven",
+  "Marl/0012.000m.jpg twelve",
+]
+
+const as_corrected: List<Text> = [
+  "Chalk/0011.000m.jpg ten",
+  "Shale/0012.000m.jpg eleven",
+  "Shale/0013.000m.jpg twelve",
+]
 
 test "new pictures are recorded once, and listed from top to bottom" with scenarios {
   with_well(() => {
@@ -62,5 +86,37 @@ test "each kind of failure has its exit code" with scenarios {
     expect run_command("add").exit_code == 2
     expect run_command("add x")
       == CommandResult { exit_code: 3, stderr: "refile: x: no such file or folder\n" }
+  })
+}
+
+test "pictures take over each other's names, and a repeated correction doesn't pile up"
+    with scenarios {
+  with_well(
+    () => for _ in 0..2 {
+      expect run_command(apply).exit_code == 0
+      expect files() == as_corrected
+    }
+  )
+}
+
+test "pictures that land on one depth survive, and can be told apart again" with scenarios {
+  with_well(() => {
+    write_file("flat", "old,new\n10,5\n11,5\n")
+    expect run_command("apply w flat layers").exit_code == 0
+    expect files()
+      == ["Chalk/0005.000m~1.jpg ten", "Chalk/0005.000m~2.jpg eleven", "Chalk/0006.000m.jpg twelve"]
+    expect run_command(apply).exit_code == 0
+    expect files() == as_corrected
+  })
+}
+
+test "a correction that would reverse the order is refused" with scenarios {
+  with_well(() => {
+    write_file("pairs", "old,new\n10,12\n11,11\n")
+    expect run_command(apply) == refusal(
+      "pairs: the order would be reversed: 10.000 m goes to 12.000 m,"
+        + " but the deeper 11.000 m goes to 11.000 m"
+    )
+    expect files() == as_measured
   })
 }

@@ -1,0 +1,93 @@
+// Moves pictures to their new places, all of them or none, whatever interrupts it.
+//
+// New names may be held by other pictures, in chains or in circles. So every picture that moves is
+// first set aside in a holding folder, under its position in the register. Then the new register
+// is saved, which is the moment at which the correction takes effect, and the pictures are put
+// where it says. Recovery is that last step alone: by the old register it undoes the correction,
+// and by the new one it finishes it.
+import io
+import ./register { Place, Register }
+import ./well { Refusal, Well }
+
+const holding_folder = ".refile-holding"
+
+pub data Move { position: Int, from: Place, to: Place }
+
+pub fn between(before: Register, after: Register) -> List<Move> {
+  var moves = List<Move>()
+  for position, picture in before.pictures {
+    to = after.pictures[position].place
+    if to != picture.place { moves.push(Move { position, from: picture.place, to }) }
+  }
+
+  moves
+}
+
+pub fn is_unfinished(well: Well) -> Bool { well.folder.exists(holding_folder) }
+
+pub fn carry_out(well: Well, before: Register, after: Register) {
+  {
+    set_aside(well.folder, between(before, after))
+    well.save(after)
+  } catch failure {
+    // If this fails too, the first failure is the one to report, and the next run recovers.
+    recover(well) catch _ {}
+    fail failure
+  }
+
+  put_in_place(well.folder, after)
+}
+
+pub fn recover(well: Well) {
+  if not is_unfinished(well) { return }
+
+  // The run that saved the register may have stopped before it was safely on the disk.
+  well.folder.sync()
+  put_in_place(well.folder, well.load())
+}
+
+fn set_aside(folder: io.Folder, moves: [Move]) {
+  // A folder that can't be made has to fail while the correction can still be undone.
+  for layer in Set.of(moves.map(move => move.to.layer)) { folder.make_folders(layer) }
+  folder.make_folders(holding_folder)
+  for move in moves {
+    folder.rename_new(move.from.path(), "{holding_folder}/{move.position}", durable: false)
+  }
+
+  // New names reach the disk before the removal of old ones, here and in `put_in_place`.
+  folder.sync(holding_folder)
+  for layer in Set.of(moves.map(move => move.from.layer)) { folder.sync(layer) }
+}
+
+fn put_in_place(folder: io.Folder, register: Register) {
+  layers = Set.of(register.pictures.map(picture => picture.place.layer))
+  for layer in layers { folder.make_folders(layer) }
+  var duplicates = List<Text>()
+  for name in folder.list_names(holding_folder) {
+    held = "{holding_folder}/{name}"
+    to = destination(register, name)
+      else fail Refusal { message: "{folder.name_of(held)} isn't in the register" }
+    folder.rename_new(held, to, durable: false) catch io.Error { reason: :exists, .. } {
+      // A move that was cut short can leave one file under both names.
+      if not is_same_file(folder, held, to) { fail in_the_way(folder, to) }
+      duplicates.push(held)
+    }
+  }
+
+  for layer in layers { folder.sync(layer) }
+  for held in duplicates { folder.remove(held) }
+  folder.sync(holding_folder)
+  _ = folder.remove_folder_if_empty(holding_folder)
+}
+
+fn destination(register: Register, held_name: Str) -> Text? {
+  register.pictures.get(try held_name.to_int())?.place.path()
+}
+
+fn is_same_file(folder: io.Folder, first: Str, second: Str) -> Bool {
+  folder.stat(first) is some(a) and folder.stat(second) is some(b) and a.is_same_file(b)
+}
+
+pub fn in_the_way(folder: io.Folder, path: Str) -> Refusal {
+  Refusal { message: "{folder.name_of(path)} is in the way: move it elsewhere, and try again" }
+}
