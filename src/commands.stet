@@ -1,6 +1,6 @@
 // What each command does, from opening the well to reporting on it.
 import io
-import ./moves
+import ./moves { Plan }
 import ./register { Register, absent_from }
 import ./report
 import ./survey { Survey }
@@ -26,19 +26,31 @@ pub data Request { well: Path, pairs: Path, layers: Path }
 pub fn apply(request: Request) {
   well = open_and_recover(request.well)
   plan = make_plan(well, request)
-  moves.carry_out(well, plan.before, plan.after)
+  moves.carry_out(well, plan)
+  io.write_stdout(report.layer_changes(plan.after))
+  well.save(plan.after.as_reported())
+  report.remark("renamed {plan.summary()}")
+}
+
+pub fn preview(request: Request, lists_renames: Bool) {
+  claim never uses files except [files.read, Well.open_to_read]
+
+  well = open_finished(request.well)
+  plan = make_plan(well, request)
+  io.write_stdout(
+    if lists_renames { report.renames(plan.moves) } else { report.layer_changes(plan.after) }
+  )
+  report.remark("would rename {plan.summary()}")
 }
 
 pub fn recover(path: Path) { moves.recover(Well.open_to_edit(path)) }
-
-data Plan { before: Register, after: Register }
 
 fn make_plan(well: Well, request: Request) -> Plan {
   correction = read_table(request.pairs, tables.parse_pairs)
   layers = read_table(request.layers, tables.parse_layers)
   before = well.load()
   after = before.refiled(correction, layers) catch e { fail Refusal { message: e.message() } }
-  Plan { before, after }
+  Plan(before, after)
 }
 
 fn read_table<T: Owned>(path: Path, parse: fn(Str) -> T fails BadTable) -> T {

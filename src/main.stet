@@ -10,8 +10,14 @@ import ./well { Refusal }
 type Command =
   | add(well: cli.File)  // record the depths in new pictures' names as original measurements
   | list(well: cli.File)  // list each picture with its measured and its corrected depth
-  | apply(well: cli.File, pairs: cli.File, layers: cli.File)  // refile by corrected depth
+  | preview(well: cli.File, pairs: cli.File, layers: cli.File, Preview)  // show what apply would do
+  // refile, and list the samples that changed layers
+  | apply(well: cli.File, pairs: cli.File, layers: cli.File)
   | recover(well: cli.File)  // put the pictures in their places after an interruption
+
+data Preview {
+  renames: Bool,  // list every rename, in place of the samples that would change layers
+}
 
 Command is cli.Cli
 
@@ -19,6 +25,8 @@ fn run(command: Command) {
   match command {
     :add(well) => commands.add(well.path())
     :list(well) => commands.list(well.path())
+    :preview(well, pairs, layers, options) =>
+      commands.preview(request(well, pairs, layers), options.renames)
     :apply(well, pairs, layers) => commands.apply(request(well, pairs, layers))
     :recover(well) => commands.recover(well.path())
   }

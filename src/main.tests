@@ -1,5 +1,7 @@
 // These tests run the real main on a simulated machine.
-import server/scenarios { CommandResult, main_host, read_file, run_command, write_file }
+import server/scenarios {
+  CommandResult, main_host, read_file, run_command, start_command, write_file,
+}
 
 // Each picture holds its own word, so that it can be recognized under any name.
 fn with_new_well(scene: fn()) {
@@ -48,6 +50,9 @@ const as_corrected: List<Text> = [
   "Shale/0012.000m.jpg eleven",
   "Shale/0013.000m.jpg twelve",
 ]
+
+const no_changes = "measured,depth,old layer,new layer,pictures\n"
+const changes = "{no_changes}11.000,12.000,Chalk,Shale,1\n12.000,13.000,Marl,Shale,1\n"
 
 test "new pictures are recorded once, and listed from top to bottom" with scenarios {
   with_well(() => {
@@ -117,6 +122,39 @@ test "a correction that would reverse the order is refused" with scenarios {
       "pairs: the order would be reversed: 10.000 m goes to 12.000 m,"
         + " but the deeper 11.000 m goes to 11.000 m"
     )
+    expect files() == as_measured
+  })
+}
+
+test "the samples that changed layers are listed once" with scenarios {
+  with_well(() => {
+    expect run_command(apply)
+      == CommandResult { stdout: changes, stderr: "refile: renamed 3 of 3 pictures\n" }
+    expect run_command(apply)
+      == CommandResult { stdout: no_changes, stderr: "refile: renamed 0 of 3 pictures\n" }
+  })
+}
+
+test "a list that couldn't be printed comes with the next run" with scenarios {
+  with_well(() => {
+    process = start_command(apply)
+    process.close_output()
+    expect process.wait_for_exit(1m) == 3
+    expect files() == as_corrected
+    expect run_command(apply).stdout == changes
+  })
+}
+
+test "a preview says what would happen, and changes nothing" with scenarios {
+  with_well(() => {
+    expect run_command("preview w pairs layers")
+      == CommandResult { stdout: changes, stderr: "refile: would rename 3 of 3 pictures\n" }
+    expect run_command("preview w pairs layers --renames").stdout.lines() == [
+      "from,to",
+      "Chalk/0010.000m.jpg,Chalk/0011.000m.jpg",
+      "Chalk/0011.000m.jpg,Shale/0012.000m.jpg",
+      "Marl/0012.000m.jpg,Shale/0013.000m.jpg",
+    ]
     expect files() == as_measured
   })
 }

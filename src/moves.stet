@@ -13,29 +13,37 @@ const holding_folder = ".refile-holding"
 
 pub data Move { position: Int, from: Place, to: Place }
 
-pub fn between(before: Register, after: Register) -> List<Move> {
+pub type Plan { pub readonly after: Register, pub readonly moves: List<Move> }
+
+pub fn Plan.new(take before: Register, take after: Register) -> Plan {
+  require before.pictures.size == after.pictures.size
+
   var moves = List<Move>()
   for position, picture in before.pictures {
     to = after.pictures[position].place
     if to != picture.place { moves.push(Move { position, from: picture.place, to }) }
   }
 
-  moves
+  Plan { after, moves }
+}
+
+pub fn Plan.summary(self) -> Text {
+  "{@moves.size} of {@after.pictures.size.with_noun("picture", "pictures")}"
 }
 
 pub fn is_unfinished(well: Well) -> Bool { well.folder.exists(holding_folder) }
 
-pub fn carry_out(well: Well, before: Register, after: Register) {
+pub fn carry_out(well: Well, plan: Plan) {
   {
-    set_aside(well.folder, between(before, after))
-    well.save(after)
+    set_aside(well.folder, plan.moves)
+    well.save(plan.after)
   } catch failure {
     // If this fails too, the first failure is the one to report, and the next run recovers.
     recover(well) catch _ {}
     fail failure
   }
 
-  put_in_place(well.folder, after)
+  put_in_place(well.folder, plan.after)
 }
 
 pub fn recover(well: Well) {

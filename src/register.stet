@@ -14,6 +14,9 @@ pub data Picture {
   label: Label,  // from the name that it had when it was first seen
   depth: Depth,
   place: Place,
+  // The layer that the user last knew it in. This lags behind `place` until the change has been
+  // printed, so that an interrupted run can't lose the news.
+  reported_layer: LayerName,
 }
 
 // The pictures that share a measurement make up one sample.
@@ -40,6 +43,16 @@ pub fn Register.with_added(self, added: [Picture]) -> Register {
   claim is_permutation(result.pictures, @pictures + added)
 
   Register { pictures: (@pictures + added).sorted_by(picture => picture.label.measured) }
+}
+
+pub fn Register.changed_layers(self) -> List<Picture> {
+  @pictures.filter(picture => picture.reported_layer != picture.place.layer)
+}
+
+pub fn Register.as_reported(self) -> Register {
+  Register {
+    pictures: @pictures.map(picture => Picture { ..picture, reported_layer: picture.place.layer }),
+  }
 }
 
 pub type Unfileable = out_of_range(Place) | above_layers(Place, Depth)

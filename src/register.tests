@@ -4,7 +4,12 @@ import ./tables { parse_layers, parse_pairs }
 fn register_of(file_names: [Str]) -> Register {
   pictures = file_names.map(name => {
     label = names.parse(name) else panic("the name has a depth")
-    Picture { label, depth: label.measured, place: Place { layer: "Old", name } }
+    Picture {
+      label,
+      depth: label.measured,
+      place: Place { layer: "Old", name },
+      reported_layer: "Old",
+    }
   })
 
   Register { pictures }

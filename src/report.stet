@@ -2,6 +2,7 @@
 import csv
 import system
 import ./depth { meters }
+import ./moves { Move }
 import ./register { Register }
 
 pub fn remark(message: Str) { Log.line("refile: {system.unquoted_line(message)}") }
@@ -12,6 +13,29 @@ pub fn pictures(register: Register) -> Text {
     table.write_row([meters(picture.label.measured), meters(picture.depth), picture.place.path()])
   }
 
+  table.take_text()
+}
+
+// A sample has one row, unless its pictures come from several folders.
+pub fn layer_changes(register: Register) -> Text {
+  var counts = Map<List<Text>, Int>()
+  for picture in register.changed_layers() {
+    counts.increment([
+      meters(picture.label.measured),
+      meters(picture.depth),
+      picture.reported_layer,
+      picture.place.layer,
+    ])
+  }
+
+  var table = new_table(["measured", "depth", "old layer", "new layer", "pictures"])
+  for change, count in counts { table.write_row(change + ["{count}"]) }
+  table.take_text()
+}
+
+pub fn renames(moves: [Move]) -> Text {
+  var table = new_table(["from", "to"])
+  for move in moves { table.write_row([move.from.path(), move.to.path()]) }
   table.take_text()
 }
 
