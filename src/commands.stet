@@ -1,7 +1,8 @@
 // What each command does, from opening the well to reporting on it.
 import io
+import ./depth { meters }
 import ./moves { Plan }
-import ./register { Register, absent_from }
+import ./register { Picture, Register, absent_from }
 import ./report
 import ./survey { Survey }
 import ./tables { BadTable }
@@ -10,10 +11,21 @@ import ./well { Refusal, Well }
 pub fn add(path: Path) {
   well = open_and_recover(path)
   survey = look_at(well)
-  register = well.load()
+  register = well.load().following_moves(survey.pictures)
+  refuse_missing(register, survey)
   added = absent_from(register.pictures, survey.pictures)
   well.save(register.with_added(added))
-  report.remark("recorded the measured depth of {added.size.with_noun("picture", "pictures")}")
+  report.remark("recorded the measured depth of {count(added)}")
+}
+
+pub fn forget(path: Path) {
+  well = open_and_recover(path)
+  survey = look_at(well)
+  register = well.load().following_moves(survey.pictures)
+  missing = absent_from(survey.pictures, register.pictures)
+  remark_on_missing(missing)
+  well.save(register.without(missing))
+  report.remark("forgot {count(missing)}")
 }
 
 pub fn list(path: Path) {
@@ -48,7 +60,10 @@ pub fn recover(path: Path) { moves.recover(Well.open_to_edit(path)) }
 fn make_plan(well: Well, request: Request) -> Plan {
   correction = read_table(request.pairs, tables.parse_pairs)
   layers = read_table(request.layers, tables.parse_layers)
-  before = well.load()
+  survey = look_at(well)
+  before = well.load().following_moves(survey.pictures)
+  refuse_missing(before, survey)
+  refuse_unknown(before, survey)
   after = before.refiled(correction, layers) catch e { fail Refusal { message: e.message() } }
   Plan(before, after)
 }
@@ -82,3 +97,32 @@ fn look_at(well: Well) -> Survey {
 
   survey
 }
+
+// A missing picture may have been renamed by hand. If it were then added as a new one, its
+// corrected depth would pass for a measurement.
+fn refuse_missing(register: Register, survey: Survey) {
+  missing = absent_from(survey.pictures, register.pictures)
+  if missing.is_empty() { return }
+  remark_on_missing(missing)
+  fail Refusal {
+    message: "can't find {count(missing)}: put back what's missing, or run `refile forget`",
+  }
+}
+
+fn refuse_unknown(register: Register, survey: Survey) {
+  unknown = absent_from(register.pictures, survey.pictures)
+  if unknown.is_empty() { return }
+  for picture in unknown { report.remark("new: {picture.place.path()}") }
+  fail Refusal {
+    message: "no measurement is recorded for {count(unknown)}:"
+      + " if the names give original measurements, run `refile add`",
+  }
+}
+
+fn remark_on_missing(missing: [Picture]) {
+  for picture in missing {
+    report.remark("missing: {picture.place.path()}, measured at {meters(picture.label.measured)} m")
+  }
+}
+
+fn count(pictures: [Picture]) -> Text { pictures.size.with_noun("picture", "pictures") }

@@ -9,6 +9,7 @@ import ./well { Refusal }
 // Renames and regroups a well's slide pictures when its depths are corrected.
 type Command =
   | add(well: cli.File)  // record the depths in new pictures' names as original measurements
+  | forget(well: cli.File)  // drop the records of pictures that were deleted
   | list(well: cli.File)  // list each picture with its measured and its corrected depth
   | preview(well: cli.File, pairs: cli.File, layers: cli.File, Preview)  // show what apply would do
   // refile, and list the samples that changed layers
@@ -24,6 +25,7 @@ Command is cli.Cli
 fn run(command: Command) {
   match command {
     :add(well) => commands.add(well.path())
+    :forget(well) => commands.forget(well.path())
     :list(well) => commands.list(well.path())
     :preview(well, pairs, layers, options) =>
       commands.preview(request(well, pairs, layers), options.renames)

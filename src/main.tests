@@ -1,6 +1,6 @@
 // These tests run the real main on a simulated machine.
 import server/scenarios {
-  CommandResult, main_host, read_file, run_command, start_command, write_file,
+  CommandResult, main_host, read_file, remove_file, run_command, start_command, write_file,
 }
 
 // Each picture holds its own word, so that it can be recognized under any name.
@@ -156,5 +156,57 @@ test "a preview says what would happen, and changes nothing" with scenarios {
       "Marl/0012.000m.jpg,Shale/0013.000m.jpg",
     ]
     expect files() == as_measured
+  })
+}
+
+fn move_by_hand(from: Str, to: Str) {
+  write_file("w/{to}", read_file("w/{from}") else panic("the picture is there"))
+  remove_file("w/{from}")
+}
+
+test "a late picture is only refiled once it has been added" with scenarios {
+  with_well(() => {
+    expect run_command(apply).exit_code == 0
+    write_file("w/Chalk/9m.jpg", "nine")
+    expect run_command(apply) == refusal(
+      "new: Chalk/9m.jpg\nrefile: no measurement is recorded for 1 picture:"
+        + " if the names give original measurements, run `refile add`"
+    )
+    expect run_command("add w").exit_code == 0 and run_command(apply).exit_code == 0
+    expect files() == ["Chalk/0010.000m.jpg nine"] + as_corrected
+  })
+}
+
+test "a lost register doesn't make corrections pile up" with scenarios {
+  with_well(() => {
+    expect run_command(apply).exit_code == 0
+    remove_file("w/refile-register.json")
+    expect run_command(apply).exit_code == 1
+    expect files() == as_corrected
+  })
+}
+
+test "a picture that was renamed by hand isn't taken for a new one" with scenarios {
+  with_well(() => {
+    expect run_command(apply).exit_code == 0
+    move_by_hand("Chalk/0011.000m.jpg", "Chalk/0011.000m_best.jpg")
+    missing = "missing: Chalk/0011.000m.jpg, measured at 10.000 m"
+    expect run_command(each(apply, "add w")) == refusal(
+      "{missing}\nrefile: can't find 1 picture: put back what's missing, or run `refile forget`"
+    )
+    remove_file("w/Chalk/0011.000m_best.jpg")
+    expect run_command("forget w")
+      == CommandResult { stderr: "refile: {missing}\nrefile: forgot 1 picture\n" }
+    expect run_command(apply).exit_code == 0
+    expect files() == as_corrected[1..]
+  })
+}
+
+test "a picture that was dragged to another folder keeps its measurement" with scenarios {
+  with_well(() => {
+    expect run_command(apply).exit_code == 0
+    move_by_hand("Chalk/0011.000m.jpg", "Shale/0011.000m.jpg")
+    expect run_command(apply).stdout == "{no_changes}10.000,11.000,Shale,Chalk,1\n"
+    expect files() == as_corrected
   })
 }

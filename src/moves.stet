@@ -13,7 +13,7 @@ const holding_folder = ".refile-holding"
 
 pub data Move { position: Int, from: Place, to: Place }
 
-pub type Plan { pub readonly after: Register, pub readonly moves: List<Move> }
+pub type Plan { before: Register, pub readonly after: Register, pub readonly moves: List<Move> }
 
 pub fn Plan.new(take before: Register, take after: Register) -> Plan {
   require before.pictures.size == after.pictures.size
@@ -24,7 +24,7 @@ pub fn Plan.new(take before: Register, take after: Register) -> Plan {
     if to != picture.place { moves.push(Move { position, from: picture.place, to }) }
   }
 
-  Plan { after, moves }
+  Plan { before, after, moves }
 }
 
 pub fn Plan.summary(self) -> Text {
@@ -34,6 +34,9 @@ pub fn Plan.summary(self) -> Text {
 pub fn is_unfinished(well: Well) -> Bool { well.folder.exists(holding_folder) }
 
 pub fn carry_out(well: Well, plan: Plan) {
+  // Undoing has to know about any pictures that were moved by hand.
+  well.save(plan.before)
+
   {
     set_aside(well.folder, plan.moves)
     well.save(plan.after)

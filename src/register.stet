@@ -45,6 +45,28 @@ pub fn Register.with_added(self, added: [Picture]) -> Register {
   Register { pictures: (@pictures + added).sorted_by(picture => picture.label.measured) }
 }
 
+pub fn Register.without(self, removed: [Picture]) -> Register {
+  Register { pictures: absent_from(removed, @pictures) }
+}
+
+// Follows pictures that were dragged to another folder, or whose folder was renamed. A picture is
+// recognized by its name, if just one with that name has gone and just one has appeared.
+pub fn Register.following_moves(self, found: [Picture]) -> Register {
+  gone = absent_from(found, @pictures).group_by(picture => picture.place.name)
+  appeared = absent_from(@pictures, found).group_by(picture => picture.place.name)
+  var pictures = copy @pictures
+  for edit picture in pictures {
+    if gone.get(picture.place.name) is some([lost])
+        and lost.place == picture.place
+        and appeared.get(picture.place.name) is some([moved]) {
+      picture.place = moved.place
+      picture.reported_layer = moved.place.layer
+    }
+  }
+
+  Register { pictures }
+}
+
 pub fn Register.changed_layers(self) -> List<Picture> {
   @pictures.filter(picture => picture.reported_layer != picture.place.layer)
 }
