@@ -2,6 +2,7 @@
 import io
 import ./depth { meters }
 import ./moves { Plan }
+import ./obstacles
 import ./register { Picture, Register, absent_from }
 import ./report
 import ./survey { Survey }
@@ -65,7 +66,9 @@ fn make_plan(well: Well, request: Request) -> Plan {
   refuse_missing(before, survey)
   refuse_unknown(before, survey)
   after = before.refiled(correction, layers) catch e { fail Refusal { message: e.message() } }
-  Plan(before, after)
+  plan = Plan(before, after)
+  obstacles.check(well, survey, plan.moves)
+  plan
 }
 
 fn read_table<T: Owned>(path: Path, parse: fn(Str) -> T fails BadTable) -> T {

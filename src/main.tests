@@ -210,3 +210,33 @@ test "a picture that was dragged to another folder keeps its measurement" with s
     expect files() == as_corrected
   })
 }
+
+test "a new name that something else holds is refused before anything moves" with scenarios {
+  with_well(() => {
+    (file, obstacle) = each(("Shale", "Shale"), ("Shale/0013.000m.jpg/x", "Shale/0013.000m.jpg"))
+    write_file("w/{file}", "other")
+    outcome = run_command(apply)
+    expect outcome.exit_code == 1 and outcome.stderr.contains("w/{obstacle} is in the way")
+    expect files() == as_measured + ["{file} other"]
+  })
+}
+
+test "a name that would grow too long is refused" with scenarios {
+  with_well(() => {
+    long = "Marl/5m_{"x".repeat(250)}"
+    write_file("w/{long}", "long")
+    expect run_command("add w").exit_code == 0
+    expect run_command(apply) == refusal("the new name of {long} would be too long")
+    expect files() == as_measured + ["{long} long"]
+  })
+}
+
+test "a layer's folder on another disk is refused" with scenarios {
+  with_well(() => {
+    write_file("w/Shale/.keep", "")
+    main_host().edit_disk((edit disk) => disk.mount("w/Shale"))
+    remove_file("w/Shale/.keep")
+    expect run_command(apply).exit_code == 3
+    expect files() == as_measured
+  })
+}

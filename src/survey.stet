@@ -5,7 +5,7 @@ import ./names
 import ./register { Picture, Place }
 
 pub data Survey {
-  folders: List<LayerName> = [],
+  folders: Set<Text> = Set(),
   pictures: List<Picture> = [],  // each at the depth that its name gives
   left_alone: List<Text> = [],   // paths that a user might expect to be refiled
 }
@@ -26,7 +26,7 @@ pub fn Survey.of(well: io.Folder) -> Survey {
 }
 
 fn Survey.add_layer(edit self, well: io.Folder, layer: LayerName) {
-  @folders.push(layer)
+  @folders.add(layer)
   for entry in visible_entries(well, layer) {
     place = Place { layer, name: entry.name }
     if entry.stat.kind is :file and names.parse(entry.name) is some(label) {

@@ -6,7 +6,7 @@ import ./register { Register }
 // It isn't hidden, so that it comes along when the well is copied.
 pub const register_file = "refile-register.json"
 
-pub type Well { pub readonly folder: io.Folder, _lock: io.Lock }
+pub type Well { pub readonly path: Path, pub readonly folder: io.Folder, _lock: io.Lock }
 
 // A reason to stop, in words for the user.
 pub data Refusal { message: Text }
@@ -14,13 +14,13 @@ pub data Refusal { message: Text }
 pub fn Well.open_to_read(path: Path) -> Well {
   folder = io.Folder.open_to_read(path)
   lock = folder.lock(shared: true)
-  Well { folder, _lock: lock }
+  Well { path, folder, _lock: lock }
 }
 
 pub fn Well.open_to_edit(path: Path) -> Well {
   folder = io.Folder.open_to_edit(path)
   lock = folder.lock()
-  Well { folder, _lock: lock }
+  Well { path, folder, _lock: lock }
 }
 
 pub fn Well.load(self) -> Register {
