@@ -1,6 +1,8 @@
 // What each command does, from opening the well to reporting on it.
 import io
+import ./correction { Correction }
 import ./depth { meters }
+import ./layers { Layers }
 import ./moves { Plan }
 import ./obstacles
 import ./register { Picture, Register, absent_from }
@@ -34,22 +36,30 @@ pub fn list(path: Path) {
   io.write_stdout(report.pictures(register))
 }
 
-pub data Request { well: Path, pairs: Path, layers: Path }
+pub type Revision { correction: Correction, layers: Layers }
 
-pub fn apply(request: Request) {
-  well = open_and_recover(request.well)
-  plan = make_plan(well, request)
+pub fn Revision.read(pairs: Path, layers: Path) -> Revision {
+  Revision {
+    correction: read_table(pairs, tables.parse_pairs),
+    layers: read_table(layers, tables.parse_layers),
+  }
+}
+
+pub fn apply(path: Path, revision: Revision) {
+  well = open_and_recover(path)
+  plan = make_plan(well, revision)
   moves.carry_out(well, plan)
+  moves.remove_retired_folders(well, revision.layers)
   io.write_stdout(report.layer_changes(plan.after))
   well.save(plan.after.as_reported())
   report.remark("renamed {plan.summary()}")
 }
 
-pub fn preview(request: Request, lists_renames: Bool) {
+pub fn preview(path: Path, revision: Revision, lists_renames: Bool) {
   claim never uses files except [files.read, Well.open_to_read]
 
-  well = open_finished(request.well)
-  plan = make_plan(well, request)
+  well = open_finished(path)
+  plan = make_plan(well, revision)
   io.write_stdout(
     if lists_renames { report.renames(plan.moves) } else { report.layer_changes(plan.after) }
   )
@@ -58,14 +68,15 @@ pub fn preview(request: Request, lists_renames: Bool) {
 
 pub fn recover(path: Path) { moves.recover(Well.open_to_edit(path)) }
 
-fn make_plan(well: Well, request: Request) -> Plan {
-  correction = read_table(request.pairs, tables.parse_pairs)
-  layers = read_table(request.layers, tables.parse_layers)
+fn make_plan(well: Well, revision: Revision) -> Plan {
   survey = look_at(well)
   before = well.load().following_moves(survey.pictures)
   refuse_missing(before, survey)
   refuse_unknown(before, survey)
-  after = before.refiled(correction, layers) catch e { fail Refusal { message: e.message() } }
+  after = before.refiled(revision.correction, revision.layers) catch e {
+    fail Refusal { message: e.message() }
+  }
+
   plan = Plan(before, after)
   obstacles.check(well, survey, plan.moves)
   plan

@@ -2,7 +2,7 @@
 // can't be read or written.
 import cli
 import io
-import ./commands
+import ./commands { Revision }
 import ./report
 import ./well { Refusal }
 
@@ -28,14 +28,11 @@ fn run(command: Command) {
     :forget(well) => commands.forget(well.path())
     :list(well) => commands.list(well.path())
     :preview(well, pairs, layers, options) =>
-      commands.preview(request(well, pairs, layers), options.renames)
-    :apply(well, pairs, layers) => commands.apply(request(well, pairs, layers))
+      commands.preview(well.path(), Revision.read(pairs.path(), layers.path()), options.renames)
+    :apply(well, pairs, layers) =>
+      commands.apply(well.path(), Revision.read(pairs.path(), layers.path()))
     :recover(well) => commands.recover(well.path())
   }
-}
-
-fn request(well: cli.File, pairs: cli.File, layers: cli.File) -> commands.Request {
-  commands.Request { well: well.path(), pairs: pairs.path(), layers: layers.path() }
 }
 
 fn main() -> u8 {

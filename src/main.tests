@@ -240,3 +240,13 @@ test "a layer's folder on another disk is refused" with scenarios {
     expect files() == as_measured
   })
 }
+
+test "a layer that's no longer listed loses its folder, unless something is left in it"
+    with scenarios {
+  with_well(() => {
+    has_notes = each(false, true)
+    if has_notes { write_file("w/Marl/notes.txt", "") }
+    expect run_command(apply).exit_code == 0
+    expect main_host().edit_disk((edit disk) => disk.is_folder("w/Marl")) == has_notes
+  })
+}
