@@ -1,5 +1,6 @@
 // What each command does, from opening the well to reporting on it.
 import io
+import sockets
 import ./correction { Correction }
 import ./depth { meters }
 import ./layers { Layers }
@@ -48,7 +49,7 @@ pub fn Revision.read(pairs: Path, layers: Path) -> Revision {
 pub fn apply(path: Path, revision: Revision) {
   well = open_and_recover(path)
   plan = make_plan(well, revision)
-  moves.carry_out(well, plan)
+  uninterrupted(well, () => moves.carry_out(well, plan))
   moves.remove_retired_folders(well, revision.layers)
   io.write_stdout(report.layer_changes(plan.after))
   well.save(plan.after.as_reported())
@@ -66,7 +67,7 @@ pub fn preview(path: Path, revision: Revision, lists_renames: Bool) {
   report.remark("would rename {plan.summary()}")
 }
 
-pub fn recover(path: Path) { moves.recover(Well.open_to_edit(path)) }
+pub fn recover(path: Path) { _well = open_and_recover(path) }
 
 fn make_plan(well: Well, revision: Revision) -> Plan {
   survey = look_at(well)
@@ -89,8 +90,19 @@ fn read_table<T: Owned>(path: Path, parse: fn(Str) -> T fails BadTable) -> T {
 
 fn open_and_recover(path: Path) -> Well {
   well = Well.open_to_edit(path)
-  moves.recover(well)
+  uninterrupted(well, () => moves.recover(well))
   well
+}
+
+// Stopping halfway would leave pictures in the holding folder, where nobody would look for them.
+fn uninterrupted<E>(well: Well, move_pictures: fn() fails E) {
+  sockets.ignore_signals([:int, :term, :hup], move_pictures) catch failure {
+    if (moves.is_unfinished(well) catch _ { true }) {
+      report.remark("some pictures may be set aside: `refile recover` puts them in their places")
+    }
+
+    fail failure
+  }
 }
 
 fn open_finished(path: Path) -> Well {

@@ -1,6 +1,8 @@
 // These tests run the real main on a simulated machine.
+import sim
 import server/scenarios {
-  CommandResult, main_host, read_file, remove_file, run_command, start_command, write_file,
+  CommandResult, HostProcess, check_concurrent, main_host, power_loss, read_file, remove_file,
+  run_command, start_command, write_file,
 }
 
 // Each picture holds its own word, so that it can be recognized under any name.
@@ -248,5 +250,95 @@ test "a layer that's no longer listed loses its folder, unless something is left
     if has_notes { write_file("w/Marl/notes.txt", "") }
     expect run_command(apply).exit_code == 0
     expect main_host().edit_disk((edit disk) => disk.is_folder("w/Marl")) == has_notes
+  })
+}
+
+test "whatever fails, a correction happens whole or not at all, and its list isn't lost"
+    with scenarios {
+  with_well(() => {
+    // NFS has no rename that refuses to replace, so there a move is a link and then a removal.
+    is_nfs = each(false, true)
+    main_host().edit_disk((edit disk) => { disk.supports_new_renames = not is_nfs })
+    first = simulate(() => run_command(apply))
+    expect run_command("recover w") == CommandResult {}
+    power_loss()
+    expect files() == as_corrected or (files() == as_measured and first.exit_code != 0)
+
+    second = run_command(apply)
+    power_loss()
+    expect second.exit_code == 0 and files() == as_corrected
+    expect first.stdout == changes or second.stdout == changes
+  })
+}
+
+// Somewhat more file operations than `apply` makes on this well, as `during_apply` checks.
+const max_operations = 150
+
+// Runs `apply`, with `interfere` just before one of its file operations.
+fn during_apply(operation: Int, interfere: concurrent fn(HostProcess)) {
+  process = start_command(apply)
+  (_, paused) = sim.pause_at_file_operation(
+    operation,
+    1m,
+    () => process.wait_for_exit(5m),
+    _ => interfere(process),
+  )
+  if operation <= max_operations / 2 { expect paused is not none }
+  if operation == max_operations { expect paused is none }
+}
+
+fn has_pictures_set_aside() -> Bool { files().any(file => file.starts_with(".refile-holding")) }
+
+test "a kill and then a power cut during recovery lose nothing" (operation: u16, changes_made: u8)
+    with scenarios {
+  with_well(() => {
+    during_apply(1 + operation % max_operations, process => process.signal(:kill))
+    if has_pictures_set_aside() {
+      expect run_command("list w")
+        == refusal("a correction was interrupted: run `refile recover` first")
+    }
+
+    _ = sim.pause_at_file_operation(
+      1 + changes_made % 100,
+      1m,
+      () => run_command("recover w"),
+      _ => power_loss(),
+    )
+    expect run_command("recover w") == CommandResult {}
+    expect files() == as_measured or files() == as_corrected
+    expect run_command(apply).exit_code == 0 and files() == as_corrected
+  })
+}
+
+test "Ctrl-C never leaves pictures set aside" with scenarios {
+  with_well(() => {
+    during_apply(each(1..=max_operations), process => process.signal(:int))
+    expect files() == as_measured or files() == as_corrected
+  })
+}
+
+test "a file that another program saves under a new name meanwhile isn't overwritten"
+    with scenarios {
+  with_well(() => {
+    contested = "w/Shale/0012.000m.jpg"
+    during_apply(each(1..=max_operations), _ => if read_file(contested) is none {
+      write_file(contested, "other")
+      write_file("intruded", "")
+    })
+
+    if read_file("intruded") is not none {
+      expect read_file(contested) == "other"
+      remove_file(contested)
+    }
+
+    expect run_command(apply).exit_code == 0 and files() == as_corrected
+  })
+}
+
+test "two commands at once act as if one ran after the other" with scenarios {
+  with_well(() => {
+    write_file("flat", "old,new\n10,5\n11,5\n")
+    other = each("apply w flat layers", "add w", "forget w", "recover w", "preview w flat layers")
+    check_concurrent(apply, other)
   })
 }

@@ -85,21 +85,21 @@ fn set_aside(folder: io.Folder, moves: [Move]) {
 fn put_in_place(folder: io.Folder, register: Register) {
   layers = Set.of(register.pictures.map(picture => picture.place.layer))
   for layer in layers { folder.make_folders(layer) }
-  var duplicates = List<Text>()
+  var duplicates = List<Text>(), blocked = List<Text>()
   for name in folder.list_names(holding_folder) {
     held = "{holding_folder}/{name}"
     to = destination(register, name)
       else fail Refusal { message: "{folder.name_of(held)} isn't in the register" }
     folder.rename_new(held, to, durable: false) catch io.Error { reason: :exists, .. } {
       // A move that was cut short can leave one file under both names.
-      if not is_same_file(folder, held, to) { fail in_the_way(folder, to) }
-      duplicates.push(held)
+      if is_same_file(folder, held, to) { duplicates.push(held) } else { blocked.push(to) }
     }
   }
 
   for layer in layers { folder.sync(layer) }
   for held in duplicates { folder.remove(held) }
   folder.sync(holding_folder)
+  if blocked.first() is some(path) { fail in_the_way(folder, path) }
   _ = folder.remove_folder_if_empty(holding_folder)
 }
 
