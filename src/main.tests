@@ -342,3 +342,83 @@ test "two commands at once act as if one ran after the other" with scenarios {
     check_concurrent(apply, other)
   })
 }
+
+test "a picture that vanishes meanwhile doesn't leave the others set aside" with scenarios {
+  with_well(() => {
+    last = "w/Marl/0012.000m.jpg"
+    during_apply(each(1..=max_operations), _ => if read_file(last) is not none {
+      remove_file(last)
+    })
+
+    expect files() == as_measured[..2] or files() == as_corrected
+  })
+}
+
+// The model works in a well a few millimeters deep, so that ties and boundaries are common.
+type Shallow = Int where 0 <= it <= 20
+
+data Round {
+  pairs: List<(Shallow, Shallow)>,
+  boundary: Shallow,
+  swaps_layers: Bool,  // With this, pictures can want each other's places in a circle.
+} where 1 <= pairs.size <= 3
+
+// Searches for the nearest millimeter, in place of dividing.
+fn model_depth(pairs: [(Shallow, Shallow)], measured: Int) -> Int {
+  above = pairs.filter(pair => pair.0 <= measured).max()
+  below = pairs.filter(pair => pair.0 > measured).min()
+  if above is some((a, new_a)) and below is some((b, new_b)) {
+    exact = new_a * (b - measured) + new_b * (measured - a)
+    return List
+        .filled_by(21, depth => depth)
+        .min_by(depth => ((depth * (b - a) - exact).abs(), -depth))
+      else panic("there are depths to try")
+  }
+
+  (from, to) = above else below else panic("there is a pair")
+  measured - from + to
+}
+
+test "after any series of corrections, the well is as a simple model says" (
+  measurements: [Shallow; 6],
+  rounds: [Round; 4],
+) with scenarios {
+  scenarios.run(main, autostart: false, () => {
+    for id, measured in measurements { write_file("w/L{id}/0.{measured.zero_pad(3)}m.jpg", "{id}") }
+    expect run_command("add w").exit_code == 0
+    var layers = List.filled_by(6, id => "L{id}")
+    for round in rounds {
+      (upper, lower) = if round.swaps_layers { ("L1", "L0") } else { ("L0", "L1") }
+      write_file("layers", "layer,top\n{upper},0\n{lower},{round.boundary + 1}e-3")
+      write_file("pairs", "old,new\n" + round.pairs.map(((a, b)) => "{a}e-3,{b}e-3").join("\n"))
+      before = files()
+      outcome = run_command(apply)
+
+      depths = measurements.map(measured => model_depth(round.pairs, measured))
+      reverses = round.pairs.any(a => round.pairs.any(b => a.0 <= b.0 and a.1 > b.1))
+      if reverses or depths.any(depth => depth < 0) {
+        expect outcome.exit_code == 1 and files() == before
+        continue
+      }
+
+      var expected = List<Text>(), rows = Map<Text, Int>(), ties = Map<Int, Int>()
+      for id in List.filled_by(6, i => i).sorted_by(i => measurements[i]) {
+        depth = depths[id]
+        layer = if depth <= round.boundary { upper } else { lower }
+        ties.increment(depth)
+        mark = if depths.count(other => other == depth) > 1 { "~{ties[depth]}" } else { "" }
+        expected.push("{layer}/0000.{depth.zero_pad(3)}m{mark}.jpg {id}")
+        if layer != layers[id] {
+          rows.increment(
+            "0.{measurements[id].zero_pad(3)},0.{depth.zero_pad(3)},{layers[id]},{layer}"
+          )
+        }
+
+        layers[id] = layer
+      }
+
+      expect outcome.exit_code == 0 and files() == expected.sorted()
+      expect outcome.stdout == no_changes + rows.map((row, count) => "{row},{count}\n").join("")
+    }
+  })
+}
