@@ -109,3 +109,20 @@ pub proof fn depths_between_pairs_are_interpolated(
   claim correction.correct(measured) is some(depth)
     and is_nearest_on_line(correction.pairs[at], correction.pairs[at + 1], measured, depth)
 }
+
+pub proof fn depths_beyond_the_pairs_are_shifted(
+  correction: Correction,
+  measured: Depth,
+  depth: Depth,
+) {
+  spec first = correction.pairs[0]
+  spec last = correction.pairs[correction.pairs.size - 1]
+  claim if measured < first.measured {
+    (correction.correct(measured) == depth)
+      == (depth - measured == first.corrected - first.measured)
+  }
+
+  claim if measured > last.measured {
+    (correction.correct(measured) == depth) == (depth - measured == last.corrected - last.measured)
+  }
+}

@@ -3,8 +3,24 @@
 import cli
 import io
 import ./commands { Revision }
+import ./moves
 import ./report
-import ./well { Refusal }
+import ./well { Refusal, register_file }
+
+// No picture is written to or replaced: these are the only ways in which the program changes files.
+claim never uses files except [
+  files.read,
+  io.Folder.open_to_edit,
+  io.Folder.lock,
+  io.Folder.sync,
+  io.Folder.make_folders,
+  io.Folder.remove_folder_if_empty,
+  io.Folder.rename_new,
+  io.Folder.save,
+  moves.drop_second_name,
+]
+
+claim before io.Folder.save(_, path, _, _, _) { path == register_file }
 
 // Renames and regroups a well's slide pictures when its depths are corrected.
 type Command =

@@ -85,26 +85,33 @@ fn set_aside(folder: io.Folder, moves: [Move]) {
 fn put_in_place(folder: io.Folder, register: Register) {
   layers = Set.of(register.pictures.map(picture => picture.place.layer))
   for layer in layers { folder.make_folders(layer) }
-  var duplicates = List<Text>(), blocked = List<Text>()
+  var taken = List<(Text, Text)>()
   for name in folder.list_names(holding_folder) {
     held = "{holding_folder}/{name}"
     to = destination(register, name)
       else fail Refusal { message: "{folder.name_of(held)} isn't in the register" }
     folder.rename_new(held, to, durable: false) catch io.Error { reason: :exists, .. } {
-      // A move that was cut short can leave one file under both names.
-      if is_same_file(folder, held, to) { duplicates.push(held) } else { blocked.push(to) }
+      taken.push((held, to))
     }
   }
 
   for layer in layers { folder.sync(layer) }
-  for held in duplicates { folder.remove(held) }
+  for (held, to) in taken { drop_second_name(folder, held, to) }
   folder.sync(holding_folder)
-  if blocked.first() is some(path) { fail in_the_way(folder, path) }
   _ = folder.remove_folder_if_empty(holding_folder)
 }
 
 fn destination(register: Register, held_name: Str) -> Text? {
   register.pictures.get(try held_name.to_int())?.place.path()
+}
+
+// A move that was cut short can leave one file under both names. Any other file is someone else's.
+fn drop_second_name(folder: io.Folder, held: Str, placed: Str) {
+  claim before io.Folder.remove(_, removed, _) { is_same_file(_, removed, placed) returned true }
+  claim never uses files except [files.read, io.Folder.remove]
+
+  if not is_same_file(folder, held, placed) { fail in_the_way(folder, placed) }
+  folder.remove(held)
 }
 
 fn is_same_file(folder: io.Folder, first: Str, second: Str) -> Bool {

@@ -52,6 +52,8 @@ pub fn Register.without(self, removed: [Picture]) -> Register {
 // Follows pictures that were dragged to another folder, or whose folder was renamed. A picture is
 // recognized by its name, if just one with that name has gone and just one has appeared.
 pub fn Register.following_moves(self, found: [Picture]) -> Register {
+  claim result.pictures.map(picture => picture.label) == @pictures.map(picture => picture.label)
+
   gone = absent_from(found, @pictures).group_by(picture => picture.place.name)
   appeared = absent_from(@pictures, found).group_by(picture => picture.place.name)
   var pictures = copy @pictures
