@@ -1,0 +1,79 @@
+#!/usr/bin/env python3
+"""Runs the built program on a real disk: odd files, a large well, and a kill in mid-move."""
+import os
+import subprocess
+import time
+from pathlib import Path
+
+PROGRAM = os.environ["PROGRAM"]
+
+
+def refile(*arguments):
+    run = subprocess.run([PROGRAM, *arguments], capture_output=True)
+    assert run.returncode == 0, run.stderr
+    return run.stdout.decode()
+
+
+def write(path, text):
+    Path(path).parent.mkdir(parents=True, exist_ok=True)
+    Path(path).write_text(text)
+
+
+def contents(well):
+    return {str(path.relative_to(well)): path.read_text() for path in Path(well).glob("*/*")}
+
+
+def odd_files_are_kept_as_they_are():
+    not_utf8 = os.fsdecode(b"\xf8")
+    write(f"odd/A/1m_{not_utf8}.jpg", "latin")
+    write("odd/A/2m.jpg", "linked")
+    os.link("odd/A/2m.jpg", "odd/A/3m.jpg")
+    write("outside/4m.jpg", "outside")
+    os.symlink("../../outside/4m.jpg", "odd/A/4m.jpg")
+    os.chmod("odd/A/2m.jpg", 0o440)
+    before = os.stat("odd/A/2m.jpg")
+    write("pairs", "old,new\n1,2\n")
+    write("layers", "layer,top\nB,0\n")
+
+    refile("add", "odd")
+    refile("apply", "odd", "pairs", "layers")
+    refile("apply", "odd", "pairs", "layers")
+    assert contents("odd") == {
+        f"B/0002.000m_{not_utf8}.jpg": "latin",
+        "B/0003.000m.jpg": "linked",
+        "B/0004.000m.jpg": "linked",
+        "A/4m.jpg": "outside",
+    }
+    after = os.stat("odd/B/0003.000m.jpg")
+    for field in ["st_ino", "st_mode", "st_mtime_ns"]:
+        assert getattr(after, field) == getattr(before, field)
+
+
+def a_large_well_survives_a_kill():
+    count = 50_000
+
+    def shifted(meters):
+        return {f"L{(i + meters) // 1000}/{i + meters:05}.000m.jpg": str(i) for i in range(count)}
+
+    for path, text in shifted(0).items():
+        write(f"large/{path}", text)
+    write("pairs", "old,new\n" + "".join(f"{i},{i + 1}\n" for i in range(count)))
+    write("layers", "layer,top\n" + "".join(f"L{i},{i * 1000}\n" for i in range(51)))
+    refile("add", "large")
+
+    command = [PROGRAM, "apply", "large", "pairs", "layers"]
+    with subprocess.Popen(command, stdout=subprocess.PIPE) as run:
+        while run.poll() is None and not os.path.exists("large/.refile-holding/1000"):
+            time.sleep(0.001)
+        run.kill()
+        printed = run.stdout.read().decode()
+
+    printed += refile("apply", "large", "pairs", "layers")
+    assert contents("large") == shifted(1)
+    assert set(printed.splitlines()) == {"measured,depth,old layer,new layer,pictures"} | {
+        f"{i * 1000 - 1}.000,{i * 1000}.000,L{i - 1},L{i},1" for i in range(1, 51)
+    }
+
+
+odd_files_are_kept_as_they_are()
+a_large_well_survives_a_kill()
