@@ -360,7 +360,7 @@ type Shallow = Int where 0 <= it <= 20
 data Round {
   pairs: List<(Shallow, Shallow)>,
   boundary: Shallow,
-  swaps_layers: Bool,  // With this, pictures can want each other's places in a circle.
+  swaps_layers: Bool,  // whether the two layers trade names
 } where 1 <= pairs.size <= 3
 
 // Searches for the nearest millimeter, in place of dividing.

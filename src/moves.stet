@@ -1,6 +1,6 @@
 // Moves pictures to their new places, all of them or none, whatever interrupts it.
 //
-// New names may be held by other pictures, in chains or in circles. So every picture that moves is
+// Many of the new names may still be held by other pictures. So every picture that has to move is
 // first set aside in a holding folder, under its position in the register. Then the new register
 // is saved, which is the moment at which the correction takes effect, and the pictures are put
 // where it says. Recovery is that last step alone: by the old register it undoes the correction,
