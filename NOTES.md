@@ -18,3 +18,21 @@
 5. Every picture ends up in the folder of the layer that its corrected depth is in.
 6. I'm told of every sample that changed layers, and of no other.
 7. A correction that's refused, or only tried out, changes nothing.
+
+## Other rules
+- Half a millimeter rounds to the deeper side.
+- Pairs that reverse the order are refused even if no sample lies between them. So is one old depth
+  with two new ones. A pair that's simply repeated is fine, and one pair alone shifts the whole well.
+- A correction is refused if it would put a picture above the surface or above the first layer.
+- A layer's name may appear at several tops. Two layers at one top are refused, as are names that
+  differ only in case, begin with a dot, or contain a slash or a control character.
+- Depths in names are padded to four digits before the point, or more if the deepest needs them.
+- Pictures of one sample whose names would clash, even by case alone, get different `~` marks.
+- A layer gets a folder when it has a picture. An empty folder that isn't a listed layer is removed.
+- Hidden files and lost+found are passed over in silence.
+- A picture that's saved again under its current name keeps its recorded measurement.
+- `add` is refused while a picture is missing, since the new one may be that one under another name.
+- A correction is refused before anything moves if a new name is too long or held by something that
+  isn't a picture, or if a folder that it changes is read-only or on another disk.
+- If the list of changed layers couldn't be printed, the next `apply` prints it.
+- A second run on the same well waits for the first.
