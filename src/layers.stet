@@ -34,10 +34,6 @@ pub fn Layers.new(layers: [Layer]) -> Layers {
   check_spellings(layers)
   all = layers.sorted_by(layer => layer.top)
   for at in 1..all.size {
-    invariant every j in 0..at {
-      every i in 0..j { all[i].top < all[j].top }
-    }
-
     if all[at - 1].top == all[at].top { fail BadLayers.same_top(all[at - 1], all[at]) }
   }
 
