@@ -63,8 +63,8 @@ Proved, for every input:
 - The plan for a correction keeps every picture and its measurement, and gives it its corrected depth
   and the layer at that depth. Earlier corrections make no difference to that depth.
 - The only file that's written is the register, and every rename of a picture is of the kind that
-  refuses to replace. A name is only removed after a check that another name leads to the same file.
-  `preview` only locks and reads.
+  refuses to replace. A file's name is only removed after a check that its place holds the same
+  file, though that check is only tested. `preview` only locks and reads.
 
 Checked on every run: no two pictures are planned for the same place.
 

@@ -30,7 +30,7 @@ pub fn Plan.new(take before: Register, take after: Register) -> Plan {
 }
 
 pub fn Plan.summary(self) -> Text {
-  "{@moves.size} of {@after.pictures.size.with_noun("picture", "pictures")}"
+  "{@moves.size.with_commas()} of {@after.pictures.size.with_noun("picture", "pictures")}"
 }
 
 pub fn is_unfinished(well: Well) -> Bool { well.folder.exists(holding_folder) }
