@@ -422,3 +422,12 @@ test "after any series of corrections, the well is as a simple model says" (
     }
   })
 }
+
+test "on a disk that ignores case, a name can be taken over in another spelling" with scenarios {
+  with_new_well(() => {
+    move_by_hand("Chalk/0011.000m.jpg", "Chalk/0011.000m.JPG")
+    main_host().edit_disk((edit disk) => { disk.ignores_case = true })
+    expect run_command("add w").exit_code == 0 and run_command(apply).exit_code == 0
+    expect files() == [as_corrected[0], "Shale/0012.000m.JPG eleven", as_corrected[2]]
+  })
+}
