@@ -6,7 +6,7 @@
 - **What happens above the first pair and below the last?** There's nothing to interpolate between,
   so a sample there is shifted by as much as the nearest pair is.
 - **Which scale is a picture on that's added after a correction?** Its name can't say, so it's
-  refused until `--add-new` confirms that the name holds the original measurement.
+  refused until `refile add` confirms that the name holds the original measurement.
 
 ## Rules that must always hold
 1. No picture is ever lost or overwritten: not when its new name is still held by another, not when
