@@ -1,4 +1,5 @@
 // These tests run the real main on a simulated machine.
+import file_details
 import sim
 import server/scenarios {
   CommandResult, HostProcess, check_concurrent, main_host, power_loss, read_file, remove_file,
@@ -37,6 +38,23 @@ fn files() -> List<Text> {
   }))
 
   found.sorted()
+}
+
+// Runs a command that has to leave the whole disk as it was, with the register and empty folders.
+fn run_unchanging(command: Str) -> CommandResult {
+  before = disk_state()
+  outcome = run_command(command)
+  expect disk_state() == before
+  outcome
+}
+
+// The count of changes gives away one that was undone again.
+fn disk_state() -> (Map<Text, List<u8>>, Map<Text, Bool>, Int) {
+  main_host().edit_disk((edit disk) => (disk.files, disk.folders, disk.changes_tried))
+}
+
+fn make_folder(path: Str) {
+  main_host().edit_disk((edit disk) => { disk.folders[path] = true })
 }
 
 const apply = "apply w pairs layers"
@@ -80,7 +98,7 @@ test "new pictures are recorded once, and listed from top to bottom" with scenar
 test "a damaged register isn't replaced" with scenarios {
   with_well(() => {
     write_file("w/refile-register.json", "oops")
-    added = run_command("add w")
+    added = run_unchanging("add w")
     expect added.exit_code == 1 and added.stderr.contains("is damaged")
     expect read_file("w/refile-register.json") == "oops"
   })
@@ -89,7 +107,8 @@ test "a damaged register isn't replaced" with scenarios {
 test "each kind of failure has its exit code" with scenarios {
   with_new_well(() => {
     write_file("empty/notes.txt", "")
-    expect run_command("add empty") == refusal("empty has no pictures filed like Chalk/1234.5m.jpg")
+    expect run_unchanging("add empty")
+      == refusal("empty has no pictures filed like Chalk/1234.5m.jpg")
     expect run_command("add").exit_code == 2
     expect run_command("add x")
       == CommandResult { exit_code: 3, stderr: "refile: x: no such file or folder\n" }
@@ -120,7 +139,7 @@ test "pictures that land on one depth survive, and can be told apart again" with
 test "a correction that would reverse the order is refused" with scenarios {
   with_well(() => {
     write_file("pairs", "old,new\n10,12\n11,11\n")
-    expect run_command(apply) == refusal(
+    expect run_unchanging(apply) == refusal(
       "pairs: the order would be reversed: 10.000 m goes to 12.000 m,"
         + " but the deeper 11.000 m goes to 11.000 m"
     )
@@ -149,9 +168,9 @@ test "a list that couldn't be printed comes with the next run" with scenarios {
 
 test "a preview says what would happen, and changes nothing" with scenarios {
   with_well(() => {
-    expect run_command("preview w pairs layers")
+    expect run_unchanging("preview w pairs layers")
       == CommandResult { stdout: changes, stderr: "refile: would rename 3 of 3 pictures\n" }
-    expect run_command("preview w pairs layers --renames").stdout.lines() == [
+    expect run_unchanging("preview w pairs layers --renames").stdout.lines() == [
       "from,to",
       "Chalk/0010.000m.jpg,Chalk/0011.000m.jpg",
       "Chalk/0011.000m.jpg,Shale/0012.000m.jpg",
@@ -170,7 +189,7 @@ test "a late picture is only refiled once it has been added" with scenarios {
   with_well(() => {
     expect run_command(apply).exit_code == 0
     write_file("w/Chalk/9m.jpg", "nine")
-    expect run_command(apply) == refusal(
+    expect run_unchanging(apply) == refusal(
       "new: Chalk/9m.jpg\nrefile: no measurement is recorded for 1 picture:"
         + " if the names give original measurements, run `refile add`"
     )
@@ -183,7 +202,7 @@ test "a lost register doesn't make corrections pile up" with scenarios {
   with_well(() => {
     expect run_command(apply).exit_code == 0
     remove_file("w/refile-register.json")
-    expect run_command(apply).exit_code == 1
+    expect run_unchanging(apply).exit_code == 1
     expect files() == as_corrected
   })
 }
@@ -193,7 +212,7 @@ test "a picture that was renamed by hand isn't taken for a new one" with scenari
     expect run_command(apply).exit_code == 0
     move_by_hand("Chalk/0011.000m.jpg", "Chalk/0011.000m_best.jpg")
     missing = "missing: Chalk/0011.000m.jpg, measured at 10.000 m"
-    expect run_command(each(apply, "add w")) == refusal(
+    expect run_unchanging(each(apply, "add w")) == refusal(
       "{missing}\nrefile: can't find 1 picture: put back what's missing, or run `refile forget`"
     )
     remove_file("w/Chalk/0011.000m_best.jpg")
@@ -217,7 +236,7 @@ test "a new name that something else holds is refused before anything moves" wit
   with_well(() => {
     (file, obstacle) = each(("Shale", "Shale"), ("Shale/0013.000m.jpg/x", "Shale/0013.000m.jpg"))
     write_file("w/{file}", "other")
-    outcome = run_command(apply)
+    outcome = run_unchanging(apply)
     expect outcome.exit_code == 1 and outcome.stderr.contains("w/{obstacle} is in the way")
     expect files() == as_measured + ["{file} other"]
   })
@@ -228,7 +247,7 @@ test "a name that would grow too long is refused" with scenarios {
     long = "Marl/5m_{"x".repeat(250)}"
     write_file("w/{long}", "long")
     expect run_command("add w").exit_code == 0
-    expect run_command(apply) == refusal("the new name of {long} would be too long")
+    expect run_unchanging(apply) == refusal("the new name of {long} would be too long")
     expect files() == as_measured + ["{long} long"]
   })
 }
@@ -238,8 +257,54 @@ test "a layer's folder on another disk is refused" with scenarios {
     write_file("w/Shale/.keep", "")
     main_host().edit_disk((edit disk) => disk.mount("w/Shale"))
     remove_file("w/Shale/.keep")
-    expect run_command(apply).exit_code == 3
+    expect run_unchanging(apply).exit_code == 3
     expect files() == as_measured
+  })
+}
+
+fn make_read_only(folder: Str) {
+  main_host().run_function(() => file_details.chmod("w/{folder}", 0x16d))  // r-xr-xr-x
+}
+
+test "a read-only folder that a picture would leave or enter is refused" with scenarios {
+  with_well(() => {
+    make_folder("w/Shale")
+    folder = each("Chalk", "Marl", "Shale")
+    make_read_only(folder)
+    expect run_unchanging(each(apply, "preview w pairs layers"))
+      == CommandResult { exit_code: 3, stderr: "refile: w/{folder}: access is denied\n" }
+  })
+}
+
+test "a read-only folder whose pictures stay as they are is no obstacle" with scenarios {
+  with_well(() => {
+    make_read_only("Chalk")
+    write_file("pairs", "old,new\n11,11\n12,13\n")
+    expect run_command(apply).exit_code == 0
+    expect files() == as_measured[..2] + as_corrected[2..]
+  })
+}
+
+test "a refusal or a preview doesn't record a move by hand, or remove an empty folder"
+    with scenarios {
+  with_well(() => {
+    move_by_hand("Marl/0012.000m.jpg", "Chalk/0012.000m.jpg")
+    expect disk_state().1.has("w/Marl")
+    expect run_unchanging("preview w pairs layers").exit_code == 0
+
+    (file, text, exit_code, reason) = each(
+      ("pairs", "old,new\n10,deep\n", 1, "isn't a depth"),
+      ("pairs", "old,new\n10,11\n10,12\n", 1, "is corrected to both"),
+      ("pairs", "old,new\n11,0\n", 1, "outside the well"),
+      ("layers", "layer,top\nShale,12\n", 1, "above the first layer"),
+      ("layers", "layer,top\nShale,0\nshale,12\n", 1, "would be one folder"),
+      ("layers", "layer,top\nShale,0\nrefile-register.json,12\n", 1, "is in the way"),
+      ("layers", "layer,top\nShale,0\n{"x".repeat(256)},12\n", 3, "is invalid"),
+      ("w/refile-register.json", "oops", 1, "is damaged"),
+    )
+    write_file(file, text)
+    outcome = run_unchanging(apply)
+    expect outcome.exit_code == exit_code and outcome.stderr.contains(reason)
   })
 }
 
@@ -294,7 +359,7 @@ test "a kill and then a power cut during recovery lose nothing" (operation: u16,
   with_well(() => {
     during_apply(1 + operation % max_operations, process => process.signal(:kill))
     if has_pictures_set_aside() {
-      expect run_command("list w")
+      expect run_unchanging("list w")
         == refusal("a correction was interrupted: run `refile recover` first")
     }
 
@@ -391,13 +456,13 @@ test "after any series of corrections, the well is as a simple model says" (
       (upper, lower) = if round.swaps_layers { ("L1", "L0") } else { ("L0", "L1") }
       write_file("layers", "layer,top\n{upper},0\n{lower},{round.boundary + 1}e-3")
       write_file("pairs", "old,new\n" + round.pairs.map(((a, b)) => "{a}e-3,{b}e-3").join("\n"))
-      before = files()
+      before = disk_state()
       outcome = run_command(apply)
 
       depths = measurements.map(measured => model_depth(round.pairs, measured))
       reverses = round.pairs.any(a => round.pairs.any(b => a.0 <= b.0 and a.1 > b.1))
       if reverses or depths.any(depth => depth < 0) {
-        expect outcome.exit_code == 1 and files() == before
+        expect outcome.exit_code == 1 and disk_state() == before
         continue
       }
 
