@@ -31,6 +31,8 @@
 - A layer gets a folder when it has a picture. An empty folder that isn't a listed layer is removed.
 - Hidden files and lost+found are passed over in silence.
 - A picture that's saved again under its current name keeps its recorded measurement.
+- A picture that was moved by hand counts as missing if another of its name has moved too, or has a
+  different measurement. Two pictures of one name that trade places aren't noticed.
 - `add` is refused while a picture is missing, since the new one may be that one under another name.
 - A correction is refused before anything moves if a new name is too long or held by something that
   isn't a picture, or if a folder that it changes is read-only or on another disk.

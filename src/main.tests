@@ -232,6 +232,62 @@ test "a picture that was dragged to another folder keeps its measurement" with s
   })
 }
 
+test "a picture that's saved again under its current name keeps its measurement" with scenarios {
+  with_well(() => {
+    expect run_command(apply).exit_code == 0
+    remove_file("w/Chalk/0011.000m.jpg")
+    write_file("w/Chalk/0011.000m.jpg", "retouched")
+    expect run_command("add w").stderr == "refile: recorded the measured depth of 0 pictures\n"
+    write_file("pairs", "old,new\n10,10\n11,12\n")
+    expect run_command(apply).exit_code == 0
+    expect files() == ["Chalk/0010.000m.jpg retouched"] + as_corrected[1..]
+  })
+}
+
+// "ten" has been corrected to this name in Chalk, and "late" was measured under it in Shale.
+const shared_name = "0011.000m.jpg"
+
+fn with_namesakes(scene: fn()) {
+  with_well(() => {
+    expect run_command(apply).exit_code == 0
+    write_file("w/Shale/{shared_name}", "late")
+    expect run_command("add w").exit_code == 0
+    scene()
+    expect run_command(apply).exit_code == 0
+    expect files() == [
+      "Chalk/0011.000m.jpg ten",
+      "Shale/0012.000m~1.jpg eleven",
+      "Shale/0012.000m~2.jpg late",
+      "Shale/0013.000m.jpg twelve",
+    ]
+  })
+}
+
+test "two pictures of one name that were both moved by hand aren't guessed at" with scenarios {
+  with_namesakes(() => {
+    // If "ten" takes the other's place in Shale, it looks as if it alone had moved, to Clay.
+    folder = each("Sand", "Shale")
+    move_by_hand("Shale/{shared_name}", "Clay/{shared_name}")
+    move_by_hand("Chalk/{shared_name}", "{folder}/{shared_name}")
+    outcome = run_unchanging(each(apply, "add w"))
+    expect outcome.exit_code == 1 and outcome.stderr.contains("missing: Chalk/{shared_name}")
+
+    move_by_hand("{folder}/{shared_name}", "Chalk/{shared_name}")
+    move_by_hand("Clay/{shared_name}", "Shale/{shared_name}")
+  })
+}
+
+test "one of two pictures with the same name and measurement can be moved by hand" with scenarios {
+  with_well(() => {
+    write_file("w/Marl/0010.000m.jpg", "twin")
+    expect run_command("add w").exit_code == 0
+    move_by_hand("Marl/0010.000m.jpg", "Sand/0010.000m.jpg")
+    expect run_command(apply).exit_code == 0
+    expect files()
+      == ["Chalk/0011.000m~1.jpg ten", "Chalk/0011.000m~2.jpg twin"] + as_corrected[1..]
+  })
+}
+
 test "a new name that something else holds is refused before anything moves" with scenarios {
   with_well(() => {
     (file, obstacle) = each(("Shale", "Shale"), ("Shale/0013.000m.jpg/x", "Shale/0013.000m.jpg"))

@@ -33,8 +33,18 @@ fn has_distinct_places(pictures: [Picture]) -> Bool {
   Set.of(pictures.map(picture => picture.place)).size == pictures.size
 }
 
+pub spec fn has_place(pictures: [Picture], place: Place) -> Bool {
+  any picture in pictures { picture.place == place }
+}
+
 // Returns those of `pictures` whose places none of `others` has.
 pub fn absent_from(others: [Picture], pictures: [Picture]) -> List<Picture> {
+  claim every picture in result {
+    pictures.has(picture) and not has_place(others, picture.place)
+  }
+
+  claim every picture in pictures { result.has(picture) or has_place(others, picture.place) }
+
   places = Set.of(others.map(picture => picture.place))
   pictures.filter(picture => not places.has(picture.place))
 }
@@ -50,23 +60,61 @@ pub fn Register.without(self, removed: [Picture]) -> Register {
 }
 
 // Follows pictures that were dragged to another folder, or whose folder was renamed. A picture is
-// recognized by its name, if just one with that name has gone and just one has appeared.
+// recognized by its name, if just one with that name has gone and just one has appeared. That
+// isn't enough if a namesake has another measurement, since it may be the one that has appeared,
+// with the picture that has gone in its place.
 pub fn Register.following_moves(self, found: [Picture]) -> Register {
   claim result.pictures.map(picture => picture.label) == @pictures.map(picture => picture.label)
+  claim every i, picture in result.pictures {
+    picture == @pictures[i] or @has_moved(@pictures[i], picture, found)
+  }
 
-  gone = absent_from(found, @pictures).group_by(picture => picture.place.name)
-  appeared = absent_from(@pictures, found).group_by(picture => picture.place.name)
+  gone = by_name(absent_from(found, @pictures))
+  appeared = by_name(absent_from(@pictures, found))
+  namesakes = by_name(@pictures.filter(picture => gone.has(picture.place.name)))
   var pictures = copy @pictures
-  for edit picture in pictures {
-    if gone.get(picture.place.name) is some([lost])
+  for at, picture in @pictures {
+    invariant pictures.size == @pictures.size
+    invariant every i in at..pictures.size { pictures[i] == @pictures[i] }
+    invariant every i, now in pictures { now.label == @pictures[i].label }
+    invariant every i, now in pictures {
+      now == @pictures[i] or @has_moved(@pictures[i], now, found)
+    }
+
+    name = picture.place.name
+    if gone.get(name) is some([lost])
         and lost.place == picture.place
-        and appeared.get(picture.place.name) is some([moved]) {
-      picture.place = moved.place
-      picture.reported_layer = moved.place.layer
+        and appeared.get(name) is some([moved])
+        and namesakes[name].all(other => other.label.measured == picture.label.measured) {
+      pictures[at] = Picture { ..picture, place: moved.place, reported_layer: moved.place.layer }
+      prove @has_moved(picture, pictures[at], found)
     }
   }
 
   Register { pictures }
+}
+
+// Whichever recorded picture has turned up in the new place, it has this one's measurement.
+spec fn Register.has_moved(self, was: Picture, now: Picture, found: [Picture]) -> Bool {
+  not has_place(found, was.place)
+    and has_place(found, now.place)
+    and now.place.name == was.place.name
+    and now.reported_layer == now.place.layer
+    and every other in @pictures {
+      if other.place.name == now.place.name { other.label.measured == now.label.measured }
+    }
+}
+
+fn by_name(pictures: [Picture]) -> Map<Text, List<Picture>> {
+  claim every name, group in result {
+    every picture in group { picture.place.name == name and pictures.has(picture) }
+  }
+
+  claim every picture in pictures {
+    result.get(picture.place.name) is some(group) and group.has(picture)
+  }
+
+  pictures.group_by(picture => picture.place.name)
 }
 
 pub fn Register.changed_layers(self) -> List<Picture> {
