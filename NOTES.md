@@ -25,7 +25,7 @@
   with two new ones. A pair that's simply repeated is fine, and one pair alone shifts the whole well.
 - A correction is refused if it would put a picture above the surface or above the first layer.
 - A layer's name may appear at several tops. Two layers at one top are refused, as are names that
-  differ only in case, begin with a dot, or contain a slash or a control character.
+  differ only in case, begin with a dot, contain a slash or a control character, or are lost+found.
 - Depths in names are padded to four digits before the point, or more if the deepest needs them.
 - Pictures of one sample whose names would clash, even by case alone, get different `~` marks.
 - A layer gets a folder when it has a picture. An empty folder that isn't a listed layer is removed.

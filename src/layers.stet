@@ -1,6 +1,7 @@
 // A well's rock layers. Each reaches from its top down to the next one's, and the last has no base.
 import unicode
 import ./depth { Depth, meters }
+import ./names { is_passed_over }
 
 // A layer's name is also its folder's.
 pub type LayerName = Text where is_layer_name(it)
@@ -11,12 +12,14 @@ pub type Layers { pub readonly all: List<Layer> }
   claim every j in 0..@all.size {
     every i in 0..j { @all[i].top < @all[j].top }
   }
+  claim every layer in @all { not is_passed_over(layer.name) }
 
-pub type BadLayers = empty | same_top(Layer, Layer) | two_spellings(Text, Text)
+pub type BadLayers = empty | reserved(Text) | same_top(Layer, Layer) | two_spellings(Text, Text)
 
 pub fn BadLayers.message(self) -> Text {
   match self {
     :empty => "there are no layers"
+    :reserved(name) => "{name} can't be a layer, since no pictures are looked for there"
     :same_top(a, b) => "{a.name} and {b.name} both begin at {meters(a.top)} m"
     :two_spellings(a, b) => "{a} and {b} would be one folder on some disks"
   }
@@ -26,11 +29,30 @@ fn is_layer_name(name: Str) -> Bool {
   not (name.is_empty() or name.starts_with(".") or name.has('/') or name.bytes.any(b => b < ' '))
 }
 
+spec fn has_one_spelling_each(layers: [Layer]) -> Bool {
+  every a in layers {
+    every b in layers {
+      if unicode.name_key(a.name) == unicode.name_key(b.name) { a.name == b.name }
+    }
+  }
+}
+
 // The layers may come in any order. A name may repeat, as it does where a fault repeats the rock.
 pub fn Layers.new(layers: [Layer]) -> Layers {
+  claim succeeds
+    == (layers.size > 0
+      and layers.all_distinct(layer => layer.top)
+      and has_one_spelling_each(layers)
+      and every layer in layers { layer.name != "lost+found" })
   claim if succeeds { is_permutation(result.all, layers) }
 
   if layers.is_empty() { fail BadLayers.empty }
+
+  // LayerName can't rule this out, since an older register may have it and still has to be read.
+  if layers.first_where(layer => is_passed_over(layer.name)) is some(layer) {
+    fail BadLayers.reserved(layer.name)
+  }
+
   check_spellings(layers)
   all = layers.sorted_by(layer => layer.top)
   for at in 1..all.size {
@@ -41,8 +63,15 @@ pub fn Layers.new(layers: [Layer]) -> Layers {
 }
 
 fn check_spellings(layers: [Layer]) {
+  claim succeeds == has_one_spelling_each(layers)
+
   var spellings = Map<Text, Text>()
-  for layer in layers {
+  for at, layer in layers {
+    invariant every seen in layers[..at] { spellings.get(unicode.name_key(seen.name)) == seen.name }
+    invariant every key, name in spellings {
+      any seen in layers { seen.name == name and unicode.name_key(seen.name) == key }
+    }
+
     first = spellings.get_or_insert(unicode.name_key(layer.name), layer.name)
     if first != layer.name { fail BadLayers.two_spellings(first, layer.name) }
   }

@@ -244,6 +244,15 @@ test "a picture that's saved again under its current name keeps its measurement"
   })
 }
 
+test "pictures that an older version filed in lost+found are found once it's renamed"
+    with scenarios {
+  with_well(() => {
+    saved = read_file("w/refile-register.json") else panic("the well has a register")
+    write_file("w/refile-register.json", saved.replace("Marl", "lost+found"))
+    expect run_command(apply).stdout == changes and files() == as_corrected
+  })
+}
+
 // "ten" has been corrected to this name in Chalk, and "late" was measured under it in Shale.
 const shared_name = "0011.000m.jpg"
 
@@ -354,6 +363,7 @@ test "a refusal or a preview doesn't record a move by hand, or remove an empty f
       ("pairs", "old,new\n11,0\n", 1, "outside the well"),
       ("layers", "layer,top\nShale,12\n", 1, "above the first layer"),
       ("layers", "layer,top\nShale,0\nshale,12\n", 1, "would be one folder"),
+      ("layers", "layer,top\nShale,0\nlost+found,12\n", 1, "lost+found can't be a layer"),
       ("layers", "layer,top\nShale,0\nrefile-register.json,12\n", 1, "is in the way"),
       ("layers", "layer,top\nShale,0\n{"x".repeat(256)},12\n", 3, "is invalid"),
       ("w/refile-register.json", "oops", 1, "is damaged"),

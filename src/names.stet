@@ -4,6 +4,10 @@ import ./depth { Depth, meters, parse_meters }
 // A name taken apart at its depth: "A7_", 1_234_500 and "_x40.jpg".
 pub data Label { prefix: Text, measured: Depth, suffix: Text }
 
+// Whether a file or folder of this name goes unseen when the well is looked at. A well at the top
+// of a disk has a lost+found, which only root can read.
+pub fn is_passed_over(name: Str) -> Bool { name.starts_with(".") or name == "lost+found" }
+
 const number_bytes = ascii_set("0123456789.")
 
 // Returns none unless the name has exactly one depth. Only an underscore or a space may come before

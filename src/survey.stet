@@ -37,7 +37,6 @@ fn Survey.add_layer(edit self, well: io.Folder, layer: LayerName) {
   }
 }
 
-// A well at the top of a disk has a lost+found, which only root can read.
 pub fn visible_entries(well: io.Folder, folder: Str) -> List<io.Entry> {
-  well.list(folder).filter(entry => not entry.name.starts_with(".") and entry.name != "lost+found")
+  well.list(folder).filter(entry => not names.is_passed_over(entry.name))
 }
