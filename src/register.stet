@@ -1,7 +1,7 @@
 // The register of a well's pictures: each one's original measurement, and where it's filed now.
 import json { Json }
 import unicode
-import ./correction { Correction }
+import ./correction { Correction, samples_keep_their_order }
 import ./depth { Depth, meters }
 import ./layers { LayerName, Layers }
 import ./names { Label }
@@ -139,10 +139,15 @@ pub fn Unfileable.message(self) -> Text {
 
 // Works out where every picture belongs. Each keeps its position in the list.
 pub fn Register.refiled(self, correction: Correction, layers: Layers) -> Register {
+  claim succeeds == every picture in @pictures { lands_in_a_layer(picture, correction, layers) }
   claim if succeeds {
     result.pictures.size == @pictures.size and every i, picture in result.pictures {
       picture.label == @pictures[i].label and is_filed_by(picture, correction, layers)
     }
+  }
+
+  claim if succeeds { keeps_order(result.pictures) } by {
+    filing_keeps_order(result.pictures, correction, layers)
   }
 
   var pictures = @pictures.map(picture => picture.corrected(correction, layers))
@@ -150,12 +155,39 @@ pub fn Register.refiled(self, correction: Correction, layers: Layers) -> Registe
   Register { pictures }
 }
 
+spec fn lands_in_a_layer(picture: Picture, correction: Correction, layers: Layers) -> Bool {
+  correction.correct(picture.label.measured) is some(depth)
+    and any layer in layers.all { layer.top <= depth }
+}
+
 spec fn is_filed_by(picture: Picture, correction: Correction, layers: Layers) -> Bool {
   correction.correct(picture.label.measured) == picture.depth
     and layers.is_in(picture.place.layer, picture.depth)
 }
 
+spec fn keeps_order(pictures: [Picture]) -> Bool {
+  every upper in pictures {
+    every lower in pictures {
+      if upper.label.measured <= lower.label.measured { upper.depth <= lower.depth }
+    }
+  }
+}
+
+proof fn filing_keeps_order(pictures: [Picture], correction: Correction, layers: Layers) {
+  require every picture in pictures { is_filed_by(picture, correction, layers) }
+  claim keeps_order(pictures)
+
+  prove every upper in pictures {
+    every lower in pictures {
+      if upper.label.measured <= lower.label.measured { upper.depth <= lower.depth }
+    }
+  } by {
+    samples_keep_their_order(correction, upper.label.measured, lower.label.measured)
+  }
+}
+
 fn Picture.corrected(self, correction: Correction, layers: Layers) -> Picture {
+  claim succeeds == lands_in_a_layer(self, correction, layers)
   claim if succeeds {
     result.label == @label and is_filed_by(result, correction, layers)
   }
