@@ -7,7 +7,7 @@
 // and by the new one it finishes it.
 import io
 import ./layers { Layers }
-import ./register { Place, Register }
+import ./register { Place, Register, have_same_labels }
 import ./survey { visible_entries }
 import ./well { Refusal, Well }
 
@@ -16,9 +16,24 @@ const holding_folder = ".refile-holding"
 pub data Move { position: Int, from: Place, to: Place }
 
 pub type Plan { before: Register, pub readonly after: Register, pub readonly moves: List<Move> }
+  claim have_same_labels(@before, @after)
+  // The moves are just the pictures whose place changes, each of them once.
+  claim every move in @moves {
+    0 <= move.position < @before.pictures.size
+      and move.from == @before.pictures[move.position].place
+      and move.to == @after.pictures[move.position].place
+      and move.from != move.to
+  }
+  claim every position, picture in @before.pictures {
+    picture.place == @after.pictures[position].place
+      or any move in @moves { move.position == position }
+  }
+  claim @moves.all_distinct(move => move.position)
 
 pub fn Plan.new(take before: Register, take after: Register) -> Plan {
   require before.pictures.size == after.pictures.size
+  proved require have_same_labels(before, after)
+  claim result.before == before and result.after == after
 
   var moves = List<Move>()
   for position, picture in before.pictures {

@@ -33,6 +33,12 @@ fn has_distinct_places(pictures: [Picture]) -> Bool {
   Set.of(pictures.map(picture => picture.place)).size == pictures.size
 }
 
+// Whether the two have the same pictures, with the same measurements, at the same positions.
+pub spec fn have_same_labels(a: Register, b: Register) -> Bool {
+  a.pictures.size == b.pictures.size
+    and every i, picture in a.pictures { picture.label == b.pictures[i].label }
+}
+
 pub spec fn has_place(pictures: [Picture], place: Place) -> Bool {
   any picture in pictures { picture.place == place }
 }
@@ -56,6 +62,8 @@ pub fn Register.with_added(self, added: [Picture]) -> Register {
 }
 
 pub fn Register.without(self, removed: [Picture]) -> Register {
+  claim result.pictures == @pictures.filter(picture => not has_place(removed, picture.place))
+
   Register { pictures: absent_from(removed, @pictures) }
 }
 
@@ -122,6 +130,13 @@ pub fn Register.changed_layers(self) -> List<Picture> {
 }
 
 pub fn Register.as_reported(self) -> Register {
+  claim result.pictures.size == @pictures.size and every i, picture in result.pictures {
+    picture.label == @pictures[i].label
+      and picture.depth == @pictures[i].depth
+      and picture.place == @pictures[i].place
+      and picture.reported_layer == picture.place.layer
+  }
+
   Register {
     pictures: @pictures.map(picture => Picture { ..picture, reported_layer: picture.place.layer }),
   }
