@@ -125,8 +125,46 @@ fn by_name(pictures: [Picture]) -> Map<Text, List<Picture>> {
   pictures.group_by(picture => picture.place.name)
 }
 
-pub fn Register.changed_layers(self) -> List<Picture> {
-  @pictures.filter(picture => picture.reported_layer != picture.place.layer)
+pub data LayerChange { measured: Depth, depth: Depth, from: LayerName, to: LayerName }
+
+// The changes that the user hasn't been told of, from the top, each with its number of pictures.
+pub fn Register.layer_changes(self) -> Map<LayerChange, Int> {
+  claim every change: LayerChange {
+    result.has(change) == any picture in @pictures { picture.underwent(change) }
+  }
+
+  claim every change, count in result {
+    count == @pictures.count(picture => picture.underwent(change))
+  }
+
+  var counts = Map<LayerChange, Int>()
+  for at, picture in @pictures {
+    invariant every change: LayerChange {
+      (counts.get(change) else 0) == @pictures[..at].count(seen => seen.underwent(change))
+    }
+
+    invariant every _, count in counts { count > 0 }
+
+    (from, to) = (picture.reported_layer, picture.place.layer)
+    if from != to {
+      counts.increment(LayerChange {
+        measured: picture.label.measured,
+        depth: picture.depth,
+        from,
+        to,
+      })
+    }
+  }
+
+  counts
+}
+
+spec fn Picture.underwent(self, change: LayerChange) -> Bool {
+  change.from != change.to
+    and change.measured == @label.measured
+    and change.depth == @depth
+    and change.from == @reported_layer
+    and change.to == @place.layer
 }
 
 pub fn Register.as_reported(self) -> Register {
@@ -157,7 +195,9 @@ pub fn Register.refiled(self, correction: Correction, layers: Layers) -> Registe
   claim succeeds == every picture in @pictures { lands_in_a_layer(picture, correction, layers) }
   claim if succeeds {
     result.pictures.size == @pictures.size and every i, picture in result.pictures {
-      picture.label == @pictures[i].label and is_filed_by(picture, correction, layers)
+      picture.label == @pictures[i].label
+        and picture.reported_layer == @pictures[i].reported_layer
+        and is_filed_by(picture, correction, layers)
     }
   }
 
@@ -204,7 +244,9 @@ proof fn filing_keeps_order(pictures: [Picture], correction: Correction, layers:
 fn Picture.corrected(self, correction: Correction, layers: Layers) -> Picture {
   claim succeeds == lands_in_a_layer(self, correction, layers)
   claim if succeeds {
-    result.label == @label and is_filed_by(result, correction, layers)
+    result.label == @label
+      and result.reported_layer == @reported_layer
+      and is_filed_by(result, correction, layers)
   }
 
   depth = correction.correct(@label.measured) else fail Unfileable.out_of_range(@place)
@@ -257,5 +299,24 @@ pub proof fn corrections_never_pile_up(
         is some(twice)
       and (register.refiled(latest, layers) catch _ { none }) is some(once) {
     every i, picture in once.pictures { twice.pictures[i].depth == picture.depth }
+  }
+}
+
+// Once one list has been printed, the next has just the pictures that the correction takes to
+// another folder.
+pub proof fn just_the_changed_layers_are_listed(
+  register: Register,
+  correction: Correction,
+  layers: Layers,
+  change: LayerChange,
+) {
+  claim if register.as_reported().refiled(correction, layers) returns after {
+    after.layer_changes().has(change) == any i, was in register.pictures {
+      was.place.layer != after.pictures[i].place.layer
+        and change.measured == was.label.measured
+        and change.depth == after.pictures[i].depth
+        and change.from == was.place.layer
+        and change.to == after.pictures[i].place.layer
+    }
   }
 }

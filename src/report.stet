@@ -18,18 +18,17 @@ pub fn pictures(register: Register) -> Text {
 
 // A sample has one row, unless its pictures come from several folders.
 pub fn layer_changes(register: Register) -> Text {
-  var counts = Map<List<Text>, Int>()
-  for picture in register.changed_layers() {
-    counts.increment([
-      meters(picture.label.measured),
-      meters(picture.depth),
-      picture.reported_layer,
-      picture.place.layer,
+  var table = new_table(["measured", "depth", "old layer", "new layer", "pictures"])
+  for change, count in register.layer_changes() {
+    table.write_row([
+      meters(change.measured),
+      meters(change.depth),
+      change.from,
+      change.to,
+      "{count}",
     ])
   }
 
-  var table = new_table(["measured", "depth", "old layer", "new layer", "pictures"])
-  for change, count in counts { table.write_row(change + ["{count}"]) }
   table.take_text()
 }
 
