@@ -6,7 +6,7 @@ import ./depth { meters }
 import ./layers { Layers }
 import ./moves { Plan }
 import ./obstacles
-import ./register { Picture, Register, absent_from }
+import ./register { Picture, Register, absent_from, is_filed_by }
 import ./report
 import ./survey { Survey }
 import ./tables { BadTable }
@@ -47,10 +47,24 @@ pub fn Revision.read(pairs: Path, layers: Path) -> Revision {
 }
 
 pub fn apply(path: Path, revision: Revision) {
+  // Recovery aside, nothing changes until the plan has passed every check.
+  claim never uses files except [files.read, open_and_recover, refile]
+  claim before refile(_, plan, _) {
+    last make_plan returned checked and plan.after == checked.after
+  }
+
   well = open_and_recover(path)
-  plan = make_plan(well, revision)
+  refile(well, make_plan(well, revision), revision.layers)
+}
+
+fn refile(well: Well, plan: Plan, layers: Layers) {
+  // The list is printed after the pictures have moved, and only then counts as reported.
+  claim before io.write_stdout(_) { moves.carry_out returned _ }
+  claim before Register.as_reported(_) { io.write_stdout returned _ }
+  claim if succeeds { io.write_stdout returned _ }
+
   uninterrupted(well, () => moves.carry_out(well, plan))
-  moves.remove_retired_folders(well, revision.layers)
+  moves.remove_retired_folders(well, layers)
   io.write_stdout(report.layer_changes(plan.after))
   well.save(plan.after.as_reported())
   report.remark("renamed {plan.summary()}")
@@ -70,6 +84,12 @@ pub fn preview(path: Path, revision: Revision, lists_renames: Bool) {
 pub fn recover(path: Path) { _well = open_and_recover(path) }
 
 fn make_plan(well: Well, revision: Revision) -> Plan {
+  claim if succeeds {
+    every picture in result.after.pictures {
+      is_filed_by(picture, revision.correction, revision.layers)
+    }
+  }
+
   survey = look_at(well)
   before = well.load().following_moves(survey.pictures)
   refuse_missing(before, survey)

@@ -4,8 +4,10 @@ import cli
 import io
 import ./commands { Revision }
 import ./moves
+import ./register { has_place, have_same_labels }
 import ./report
-import ./well { Refusal, register_file }
+import ./survey { Survey }
+import ./well { Refusal, Well, register_file }
 
 // No picture is written to or replaced: these are the only ways in which the program changes files.
 claim never uses files except [
@@ -21,6 +23,16 @@ claim never uses files except [
 ]
 
 claim before io.Folder.save(_, path, _, _, _) { path == register_file }
+claim never uses io.Folder.save except [Well.save]
+
+// A command either keeps every measurement, or leaves the record of each picture that it found.
+claim before Well.save(_, now) {
+  last Well.load returned was
+    and (have_same_labels(was, now)
+      or last Survey.of returned survey and every picture in was.pictures {
+        if has_place(survey.pictures, picture.place) { now.pictures.has(picture) }
+      })
+}
 
 // Renames and regroups a well's slide pictures when its depths are corrected.
 type Command =

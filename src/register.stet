@@ -215,7 +215,7 @@ spec fn lands_in_a_layer(picture: Picture, correction: Correction, layers: Layer
     and any layer in layers.all { layer.top <= depth }
 }
 
-spec fn is_filed_by(picture: Picture, correction: Correction, layers: Layers) -> Bool {
+pub spec fn is_filed_by(picture: Picture, correction: Correction, layers: Layers) -> Bool {
   correction.correct(picture.label.measured) == picture.depth
     and layers.is_in(picture.place.layer, picture.depth)
 }
