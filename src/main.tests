@@ -104,6 +104,29 @@ test "a damaged register isn't replaced" with scenarios {
   })
 }
 
+test "a register whose labels would hide a picture, or make two names clash, counts as damaged"
+    with scenarios {
+  with_well(() => {
+    (good, bad) = each(
+      (`"prefix": ""`, `"prefix": "._"`),
+      (`"prefix": ""`, `"prefix": "1"`),
+      (`"prefix": ""`, `"prefix": "0011.000m_"`),
+      (`"suffix": ".jpg"`, `"suffix": "jpg"`),
+      (`"suffix": ".jpg"`, `"suffix": "/a.jpg"`),
+      (`"suffix": ".jpg"`, `"suffix": "_0013.000m.jpg"`),
+    )
+    edit_register(good, bad)
+    outcome = run_unchanging(apply)
+    expect outcome.exit_code == 1 and outcome.stderr.contains("is damaged")
+  })
+}
+
+fn edit_register(from: Str, to: Str) {
+  saved = read_file("w/refile-register.json") else panic("the well has a register")
+  expect saved.contains(from)
+  write_file("w/refile-register.json", saved.replace(from, to))
+}
+
 test "each kind of failure has its exit code" with scenarios {
   with_new_well(() => {
     write_file("empty/notes.txt", "")
@@ -258,8 +281,7 @@ test "a picture that's saved again under its current name keeps its measurement"
 test "pictures that an older version filed in lost+found are found once it's renamed"
     with scenarios {
   with_well(() => {
-    saved = read_file("w/refile-register.json") else panic("the well has a register")
-    write_file("w/refile-register.json", saved.replace("Marl", "lost+found"))
+    edit_register("Marl", "lost+found")
     expect run_command(apply).stdout == changes and files() == as_corrected
   })
 }

@@ -1,8 +1,44 @@
 // The depth in a picture's file name, such as the 1234.5 meters of "A7_1234.5m_x40.jpg".
+part proofs/names
+
+import json { Json }
 import ./depth { Depth, meters, parse_meters }
 
 // A name taken apart at its depth: "A7_", 1_234_500 and "_x40.jpg".
-pub data Label { prefix: Text, measured: Depth, suffix: Text }
+pub type Label {
+  pub readonly prefix: Text,
+  pub readonly measured: Depth,
+  pub readonly suffix: Text,
+}
+  claim can_precede_a_depth(@prefix)
+  claim can_follow_a_depth(@suffix)
+
+pub Label is Json
+
+spec fn can_precede_a_depth(prefix: [u8]) -> Bool {
+  has_no_depth(prefix)
+    and not prefix.has('/')
+    and (prefix.size == 0 or (prefix[0] != '.' and prefix[prefix.size - 1] is '_' | ' '))
+}
+
+spec fn can_follow_a_depth(suffix: [u8]) -> Bool {
+  has_no_depth(suffix) and not suffix.has('/') and word_ends_at(suffix, 0)
+}
+
+spec fn has_no_depth(text: [u8]) -> Bool {
+  every start in 0..text.size { not has_depth_at(text, start) }
+}
+
+spec fn has_depth_at(name: [u8], start: Int) -> Bool {
+  if not (0 <= start < name.size and name[start].is_digit()) { return false }
+  if start > 0 and name[start - 1] is not '_' | ' ' { return false }
+  end = name.skip(start, number_bytes)
+  end < name.size and name[end] == 'm' and word_ends_at(name, end + 1)
+}
+
+spec fn word_ends_at(name: [u8], at: Int) -> Bool {
+  not (0 <= at < name.size and (name[at].is_letter() or name[at].is_digit()))
+}
 
 // Whether a file or folder of this name goes unseen when the well is looked at. A well at the top
 // of a disk has a lost+found, which only root can read.
@@ -13,20 +49,42 @@ const number_bytes = ascii_set("0123456789.")
 // Returns none unless the name has exactly one depth. Only an underscore or a space may come before
 // it, so that "1230-1240m" and "1234,5m" aren't mistaken for 1240 and 5 meters.
 pub fn parse(name: Str) -> Label? {
-  var numbers = List<(Int, Int)>()
-  for start, byte in name.bytes {
-    if byte.is_digit() and (start == 0 or name[start - 1] is '_' | ' ') {
-      end = name.skip(start, number_bytes)
-      if starts_with_unit(name.bytes[end..]) { numbers.push((start, end)) }
-    }
-  }
-
-  [(start, end)] = numbers else return none
+  if name.starts_with(".") or name.has('/') { return none }
+  start = try find_only_depth(name)
+  end = name.skip(start, number_bytes)
+  proof the_rest_has_no_depth(name, start, end)
   Label {
     prefix: name[..start],
     measured: try parse_meters(name[start..end]),
     suffix: name[end + 1..],
   }
+}
+
+fn find_only_depth(name: [u8]) -> Int? {
+  claim if result is some(start) { has_only_depth_at(name, start) }
+  claim every start in 0..name.size {
+    if has_only_depth_at(name, start) { result == start }
+  }
+
+  var found: Int? = none
+  for start, byte in name {
+    invariant if found is some(first) { 0 <= first < start and has_depth_at(name, first) }
+    invariant every i in 0..start { has_depth_at(name, i) == (found == i) }
+
+    if byte.is_digit()
+        and (start == 0 or name[start - 1] is '_' | ' ')
+        and starts_with_unit(name[name.skip(start, number_bytes)..]) {
+      prove has_depth_at(name, start)
+      if found is not none { return none }
+      found = start
+    }
+  }
+
+  found
+}
+
+spec fn has_only_depth_at(name: [u8], start: Int) -> Bool {
+  has_depth_at(name, start) and every i in 0..name.size { i == start or not has_depth_at(name, i) }
 }
 
 // An "m" that begins a longer word, such as "mm" or "mesh", doesn't count.
