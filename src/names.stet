@@ -2,7 +2,7 @@
 part proofs/names
 
 import json { Json }
-import ./depth { Depth, meters, parse_meters }
+import ./depth { Depth, a_number_spells_one_depth, padded_meters, parse_padded_meters, spells }
 
 // A name taken apart at its depth: "A7_", 1_234_500 and "_x40.jpg".
 pub type Label {
@@ -55,7 +55,7 @@ pub fn parse(name: Str) -> Label? {
   proof the_rest_has_no_depth(name, start, end)
   Label {
     prefix: name[..start],
-    measured: try parse_meters(name[start..end]),
+    measured: try parse_padded_meters(name[start..end]),
     suffix: name[end + 1..],
   }
 }
@@ -95,5 +95,49 @@ fn starts_with_unit(rest: [u8]) -> Bool {
 
 // The name at another depth, whose number is padded with zeros to `width` and followed by `mark`.
 pub fn Label.name_at(self, depth: Depth, width: Size, mark: Str) -> Text {
-  "{@prefix}{meters(depth).pad_start(width, '0')}m{mark}{@suffix}"
+  claim if is_mark(mark) {
+    consists_of(result, @prefix, depth, mark.bytes + @suffix.bytes)
+  }
+
+  number = padded_meters(depth, width)
+  prove if is_mark(mark) {
+    consists_of(
+      @prefix.bytes + number.bytes + ['m'] + (mark.bytes + @suffix.bytes),
+      @prefix,
+      depth,
+      mark.bytes + @suffix.bytes,
+    )
+  } by {
+    a_mark_adds_no_depth(mark, @suffix)
+    parts_make_a_name(@prefix, number, depth, mark.bytes + @suffix.bytes)
+  }
+
+  "{@prefix}{number}m{mark}{@suffix}"
+}
+
+pub spec fn is_mark(mark: [u8]) -> Bool {
+  every at, byte in mark {
+    if at == 0 { byte == '~' } else { byte.is_digit() }
+  }
+}
+
+// Whether this is the name of a visible file, with one depth between `prefix` and `suffix`.
+pub spec fn consists_of(name: [u8], prefix: [u8], depth: Int, suffix: [u8]) -> Bool {
+  opaque
+  if not has_only_depth_at(name, prefix.size) { return false }
+  end = name.skip(prefix.size, number_bytes)
+  name[0] != '.'
+    and not name.has('/')
+    and name[..prefix.size] == prefix
+    and spells(name[prefix.size..end], depth)
+    and name[end + 1..] == suffix
+}
+
+pub proof fn a_new_name_reads_back(name: Str, prefix: [u8], depth: Depth, suffix: [u8]) {
+  require consists_of(name, prefix, depth, suffix)
+  claim not is_passed_over(name)
+  claim parse(name) is some(label)
+    and label.prefix.bytes == prefix
+    and label.measured == depth
+    and label.suffix.bytes == suffix
 }
