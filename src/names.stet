@@ -49,6 +49,8 @@ const number_bytes = ascii_set("0123456789.")
 // Returns none unless the name has exactly one depth. Only an underscore or a space may come before
 // it, so that "1230-1240m" and "1234,5m" aren't mistaken for 1240 and 5 meters.
 pub fn parse(name: Str) -> Label? {
+  claim never panics
+
   if name.starts_with(".") or name.has('/') { return none }
   start = try find_only_depth(name)
   end = name.skip(start, number_bytes)
@@ -133,9 +135,14 @@ pub spec fn consists_of(name: [u8], prefix: [u8], depth: Int, suffix: [u8]) -> B
     and name[end + 1..] == suffix
 }
 
+// Whether a file of this name is seen in a layer's folder, and taken for a picture at `depth`.
+pub spec fn reads_as(name: Str, depth: Int) -> Bool {
+  not is_passed_over(name) and parse(name) is some(label) and label.measured == depth
+}
+
 pub proof fn a_new_name_reads_back(name: Str, prefix: [u8], depth: Depth, suffix: [u8]) {
   require consists_of(name, prefix, depth, suffix)
-  claim not is_passed_over(name)
+  claim reads_as(name, depth)
   claim parse(name) is some(label)
     and label.prefix.bytes == prefix
     and label.measured == depth

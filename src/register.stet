@@ -1,10 +1,15 @@
 // The register of a well's pictures: each one's original measurement, and where it's filed now.
+part proofs/register
+
 import json { Json }
 import unicode
 import ./correction { Correction, samples_keep_their_order }
 import ./depth { Depth, meters }
 import ./layers { LayerName, Layers }
-import ./names { Label }
+import ./names {
+  Label, a_name_has_one_reading, a_new_name_reads_back, consists_of, is_mark, is_passed_over,
+  reads_as,
+}
 
 pub data Place { layer: LayerName, name: Text }
 
@@ -205,8 +210,19 @@ pub fn Register.refiled(self, correction: Correction, layers: Layers) -> Registe
     filing_keeps_order(result.pictures, correction, layers)
   }
 
+  // The next run looks in every place that this gives, and takes what's there for a picture.
+  claim if succeeds {
+    every picture in result.pictures {
+      not is_passed_over(picture.place.layer) and reads_as(picture.place.name, picture.depth)
+    }
+  }
+
   var pictures = @pictures.map(picture => picture.corrected(correction, layers))
+  proof filing_keeps_order(pictures, correction, layers)
   for i, name in new_names(pictures) { pictures[i].place.name = name }
+
+  // Register's own test of its places can't fail here.
+  prove pictures.all_distinct(picture => picture.place)
   Register { pictures }
 }
 
@@ -228,19 +244,6 @@ spec fn keeps_order(pictures: [Picture]) -> Bool {
   }
 }
 
-proof fn filing_keeps_order(pictures: [Picture], correction: Correction, layers: Layers) {
-  require every picture in pictures { is_filed_by(picture, correction, layers) }
-  claim keeps_order(pictures)
-
-  prove every upper in pictures {
-    every lower in pictures {
-      if upper.label.measured <= lower.label.measured { upper.depth <= lower.depth }
-    }
-  } by {
-    samples_keep_their_order(correction, upper.label.measured, lower.label.measured)
-  }
-}
-
 fn Picture.corrected(self, correction: Correction, layers: Layers) -> Picture {
   claim succeeds == lands_in_a_layer(self, correction, layers)
   claim if succeeds {
@@ -256,36 +259,111 @@ fn Picture.corrected(self, correction: Correction, layers: Layers) -> Picture {
 
 // All depths are padded to one width, so that sorting by name goes from top to bottom.
 fn new_names(pictures: [Picture]) -> List<Text> {
+  proved require every j in 0..pictures.size {
+    every i in 0..j { pictures[i].depth <= pictures[j].depth }
+  }
+
+  claim are_names_for(result, pictures)
+
   deepest = pictures.last() else return []
   width = max("0000.000".size, meters(deepest.depth).size)
   var names = List<Text>()
-  for at_one_depth in pictures.chunks_by(picture => picture.depth) {
-    for i, mark in tie_marks(at_one_depth) {
-      names.push(at_one_depth[i].label.name_at(at_one_depth[i].depth, width, mark))
+  while names.size < pictures.size {
+    invariant names.size <= pictures.size and are_names_for(names, pictures[..names.size])
+    invariant every i in 0..names.size {
+      every j in names.size..pictures.size { pictures[i].depth < pictures[j].depth }
     }
+
+    rest = pictures[names.size..]
+    tied = rest.find_where(picture => picture.depth != rest[0].depth) else rest.size
+    more = names_at_one_depth(rest[..tied], width)
+    proof names_of_other_depths_differ(names, pictures[..names.size], more, rest[..tied])
+    prove pictures[..names.size] + rest[..tied] == pictures[..names.size + tied]
+    names.append(more)
   }
 
   names
 }
 
-// Marks the samples that land on one depth "~1", "~2" and so on, from the top. A sample's pictures
-// share its mark, unless their names would then be the same, even on a disk that ignores case.
-fn tie_marks(at_one_depth: [Picture]) -> List<Text> {
-  var numbers = List<Int>(), highest = 0
-  for sample in at_one_depth.chunks_by(picture => picture.label.measured) {
-    used_above = highest
-    var latest = Map<Text, Int>()
-    for picture in sample {
-      key = unicode.name_key("{picture.label.prefix}/{picture.label.suffix}")
-      edit number = latest.get_or_insert(key, used_above)
-      number += 1
-      numbers.push(number)
-      highest = max(highest, number)
+// Whether each picture has a name of its own, which the next run reads as its depth.
+spec fn are_names_for(names: [Text], pictures: [Picture]) -> Bool {
+  names.size == pictures.size
+    and names.all_distinct(name => name)
+    and every i, name in names { reads_as(name, pictures[i].depth) }
+}
+
+fn names_at_one_depth(pictures: [Picture], width: Size) -> List<Text> {
+  claim are_names_for(result, pictures)
+
+  marks = tie_marks(pictures)
+  var names = List<Text>()
+  for at, picture in pictures {
+    invariant names.size == at
+    invariant every i, name in names {
+      consists_of(
+        name,
+        pictures[i].label.prefix,
+        pictures[i].depth,
+        marks[i].bytes + pictures[i].label.suffix.bytes,
+      )
     }
+
+    names.push(picture.label.name_at(picture.depth, width, marks[at]))
   }
 
-  numbers.map(number => if highest == 1 { "" } else { "~{number.zero_pad("{highest}".size)}" })
+  proof marked_names_differ(names, marks, pictures)
+  names
 }
+
+// Marks the samples that land on one depth "~1", "~2" and so on, from the top.
+fn tie_marks(at_one_depth: [Picture]) -> List<Text> {
+  claim are_marks_for(result, at_one_depth)
+
+  numbers = tie_numbers(at_one_depth)
+  highest = numbers.max() else return []
+  marks = numbers.map(number => tie_mark(number, highest))
+  proof numbers_make_marks(numbers, highest, marks, at_one_depth)
+  marks
+}
+
+fn tie_mark(number: Int, highest: Int) -> Text {
+  claim result == written_mark(number, highest)
+
+  if highest == 1 { "" } else { "~{number.zero_pad("{highest}".size)}" }
+}
+
+// A sample's pictures share its number, unless their names would then be the same, even on a disk
+// that ignores case.
+fn tie_numbers(at_one_depth: [Picture]) -> List<Int> {
+  claim are_numbers_for(result, at_one_depth)
+
+  var numbers = List<Int>(), highest = 0, used_above = 0, latest = Map<Text, Int>()
+  for at, picture in at_one_depth {
+    invariant are_numbers_for(numbers, at_one_depth[..at])
+    invariant 0 <= used_above <= highest and every _, number in latest { number >= used_above }
+    invariant every i, number in numbers {
+      number <= highest
+        and number
+          <= (latest.get(clash_key(at_one_depth[i].label.prefix, at_one_depth[i].label.suffix))
+            else used_above)
+    }
+
+    if at > 0 and picture.label.measured != at_one_depth[at - 1].label.measured {
+      used_above = highest
+      latest = Map()
+    }
+
+    key = clash_key(picture.label.prefix, picture.label.suffix)
+    number = (latest.get(key) else used_above) + 1
+    latest[key] = number
+    numbers.push(number)
+    highest = max(highest, number)
+  }
+
+  numbers
+}
+
+fn clash_key(prefix: Str, suffix: Str) -> Text { unicode.name_key("{prefix}/{suffix}") }
 
 // After any earlier correction, a picture gets the depth that it would have got without it.
 pub proof fn corrections_never_pile_up(
