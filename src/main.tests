@@ -521,7 +521,36 @@ test "a picture that vanishes meanwhile doesn't leave the others set aside" with
 // The model works in a well a few millimeters deep, so that ties and boundaries are common.
 type Shallow = Int where 0 <= it <= 20
 
+table Prefix | text: Str {
+  bare       | ""
+  upper      | "A_"
+  lower      | "a_"
+  number     | "7 "
+}
+
+table Suffix  | text: Str {
+  lower       | ".jpg"
+  upper       | ".JPG"
+  marked      | "~1.jpg"
+  second_mark | "~2.jpg"
+  zoomed      | "_x40.jpg"
+}
+
+// A picture as it comes from the microscope. A padded name looks like one that's been corrected.
+data Shot { prefix: Prefix, measured: Shallow, is_padded: Bool, suffix: Suffix }
+
+fn Shot.name(self, meters: Str, depth: Int, mark: Str) -> Text {
+  "{@prefix.text}{meters}.{depth.zero_pad(3)}m{mark}{@suffix.text}"
+}
+
+fn Shot.clashes_with(self, other: Shot) -> Bool {
+  @name("0", @measured, "").equals_no_case_ascii(other.name("0", other.measured, ""))
+}
+
 data Round {
+  deleted: u8?,
+  added: Shot?,
+  dragged: u8?,
   pairs: List<(Shallow, Shallow)>,
   boundary: Shallow,
   swaps_layers: Bool,  // whether the two layers trade names
@@ -543,48 +572,147 @@ fn model_depth(pairs: [(Shallow, Shallow)], measured: Int) -> Int {
   measured - from + to
 }
 
-test "after any series of corrections, the well is as a simple model says" (
-  measurements: [Shallow; 6],
-  rounds: [Round; 4],
-) with scenarios {
+// The model keeps its pictures in the order in which they were recorded. Each file holds its id.
+data Filed { id: Int, shot: Shot, depth: Int, layer: Text, name: Text }
+
+fn Filed.path(self) -> Text { "{@layer}/{@name}" }
+
+fn is_taken(model: [Filed], path: Str) -> Bool {
+  model.any(picture => picture.path().equals_no_case_ascii(path))
+}
+
+// A picture's number comes after those of the samples above it at its depth, and of its namesakes.
+fn model_number(model: [Filed], picture: Filed) -> Int {
+  earlier = model.filter(
+    other => other.depth == picture.depth
+      and (other.shot.measured < picture.shot.measured
+        or (other.id < picture.id and other.shot.clashes_with(picture.shot)))
+  )
+  1 + (earlier.map(other => model_number(model, other)).max() else 0)
+}
+
+fn model_name(model: [Filed], picture: Filed) -> Text {
+  numbers =
+    model.filter(other => other.depth == picture.depth).map(other => model_number(model, other))
+  digits = if numbers.has(10) { 2 } else { 1 }
+  mark = if numbers.has(2) { "~{model_number(model, picture).zero_pad(digits)}" } else { "" }
+  picture.shot.name("0000", picture.depth, mark)
+}
+
+fn in_meters(depth: Int) -> Text { "0.{depth.zero_pad(3)}" }
+
+fn shoot(edit model: List<Filed>, id: Int, shot: Shot, layer: Str) {
+  name = shot.name(if shot.is_padded { "0000" } else { "0" }, shot.measured, "")
+  if is_taken(model, "{layer}/{name}") { return }
+  write_file("w/{layer}/{name}", "{id}")
+  model.push(Filed { id, shot, depth: shot.measured, layer, name })
+}
+
+fn drag(edit model: List<Filed>, at: Int, layer: Str) {
+  picture = model[at]
+  to = "{layer}/{picture.name}"
+  if is_taken(model, to) { return }
+  move_by_hand(picture.path(), to)
+  if model.any(
+    other => other.name == picture.name and other.shot.measured != picture.shot.measured
+  ) {
+    expect run_unchanging("add w").exit_code == 1
+    move_by_hand(to, picture.path())
+  } else {
+    model[at].layer = layer
+  }
+}
+
+fn correct(edit model: List<Filed>, round: Round) {
+  (upper, lower) = if round.swaps_layers { ("L1", "L0") } else { ("L0", "L1") }
+  write_file("layers", "layer,top\n{upper},0\n{lower},{round.boundary + 1}e-3")
+  write_file("pairs", "old,new\n" + round.pairs.map(((a, b)) => "{a}e-3,{b}e-3").join("\n"))
+  reverses = round.pairs.any(a => round.pairs.any(b => a.0 <= b.0 and a.1 > b.1))
+  if reverses or model.any(picture => model_depth(round.pairs, picture.shot.measured) < 0) {
+    expect run_unchanging(apply).exit_code == 1
+    return
+  }
+
+  var rows = Map<Text, Int>()
+  for at in List.filled_by(model.size, i => i).sorted_by(i => model[i].shot.measured) {
+    edit picture = model[at]
+    picture.depth = model_depth(round.pairs, picture.shot.measured)
+    layer = if picture.depth <= round.boundary { upper } else { lower }
+    if layer != picture.layer {
+      rows.increment(
+        "{in_meters(picture.shot.measured)},{in_meters(picture.depth)},{picture.layer},{layer}"
+      )
+    }
+
+    picture.layer = layer
+  }
+
+  model = model.map(picture => Filed { ..picture, name: model_name(model, picture) })
+  listed = no_changes + rows.map((row, count) => "{row},{count}\n").join("")
+  expect run_unchanging("preview w pairs layers").stdout == listed
+  outcome = run_command(apply)
+  expect outcome.exit_code == 0 and outcome.stdout == listed
+
+  // The next run finds every picture, and has nothing left to do.
+  expect run_unchanging("preview w pairs layers --renames").stdout == "from,to\n"
+}
+
+fn compare_with_model(shots: [Shot], rounds: [Round], ignores_case: Bool) {
   scenarios.run(main, autostart: false, () => {
-    for id, measured in measurements { write_file("w/L{id}/0.{measured.zero_pad(3)}m.jpg", "{id}") }
+    main_host().edit_disk((edit disk) => { disk.ignores_case = ignores_case })
+    var model = List<Filed>()
+    for id, shot in shots { shoot(edit model, id, shot, "L{id}") }
     expect run_command("add w").exit_code == 0
-    var layers = List.filled_by(6, id => "L{id}")
-    for round in rounds {
-      (upper, lower) = if round.swaps_layers { ("L1", "L0") } else { ("L0", "L1") }
-      write_file("layers", "layer,top\n{upper},0\n{lower},{round.boundary + 1}e-3")
-      write_file("pairs", "old,new\n" + round.pairs.map(((a, b)) => "{a}e-3,{b}e-3").join("\n"))
-      before = disk_state()
-      outcome = run_command(apply)
-
-      depths = measurements.map(measured => model_depth(round.pairs, measured))
-      reverses = round.pairs.any(a => round.pairs.any(b => a.0 <= b.0 and a.1 > b.1))
-      if reverses or depths.any(depth => depth < 0) {
-        expect outcome.exit_code == 1 and disk_state() == before
-        continue
+    for number, round in rounds {
+      if round.deleted is some(choice) {
+        remove_file("w/{model.remove(choice % model.size).path()}")
+        expect run_command("forget w").exit_code == 0
       }
 
-      var expected = List<Text>(), rows = Map<Text, Int>(), ties = Map<Int, Int>()
-      for id in List.filled_by(6, i => i).sorted_by(i => measurements[i]) {
-        depth = depths[id]
-        layer = if depth <= round.boundary { upper } else { lower }
-        ties.increment(depth)
-        mark = if depths.count(other => other == depth) > 1 { "~{ties[depth]}" } else { "" }
-        expected.push("{layer}/0000.{depth.zero_pad(3)}m{mark}.jpg {id}")
-        if layer != layers[id] {
-          rows.increment(
-            "0.{measurements[id].zero_pad(3)},0.{depth.zero_pad(3)},{layers[id]},{layer}"
-          )
-        }
-
-        layers[id] = layer
+      if round.added is some(shot) {
+        shoot(edit model, shots.size + number, shot, "L0")
+        expect run_command("add w").exit_code == 0
       }
 
-      expect outcome.exit_code == 0 and files() == expected.sorted()
-      expect outcome.stdout == no_changes + rows.map((row, count) => "{row},{count}\n").join("")
+      if round.dragged is some(choice) { drag(edit model, choice % model.size, "L1") }
+      correct(edit model, round)
+      expect files() == model.map(picture => "{picture.path()} {picture.id}").sorted()
+
+      // A refused correction hasn't recorded where the picture was dragged.
+      if round.dragged is not none { expect run_command("add w").exit_code == 0 }
+      expect run_unchanging("list w").stdout
+        == "measured,depth,picture\n"
+          + model
+            .sorted_by(picture => picture.shot.measured)
+            .map(
+              picture => "{in_meters(picture.shot.measured)},{in_meters(picture.depth)},{picture.path()}\n"
+            )
+            .join("")
     }
   })
+}
+
+test "after any series of corrections, the well is as a simple model says" (
+  shots: [Shot; 6],
+  rounds: [Round; 4],
+  ignores_case: Bool,
+) with scenarios {
+  compare_with_model(shots, rounds, ignores_case)
+}
+
+test "names of every shape survive on one depth, and come apart again" (shots: [Shot; 10])
+    with scenarios {
+  flat = Round {
+    deleted: none,
+    added: none,
+    dragged: none,
+    pairs: [(0, 5), (20, 5)],
+    boundary: 9,
+    swaps_layers: false,
+  }
+
+  crowded = shots.map(shot => Shot { ..shot, measured: shot.measured % 3 })
+  compare_with_model(crowded, [flat, Round { ..flat, pairs: [(0, 0)] }], true)
 }
 
 test "on a disk that ignores case, a name can be taken over in another spelling" with scenarios {

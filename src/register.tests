@@ -36,6 +36,18 @@ test "pictures of one sample whose names would clash all survive" {
     == ["A/0005.000m~1.jpg", "A/0005.000m~2.jpg", "A/0005.000m~3.JPG"]
 }
 
+test "a mark that a name already had isn't confused with a new one" {
+  expect register_of(["2m.jpg", "2m~1.jpg"]).by("2,5").paths()
+    == ["A/0005.000m.jpg", "A/0005.000m~1.jpg"]
+  expect register_of(["2m.jpg", "2m~1.jpg", "2.0m.jpg"]).by("2,5").paths()
+    == ["A/0005.000m~1.jpg", "A/0005.000m~1~1.jpg", "A/0005.000m~2.jpg"]
+}
+
+test "prefixes clash whatever their case, and however an accent is encoded" {
+  expect register_of(["Å_2m", "å_2m", "A\u{30a}_2m", "A_2m"]).by("2,5").paths()
+    == ["A/Å_0005.000m~1", "A/å_0005.000m~2", "A/A\u{30a}_0005.000m~3", "A/A_0005.000m~1"]
+}
+
 test "a picture that would have no layer stops the correction" {
   expect register_of(["2m.jpg"]).by("2,0.999") fails Unfileable.above_layers(_, 999)
   expect register_of(["2m.jpg"]).by("10,1") fails Unfileable.out_of_range(_)
