@@ -1,6 +1,8 @@
 // These tests run the real main on a simulated machine.
 import file_details
+import io
 import sim
+import unix { SignalKind }
 import server/scenarios {
   CommandResult, HostProcess, check_concurrent, main_host, power_loss, read_file, remove_file,
   run_command, start_command, write_file,
@@ -52,6 +54,8 @@ fn run_unchanging(command: Str) -> CommandResult {
 fn disk_state() -> (Map<Text, List<u8>>, Map<Text, Bool>, Int) {
   main_host().edit_disk((edit disk) => (disk.files, disk.folders, disk.changes_tried))
 }
+
+fn is_folder(path: Str) -> Bool { main_host().edit_disk((edit disk) => disk.is_folder(path)) }
 
 fn make_folder(path: Str) {
   main_host().edit_disk((edit disk) => { disk.folders[path] = true })
@@ -387,7 +391,7 @@ test "a refusal or a preview doesn't record a move by hand, or remove an empty f
     with scenarios {
   with_well(() => {
     move_by_hand("Marl/0012.000m.jpg", "Chalk/0012.000m.jpg")
-    expect disk_state().1.has("w/Marl")
+    expect is_folder("w/Marl")
     expect run_unchanging("preview w pairs layers").exit_code == 0
 
     (file, text, exit_code, reason) = each(
@@ -413,7 +417,7 @@ test "a layer that's no longer listed loses its folder, unless something is left
     has_notes = each(false, true)
     if has_notes { write_file("w/Marl/notes.txt", "") }
     expect run_command(apply).exit_code == 0
-    expect main_host().edit_disk((edit disk) => disk.is_folder("w/Marl")) == has_notes
+    expect is_folder("w/Marl") == has_notes
   })
 }
 
@@ -474,9 +478,72 @@ test "a kill and then a power cut during recovery lose nothing" (operation: u16,
   })
 }
 
-test "Ctrl-C never leaves pictures set aside" with scenarios {
+// Kills `apply` at each point at which it has set aside "ten", the first picture.
+fn with_ten_set_aside(scene: fn()) {
   with_well(() => {
-    during_apply(each(1..=max_operations), process => process.signal(:int))
+    during_apply(each(1..=max_operations), process => process.signal(:kill))
+    if files().has(".refile-holding/0 ten") { scene() }
+    expect run_command("recover w") == CommandResult {}
+    expect files() == as_measured or files() == as_corrected
+  })
+}
+
+test "a picture that's saved again while it's set aside survives in both versions" with scenarios {
+  with_ten_set_aside(() => {
+    is_committed = read_file("w/refile-register.json") is some(saved) and saved.contains("Shale")
+    place = if is_committed { "Chalk/0011.000m.jpg" } else { "Chalk/0010.000m.jpg" }
+    write_file("w/{place}", "TEN")
+    outcome = run_command("recover w")
+    expect outcome.exit_code == 1 and outcome.stderr.contains("w/{place} is in the way")
+    expect files().has(".refile-holding/0 ten") and files().has("{place} TEN")
+    remove_file("w/{place}")
+  })
+}
+
+test "recovery stops at a stranger in the holding folder, and leaves it there" with scenarios {
+  with_ten_set_aside(() => {
+    write_file("w/.refile-holding/3", "other")
+    outcome = run_command("recover w")
+    expect outcome.exit_code == 1 and outcome.stderr.contains("3 isn't in the register")
+    expect files().has(".refile-holding/3 other")
+    remove_file("w/.refile-holding/3")
+  })
+}
+
+test "recovery brings back emptied folders that were tidied away" with scenarios {
+  with_ten_set_aside(
+    () => for layer in ["Chalk", "Marl", "Shale"] {
+      _ = main_host().run_function(() => io.remove_folder_if_empty("w/{layer}"))
+    }
+  )
+}
+
+test "undoing a correction doesn't undo a move by hand" with scenarios {
+  with_well(() => {
+    move_by_hand("Chalk/0010.000m.jpg", "Marl/0010.000m.jpg")
+    as_dragged = files()
+    during_apply(each(1..=max_operations), process => process.signal(:kill))
+    expect run_command("recover w") == CommandResult {}
+    expect files() == as_dragged or files() == as_corrected
+  })
+}
+
+test "a file that takes a new folder's name meanwhile doesn't leave pictures set aside"
+    with scenarios {
+  with_well(() => {
+    during_apply(each(1..=max_operations), _ => if not is_folder("w/Shale") {
+      write_file("w/Shale", "other")
+    })
+
+    expect files()
+      == if is_folder("w/Shale") { as_corrected } else { as_measured + ["Shale other"] }
+  })
+}
+
+test "Ctrl-C, a shutdown or a closed terminal never leaves pictures set aside" with scenarios {
+  with_well(() => {
+    signal = each(SignalKind.int, :term, :hup)
+    during_apply(each(1..=max_operations), process => process.signal(signal))
     expect files() == as_measured or files() == as_corrected
   })
 }

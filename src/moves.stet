@@ -67,6 +67,12 @@ pub fn carry_out(well: Well, plan: Plan) {
 }
 
 pub fn recover(well: Well) {
+  claim before put_in_place(_, register) {
+    (any io.Folder.sync(_, synced) returned _ { synced == "" })
+      and last Well.load returned saved
+      and register == saved
+  }
+
   if not is_unfinished(well) { return }
 
   // The run that saved the register may have stopped before it was safely on the disk.
