@@ -354,6 +354,21 @@ test "a name that would grow too long is refused" with scenarios {
   })
 }
 
+test "a new name may have 255 bytes, and no more" with scenarios {
+  with_well(() => {
+    size = each(255, 256)
+    suffix = "_ø{"x".repeat(size - "0006.000m_ø".size)}"
+    write_file("w/Marl/5m{suffix}", "long")
+    expect run_command("add w").exit_code == 0
+    if size == 255 {
+      expect run_command(apply).exit_code == 0
+      expect files() == ["Chalk/0006.000m{suffix} long"] + as_corrected
+    } else {
+      expect run_unchanging(apply) == refusal("the new name of Marl/5m{suffix} would be too long")
+    }
+  })
+}
+
 test "a layer's folder on another disk is refused" with scenarios {
   with_well(() => {
     write_file("w/Shale/.keep", "")
@@ -418,6 +433,14 @@ test "a layer that's no longer listed loses its folder, unless something is left
     if has_notes { write_file("w/Marl/notes.txt", "") }
     expect run_command(apply).exit_code == 0
     expect is_folder("w/Marl") == has_notes
+  })
+}
+
+test "a listed layer keeps its folder, even when its last picture leaves" with scenarios {
+  with_well(() => {
+    write_file("layers", "layer,top\nChalk,0\nShale,12\nMarl,20\nClay,30\n")
+    expect run_command(apply).exit_code == 0 and files() == as_corrected
+    expect is_folder("w/Marl") and not is_folder("w/Clay")
   })
 }
 
