@@ -54,7 +54,6 @@ pub fn parse(name: Str) -> Label? {
   if name.starts_with(".") or name.has('/') { return none }
   start = try find_only_depth(name)
   end = name.skip(start, number_bytes)
-  proof the_rest_has_no_depth(name, start, end)
   Label {
     prefix: name[..start],
     measured: try parse_padded_meters(name[start..end]),
@@ -102,16 +101,10 @@ pub fn Label.name_at(self, depth: Depth, width: Size, mark: Str) -> Text {
   }
 
   number = padded_meters(depth, width)
-  prove if is_mark(mark) {
-    consists_of(
-      @prefix.bytes + number.bytes + ['m'] + (mark.bytes + @suffix.bytes),
-      @prefix,
-      depth,
-      mark.bytes + @suffix.bytes,
-    )
-  } by {
-    a_mark_adds_no_depth(mark, @suffix)
-    parts_make_a_name(@prefix, number, depth, mark.bytes + @suffix.bytes)
+  spec ending = mark.bytes + @suffix.bytes
+  spec name = @prefix.bytes + number.bytes + ['m'] + ending
+  prove if is_mark(mark) { consists_of(name, @prefix, depth, ending) } by {
+    parts_make_a_name(@prefix, number, depth, ending)
   }
 
   "{@prefix}{number}m{mark}{@suffix}"

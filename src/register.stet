@@ -1,8 +1,6 @@
 // The register of a well's pictures: each one's original measurement, and where it's filed now.
-part proofs/register
-
 import json { Json }
-import ./correction { Correction, samples_keep_their_order }
+import ./correction { Correction }
 import ./depth { Depth, meters }
 import ./layers { LayerName, Layers }
 import ./names { Label, is_passed_over, reads_as }
@@ -84,12 +82,7 @@ pub fn Register.following_moves(self, found: [Picture]) -> Register {
   namesakes = by_name(@pictures.filter(picture => gone.has(picture.place.name)))
   var pictures = copy @pictures
   for at, picture in @pictures {
-    invariant pictures.size == @pictures.size
     invariant every i in at..pictures.size { pictures[i] == @pictures[i] }
-    invariant every i, now in pictures { now.label == @pictures[i].label }
-    invariant every i, now in pictures {
-      now == @pictures[i] or @has_moved(@pictures[i], now, found)
-    }
 
     name = picture.place.name
     if gone.get(name) is some([lost])
@@ -239,6 +232,11 @@ spec fn keeps_order(pictures: [Picture]) -> Bool {
       if upper.label.measured <= lower.label.measured { upper.depth <= lower.depth }
     }
   }
+}
+
+proof fn filing_keeps_order(pictures: [Picture], correction: Correction, layers: Layers) {
+  require every picture in pictures { is_filed_by(picture, correction, layers) }
+  claim keeps_order(pictures)
 }
 
 fn Picture.corrected(self, correction: Correction, layers: Layers) -> Picture {

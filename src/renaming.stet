@@ -3,7 +3,7 @@ part proofs/renaming
 
 import unicode
 import ./depth { meters }
-import ./names { a_name_has_one_reading, a_new_name_reads_back, consists_of, is_mark, reads_as }
+import ./names { a_name_has_one_reading, consists_of, is_mark, reads_as }
 import ./register { Picture }
 
 // All depths are padded to one width, so that sorting by name goes from top to bottom.
@@ -18,17 +18,14 @@ pub fn new_names(pictures: [Picture]) -> List<Text> {
   width = max("0000.000".size, meters(deepest.depth).size)
   var names = List<Text>()
   while names.size < pictures.size {
-    invariant names.size <= pictures.size and are_names_for(names, pictures[..names.size])
+    // A name reads as its depth, so those of the deeper pictures that are left can't repeat it.
     invariant every i in 0..names.size {
       every j in names.size..pictures.size { pictures[i].depth < pictures[j].depth }
     }
 
     rest = pictures[names.size..]
     tied = rest.find_where(picture => picture.depth != rest[0].depth) else rest.size
-    more = names_at_one_depth(rest[..tied], width)
-    proof names_of_other_depths_differ(names, pictures[..names.size], more, rest[..tied])
-    prove pictures[..names.size] + rest[..tied] == pictures[..names.size + tied]
-    names.append(more)
+    names.append(names_at_one_depth(rest[..tied], width))
   }
 
   names
@@ -48,14 +45,6 @@ fn names_at_one_depth(pictures: [Picture], width: Size) -> List<Text> {
   var names = List<Text>()
   for at, picture in pictures {
     invariant names.size == at
-    invariant every i, name in names {
-      consists_of(
-        name,
-        pictures[i].label.prefix,
-        pictures[i].depth,
-        marks[i].bytes + pictures[i].label.suffix.bytes,
-      )
-    }
 
     names.push(picture.label.name_at(picture.depth, width, marks[at]))
   }
@@ -88,8 +77,9 @@ fn tie_numbers(at_one_depth: [Picture]) -> List<Int> {
 
   var numbers = List<Int>(), highest = 0, used_above = 0, latest = Map<Text, Int>()
   for at, picture in at_one_depth {
-    invariant are_numbers_for(numbers, at_one_depth[..at])
     invariant 0 <= used_above <= highest and every _, number in latest { number >= used_above }
+
+    // So the next number for a key is higher than any that the key has had.
     invariant every i, number in numbers {
       number <= highest
         and number

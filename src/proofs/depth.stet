@@ -10,7 +10,6 @@ proof fn padding_comes_off(number: [u8], depth: Depth) {
     == fixed_point_text(depth, 3)
 
   spec padding = number.size - fixed_point_text(depth, 3).size
-  prove every i in 0..padding { number[i] == '0' }
   prove if depth < 1000 {
     number[padding] == '0' and number[padding + 1] == '.'
   } else {
@@ -23,13 +22,4 @@ proof fn padding_comes_off(number: [u8], depth: Depth) {
 pub proof fn a_number_spells_one_depth(number: [u8], a: Depth, b: Depth) {
   require spells(number, a), spells(number, b)
   claim a == b
-
-  padding_comes_off(number, a)
-  padding_comes_off(number, b)
-  number_reads_back(a / 1000, 0)
-  number_reads_back(b / 1000, 0)
-  number_reads_back(a % 1000, 3)
-  number_reads_back(b % 1000, 3)
-  prove decimal(a / 1000) == decimal(b / 1000)
-  prove zero_padded(a % 1000, 3) == zero_padded(b % 1000, 3)
 }

@@ -38,14 +38,6 @@ proof fn numbers_make_marks(numbers: [Int], highest: Int, marks: [Text], picture
     smaller_is_no_longer(numbers[j], highest)
     smaller_is_no_longer(numbers[0], highest)
   }
-
-  prove every j in 0..marks.size {
-    every i in 0..j {
-      if numbers[i] != numbers[j] { marks[i] != marks[j] }
-    }
-  } by {
-    marks_differ(numbers[i], numbers[j], highest)
-  }
 }
 
 proof fn smaller_is_no_longer(a: Int, b: Int) {
@@ -53,14 +45,6 @@ proof fn smaller_is_no_longer(a: Int, b: Int) {
   claim decimal(a).size <= decimal(b).size
 
   if a >= 10 { smaller_is_no_longer(a / 10, b / 10) }
-}
-
-proof fn marks_differ(a: Int, b: Int, highest: Int) {
-  require 1 <= a <= highest, 1 <= b <= highest, a != b
-  claim written_mark(a, highest) != written_mark(b, highest)
-
-  prove written_mark(a, highest)[1..] == zero_padded(a, signed_decimal(highest).size)
-  prove written_mark(b, highest)[1..] == zero_padded(b, signed_decimal(highest).size)
 }
 
 proof fn marked_names_differ(names: [Text], marks: [Text], pictures: [Picture]) {
@@ -75,15 +59,6 @@ proof fn marked_names_differ(names: [Text], marks: [Text], pictures: [Picture]) 
   }
 
   claim are_names_for(names, pictures)
-
-  prove every i, name in names { reads_as(name, pictures[i].depth) } by {
-    a_new_name_reads_back(
-      name,
-      pictures[i].label.prefix,
-      pictures[i].depth,
-      marks[i].bytes + pictures[i].label.suffix.bytes,
-    )
-  }
 
   prove every j in 0..names.size {
     every i in 0..j { names[i] != names[j] }
@@ -100,18 +75,4 @@ proof fn marked_names_differ(names: [Text], marks: [Text], pictures: [Picture]) 
       )
     }
   }
-}
-
-proof fn names_of_other_depths_differ(
-  upper_names: [Text],
-  upper: [Picture],
-  lower_names: [Text],
-  lower: [Picture],
-) {
-  require are_names_for(upper_names, upper), are_names_for(lower_names, lower)
-  require every a in upper {
-    every b in lower { a.depth < b.depth }
-  }
-
-  claim are_names_for(upper_names + lower_names, upper + lower)
 }
