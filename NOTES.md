@@ -7,6 +7,8 @@
   so a sample there is shifted by as much as the nearest pair is.
 - **Which scale is a picture on that's added after a correction?** Its name can't say, so it's
   refused until `refile add` confirms that the name holds the original measurement.
+- **May a late picture have the very name of a corrected one in another folder?** We allow it. But a
+  picture is known by its place alone, so if the two trade places by hand, they trade measurements.
 
 ## Rules that must always hold
 1. No picture is ever lost or overwritten: not when its new name is still held by another, not when
@@ -32,9 +34,10 @@
 - Hidden files and lost+found are passed over in silence.
 - A picture that's saved again under its current name keeps its recorded measurement.
 - A picture that was moved by hand counts as missing if another of its name has moved too, or has a
-  different measurement. Two pictures of one name that trade places aren't noticed.
+  different measurement.
 - `add` is refused while a picture is missing, since the new one may be that one under another name.
 - A correction is refused before anything moves if a new name is too long or held by something that
   isn't a picture, or if a folder that it changes is read-only or on another disk.
+- A correction that fails halfway and is undone may leave the empty folders of its new layers.
 - If the list of changed layers couldn't be printed, the next `apply` prints it.
 - A second run on the same well waits for the first.

@@ -55,20 +55,42 @@ written.
 
 ## What's proved, and what isn't
 
-Proved, for every input:
-- A list of pairs is accepted just when it isn't empty and keeps the order.
-- A deeper measurement never gets a shallower corrected depth.
-- Each pair is met exactly, a depth between two is the nearest millimeter on their line, and a depth
-  beyond them shifts with the nearest.
-- The plan for a correction keeps every picture and its measurement, and gives it its corrected depth
-  and the layer at that depth. Earlier corrections make no difference to that depth.
-- The only file that's written is the register, and every rename of a picture is of the kind that
-  refuses to replace. A file's name is only removed after a check that its place holds the same
-  file, though that check is only tested. `preview` only locks and reads.
+Proved, for every input. The proofs begin once the tables and the register have been read, and say
+nothing about a run that panics or runs out of memory.
+- **Pairs.** A list of pairs is accepted just when it isn't empty and keeps the order. Each pair is
+  met exactly, a depth between two is the nearest millimeter on their line, and a depth beyond them
+  shifts with the nearest.
+- **Layers.** A list of layers is accepted just when it isn't empty, its tops differ, no name has two
+  spellings, and none is lost+found. The other rules for a layer's name are only tested.
+- **New places** are worked out whenever every picture's corrected depth is in a layer. Each picture
+  keeps its measurement, and gets its corrected depth and the layer at that depth. Earlier
+  corrections make no difference to that depth, and a deeper measurement never gets a shallower one.
+  The refusals that depend on the disk, such as for a missing picture, are only tested.
+- **Names.** No two pictures get the same place. No new name or layer is one that the next run passes
+  over, and each name reads back as a picture at its corrected depth. That names differ by more than
+  case, that they sort from the top, and that the folders are really searched is only tested.
+- **Moves.** A plan moves just the pictures whose place changes, each once, from its old place to its
+  new one. That the disk ends up as planned, even after a crash, is only tested.
+- **Measurements.** Whenever the register is saved, it either keeps every measurement, or keeps the
+  whole record of each picture that was found in its place. A move by hand is only followed to a file
+  of the same name, and only if all recorded pictures of that name have one measurement. That such a
+  move is followed at all is only tested.
+- **The list** has just the samples whose layer differs from the one last reported, with their
+  numbers of pictures. `apply` prints after the pictures have moved, and only then marks the changes
+  as reported. Writing the list as CSV, and its order, are only tested.
+- **Refusals.** `preview` only locks and reads. Apart from recovering an interrupted run, `apply`
+  changes nothing until its plan has passed its checks. That those find what would stop it halfway
+  is only tested.
+- **Files.** The only file that's written is the register, and every rename of a picture is of the
+  kind that refuses to replace. A file's name is only removed after a check that its place holds the
+  same file, though that check is only tested. Recovery syncs the well's folder before it moves any
+  picture.
 
-Checked on every run: no two pictures are planned for the same place.
+Checked on every run: a register is in order of measurement and has no two pictures in one place,
+and one that's read has only prefixes and suffixes that a picture's name could have.
 
-Only tested: reading the tables and the names, the new names themselves, the list of changed layers,
-that a refusal moves nothing, and that the disk ends up as planned. The tests compare with a simple
-model, and try kills, power cuts, failing disks and other programs at work in the well. A script
-tries 50,000 pictures on a real disk.
+Reading the tables, the original names and the register's JSON is only tested too. The tests compare
+with a simple model, on names of many shapes, with pictures added, deleted and moved between
+corrections. They try kills, power cuts, failing disks and other programs at work in the well.
+Read-only folders, NFS and disks that ignore case are only simulated. A script tries 50,000 pictures
+on a real disk.
