@@ -480,6 +480,17 @@ fn during_apply(operation: Int, interfere: concurrent fn(HostProcess)) {
 
 fn has_pictures_set_aside() -> Bool { files().any(file => file.starts_with(".refile-holding")) }
 
+test "when `recover` finishes a correction, it lists the samples that changed layers, once"
+    with scenarios {
+  with_well(() => {
+    during_apply(each(1..=max_operations), process => process.signal(:kill))
+    if not has_pictures_set_aside() { return }
+    recovered = run_command("recover w")
+    expect recovered == CommandResult { stdout: if files() == as_corrected { changes } else { "" } }
+    expect run_command("recover w") == CommandResult {}
+  })
+}
+
 test "a kill and then a power cut during recovery lose nothing" (operation: u16, changes_made: u8)
     with scenarios {
   with_well(() => {
