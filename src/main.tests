@@ -467,7 +467,10 @@ const max_operations = 150
 
 // Runs `apply`, with `interfere` just before one of its file operations.
 fn during_apply(operation: Int, interfere: concurrent fn(HostProcess)) {
-  process = start_command(apply)
+  during(start_command(apply), operation, interfere)
+}
+
+fn during(process: HostProcess, operation: Int, interfere: concurrent fn(HostProcess)) {
   (_, paused) = sim.pause_at_file_operation(
     operation,
     1m,
@@ -488,6 +491,21 @@ test "when `recover` finishes a correction, it lists the samples that changed la
     recovered = run_command("recover w")
     expect recovered == CommandResult { stdout: if files() == as_corrected { changes } else { "" } }
     expect run_command("recover w") == CommandResult {}
+  })
+}
+
+const reminder = "refile: some samples changed layers: `refile recover` lists them\n"
+
+test "whatever is run after a kill, the user gets the list, or is told how to get it"
+    with scenarios {
+  with_well(() => {
+    killed = start_command(apply)
+    during(killed, each(1..=max_operations), process => process.signal(:kill))
+    next = run_command(each(apply, "add w", "forget w", "recover w"))
+    expect next.exit_code == 0
+    asked_for = if next.stderr.contains(reminder) { run_command("recover w").stdout } else { "" }
+    expect [killed.stdout(), next.stdout, asked_for].has(changes) == (files() == as_corrected)
+    expect not run_command("add w").stderr.contains(reminder)
   })
 }
 
