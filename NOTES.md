@@ -39,5 +39,6 @@
 - A correction is refused before anything moves if a new name is too long or held by something that
   isn't a picture, or if a folder that it changes is read-only or on another disk.
 - A correction that fails halfway and is undone may leave the empty folders of its new layers.
-- If the list of changed layers couldn't be printed, the next `apply` prints it.
+- If the list of changed layers couldn't be printed, the next `apply` or `recover` prints it. Until
+  then, `add` and `forget` say that it's waiting.
 - A second run on the same well waits for the first.

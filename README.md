@@ -34,7 +34,7 @@ The pictures are now Chalk/1202.000m.jpg, Marl/1214.000m.jpg and Marl/1226.500m_
 | `apply WELL PAIRS LAYERS` | Refiles the pictures, and lists the samples that changed layers. |
 | `list WELL` | Lists each recorded picture with its measured and its corrected depth. |
 | `forget WELL` | Drops the records of pictures that you've deleted. |
-| `recover WELL` | Finishes or undoes an interrupted correction, as `add`, `apply` and `forget` do first. |
+| `recover WELL` | Finishes or undoes an interrupted correction, as `add`, `apply` and `forget` do first. Lists any changes of layer that haven't been listed yet. |
 
 The exit code is 1 for a refusal, 2 for a wrong command line, and 3 for a file that can't be read or
 written.
@@ -51,7 +51,8 @@ written.
 - **The measurements** are kept in the well's refile-register.json, so keep that with the pictures.
   You can move a picture to another folder, or rename a folder, but don't rename a picture by hand.
 - **Pictures are renamed, never copied,** by way of the well's .refile-holding folder. Ctrl-C is
-  ignored while they're in there. After a kill or a power cut, run `recover`, or `apply` again.
+  ignored while they're in there. After a kill or a power cut, run `apply` again. `recover` also
+  puts them back in their layers, but on the old scale if the correction hadn't yet taken effect.
 
 ## What's proved, and what isn't
 

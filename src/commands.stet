@@ -20,6 +20,7 @@ pub fn add(path: Path) {
   added = absent_from(register.pictures, survey.pictures)
   well.save(register.with_added(added))
   report.remark("recorded the measured depth of {count(added)}")
+  remind_of_changes(register)
 }
 
 pub fn forget(path: Path) {
@@ -28,8 +29,10 @@ pub fn forget(path: Path) {
   register = well.load().following_moves(survey.pictures)
   missing = absent_from(survey.pictures, register.pictures)
   remark_on_missing(missing)
-  well.save(register.without(missing))
+  kept = register.without(missing)
+  well.save(kept)
   report.remark("forgot {count(missing)}")
+  remind_of_changes(kept)
 }
 
 pub fn list(path: Path) {
@@ -58,16 +61,25 @@ pub fn apply(path: Path, revision: Revision) {
 }
 
 fn refile(well: Well, plan: Plan, layers: Layers) {
-  // The list is printed after the pictures have moved, and only then counts as reported.
+  // The list is printed after the pictures have moved.
   claim before io.write_stdout(_) { moves.carry_out returned _ }
-  claim before Register.as_reported(_) { io.write_stdout returned _ }
   claim if succeeds { io.write_stdout returned _ }
 
   uninterrupted(well, () => moves.carry_out(well, plan))
   moves.remove_retired_folders(well, layers)
-  io.write_stdout(report.layer_changes(plan.after))
-  well.save(plan.after.as_reported())
+  list_changes(well, plan.after)
   report.remark("renamed {plan.summary()}")
+}
+
+fn list_changes(well: Well, register: Register) {
+  io.write_stdout(report.layer_changes(register))
+  well.save(register.as_reported())
+}
+
+fn remind_of_changes(register: Register) {
+  if register.has_unreported_changes() {
+    report.remark("some samples changed layers: `refile recover` lists them")
+  }
 }
 
 pub fn preview(path: Path, revision: Revision, lists_renames: Bool) {
@@ -81,7 +93,11 @@ pub fn preview(path: Path, revision: Revision, lists_renames: Bool) {
   report.remark("would rename {plan.summary()}")
 }
 
-pub fn recover(path: Path) { _well = open_and_recover(path) }
+pub fn recover(path: Path) {
+  well = open_and_recover(path)
+  register = well.load()
+  if register.has_unreported_changes() { list_changes(well, register) }
+}
 
 fn make_plan(well: Well, revision: Revision) -> Plan {
   claim if succeeds {

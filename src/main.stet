@@ -4,7 +4,7 @@ import cli
 import io
 import ./commands { Revision }
 import ./moves
-import ./register { has_place, have_same_labels }
+import ./register { Register, has_place, have_same_labels }
 import ./report
 import ./survey { Survey }
 import ./well { Refusal, Well, register_file }
@@ -34,6 +34,13 @@ claim before Well.save(_, now) {
       })
 }
 
+// Changes only count as reported once their own list has been printed.
+claim before Register.as_reported(register) {
+  last report.layer_changes(listed) returned list
+    and listed == register
+    and io.write_stdout(list) returned _
+}
+
 // Renames and regroups a well's slide pictures when its depths are corrected.
 type Command =
   | add(well: cli.File)  // record the depths in new pictures' names as original measurements
@@ -42,7 +49,8 @@ type Command =
   | preview(well: cli.File, pairs: cli.File, layers: cli.File, Preview)  // show what apply would do
   // refile, and list the samples that changed layers
   | apply(well: cli.File, pairs: cli.File, layers: cli.File)
-  | recover(well: cli.File)  // put the pictures in their places after an interruption
+  // after an interruption, put the pictures in their places and list any that changed layers
+  | recover(well: cli.File)
 
 data Preview {
   renames: Bool,  // list every rename, in place of the samples that would change layers

@@ -444,6 +444,17 @@ test "a listed layer keeps its folder, even when its last picture leaves" with s
   })
 }
 
+// Whether the correction has taken effect, while the register still has "twelve" reported in Marl.
+fn is_list_owed() -> Bool {
+  saved = read_file("w/refile-register.json") else panic("the well has a register")
+  saved.contains("Shale") and saved.contains("Marl")
+}
+
+fn expect_recovery(list: Str) {
+  expected = CommandResult { stdout: if is_list_owed() { list } else { "" } }
+  expect run_command("recover w") == expected
+}
+
 test "whatever fails, a correction happens whole or not at all, and its list isn't lost"
     with scenarios {
   with_well(() => {
@@ -451,14 +462,15 @@ test "whatever fails, a correction happens whole or not at all, and its list isn
     is_nfs = each(false, true)
     main_host().edit_disk((edit disk) => { disk.supports_new_renames = not is_nfs })
     first = simulate(() => run_command(apply))
-    expect run_command("recover w") == CommandResult {}
+    is_listed_by_recovery = is_list_owed()
+    expect_recovery(changes)
     power_loss()
     expect files() == as_corrected or (files() == as_measured and first.exit_code != 0)
 
     second = run_command(apply)
     power_loss()
     expect second.exit_code == 0 and files() == as_corrected
-    expect first.stdout == changes or second.stdout == changes
+    expect first.stdout == changes or is_listed_by_recovery or second.stdout == changes
   })
 }
 
@@ -524,7 +536,7 @@ test "a kill and then a power cut during recovery lose nothing" (operation: u16,
       () => run_command("recover w"),
       _ => power_loss(),
     )
-    expect run_command("recover w") == CommandResult {}
+    expect_recovery(changes)
     expect files() == as_measured or files() == as_corrected
     expect run_command(apply).exit_code == 0 and files() == as_corrected
   })
@@ -535,7 +547,7 @@ fn with_ten_set_aside(scene: fn()) {
   with_well(() => {
     during_apply(each(1..=max_operations), process => process.signal(:kill))
     if files().has(".refile-holding/0 ten") { scene() }
-    expect run_command("recover w") == CommandResult {}
+    expect_recovery(changes)
     expect files() == as_measured or files() == as_corrected
   })
 }
@@ -575,7 +587,7 @@ test "undoing a correction doesn't undo a move by hand" with scenarios {
     move_by_hand("Chalk/0010.000m.jpg", "Marl/0010.000m.jpg")
     as_dragged = files()
     during_apply(each(1..=max_operations), process => process.signal(:kill))
-    expect run_command("recover w") == CommandResult {}
+    expect_recovery(changes.replace(no_changes, "{no_changes}10.000,11.000,Marl,Chalk,1\n"))
     expect files() == as_dragged or files() == as_corrected
   })
 }

@@ -162,6 +162,8 @@ spec fn Picture.underwent(self, change: LayerChange) -> Bool {
     and change.to == @place.layer
 }
 
+pub fn Register.has_unreported_changes(self) -> Bool { not @layer_changes().is_empty() }
+
 pub fn Register.as_reported(self) -> Register {
   claim result.pictures.size == @pictures.size and every i, picture in result.pictures {
     picture.label == @pictures[i].label
