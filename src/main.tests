@@ -592,6 +592,21 @@ test "undoing a correction doesn't undo a move by hand" with scenarios {
   })
 }
 
+test "an empty folder that can't be removed doesn't hold back the list" with scenarios {
+  with_well(() => {
+    // The fake disk can only deny a folder altogether, so that has to wait until it's been read.
+    make_folder("w/Archive")
+    process = start_command(apply)
+    during(process, max_operations / 3, _ => {
+      main_host().edit_disk((edit disk) => { disk.denied = ["w/Archive"] })
+    })
+
+    expect process.stdout() == changes and process.exit_code() == 0
+    expect process.stderr().contains("couldn't remove w/Archive: access is denied")
+    expect files() == as_corrected and not is_folder("w/Marl")
+  })
+}
+
 test "a file that takes a new folder's name meanwhile doesn't leave pictures set aside"
     with scenarios {
   with_well(() => {
