@@ -61,8 +61,9 @@ pub fn apply(path: Path, revision: Revision) {
 }
 
 fn refile(well: Well, plan: Plan, layers: Layers) {
-  // The list is printed after the pictures have moved.
+  // The list is printed after the pictures have moved, and then nothing can come in its way.
   claim before io.write_stdout(_) { moves.carry_out returned _ }
+  claim after moves.carry_out returned _ { io.write_stdout called }
   claim if succeeds { io.write_stdout returned _ }
 
   uninterrupted(well, () => moves.carry_out(well, plan))
