@@ -31,6 +31,7 @@
 - Depths in names are padded to four digits before the point, or more if the deepest needs them.
 - Pictures of one sample whose names would clash, even by case alone, get different `~` marks.
 - A layer gets a folder when it has a picture. An empty folder that isn't a listed layer is removed.
+  If it can't be, `apply` says so, and still succeeds.
 - Hidden files and lost+found are passed over in silence.
 - A picture that's saved again under its current name keeps its recorded measurement.
 - A picture that was moved by hand counts as missing if another of its name has moved too, or has a

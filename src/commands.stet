@@ -5,6 +5,7 @@ import ./correction { Correction }
 import ./depth { meters }
 import ./layers { Layers }
 import ./moves { Plan }
+import ./names { is_passed_over }
 import ./obstacles
 import ./register { Picture, Register, absent_from, is_filed_by }
 import ./report
@@ -67,9 +68,20 @@ fn refile(well: Well, plan: Plan, layers: Layers) {
   claim if succeeds { io.write_stdout returned _ }
 
   uninterrupted(well, () => moves.carry_out(well, plan))
-  moves.remove_retired_folders(well, layers)
   list_changes(well, plan.after)
+  remove_retired_folders(well, layers)
   report.remark("renamed {plan.summary()}")
+}
+
+// Removes the folders of layers that are no longer listed, unless something is left in them.
+fn remove_retired_folders(well: Well, layers: Layers) {
+  listed = Set.of(layers.all.map(layer => layer.name[..]))
+  for name in well.folder.list_names() {
+    if is_passed_over(name) or listed.has(name) { continue }
+    _ = well.folder.remove_folder_if_empty(name) catch e {
+      report.remark("couldn't remove {e.unquoted()}")
+    }
+  }
 }
 
 fn list_changes(well: Well, register: Register) {

@@ -6,9 +6,7 @@
 // where it says. Recovery is that last step alone: by the old register it undoes the correction,
 // and by the new one it finishes it.
 import io
-import ./layers { Layers }
 import ./register { Place, Register, have_same_labels }
-import ./survey { visible_entries }
 import ./well { Refusal, Well }
 
 const holding_folder = ".refile-holding"
@@ -78,16 +76,6 @@ pub fn recover(well: Well) {
   // The run that saved the register may have stopped before it was safely on the disk.
   well.folder.sync()
   put_in_place(well.folder, well.load())
-}
-
-// Removes the folders of layers that are no longer listed, unless something is left in them.
-pub fn remove_retired_folders(well: Well, layers: Layers) {
-  listed = Set.of(layers.all.map(layer => layer.name[..]))
-  for entry in visible_entries(well.folder, "") {
-    if entry.stat.kind is :folder and not listed.has(entry.name) {
-      _ = well.folder.remove_folder_if_empty(entry.name)
-    }
-  }
 }
 
 fn set_aside(folder: io.Folder, moves: [Move]) {

@@ -37,6 +37,6 @@ fn Survey.add_layer(edit self, well: io.Folder, layer: LayerName) {
   }
 }
 
-pub fn visible_entries(well: io.Folder, folder: Str) -> List<io.Entry> {
+fn visible_entries(well: io.Folder, folder: Str) -> List<io.Entry> {
   well.list(folder).filter(entry => not names.is_passed_over(entry.name))
 }
