@@ -506,6 +506,19 @@ test "when `recover` finishes a correction, it lists the samples that changed la
   })
 }
 
+test "a change that was printed just before a kill is listed again when it's taken back"
+    with scenarios {
+  with_well(() => {
+    killed = start_command(apply)
+    during(killed, each(1..=max_operations), process => process.signal(:kill))
+    if killed.stdout() != changes { return }
+    write_file("pairs", "old,new\n0,0\n")
+    write_file("layers", "layer,top\nChalk,0\nMarl,12\n")
+    expect run_command(apply).stdout
+      == "{no_changes}11.000,11.000,Shale,Chalk,1\n12.000,12.000,Shale,Marl,1\n"
+  })
+}
+
 const reminder = "refile: some samples changed layers: `refile recover` lists them\n"
 
 test "whatever is run after a kill, the user gets the list, or is told how to get it"
