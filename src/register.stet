@@ -269,6 +269,28 @@ pub proof fn corrections_never_pile_up(
   }
 }
 
+// Whatever became of the lists before it, a correction lists every picture that it takes to another
+// folder, and every one that was still waiting to be listed.
+pub proof fn no_change_of_layer_goes_unlisted(
+  register: Register,
+  correction: Correction,
+  layers: Layers,
+  at: Size,
+) {
+  require at < register.pictures.size
+  claim if register.refiled(correction, layers) returns after {
+    (was, now) = (register.pictures[at], after.pictures[at])
+    if was.place.layer != now.place.layer or was.reported_layer != was.place.layer {
+      after.layer_changes().has(LayerChange {
+        measured: was.label.measured,
+        depth: now.depth,
+        from: now.reported_layer,
+        to: now.place.layer,
+      })
+    }
+  }
+}
+
 // Once one list has been printed, the next has just the pictures that the correction takes to
 // another folder.
 pub proof fn just_the_changed_layers_are_listed(
