@@ -41,5 +41,6 @@
   isn't a picture, or if a folder that it changes is read-only or on another disk.
 - A correction that fails halfway and is undone may leave the empty folders of its new layers.
 - If the list of changed layers couldn't be printed, the next `apply` or `recover` prints it. Until
-  then, `add` and `forget` say that it's waiting.
+  then, `add` and `forget` say that it's waiting. If another correction comes first, a sample has
+  one row, from the layer last listed. If it goes back to that layer, its way back is listed.
 - A second run on the same well waits for the first.

@@ -193,14 +193,16 @@ test "a list that couldn't be printed comes with the next run" with scenarios {
   })
 }
 
-test "a change that's taken back before it could be printed isn't listed" with scenarios {
+test "changes that couldn't be printed are listed with those of the next correction"
+    with scenarios {
   with_well(() => {
     process = start_command(apply)
     process.close_output()
     expect process.wait_for_exit(1m) == 3
     expect run_command(each("add w", "forget w")).exit_code == 0
     write_file("layers", "layer,top\nChalk,0\nClay,13\n")
-    expect run_command(apply).stdout == "{no_changes}12.000,13.000,Marl,Clay,1\n"
+    expect run_command(apply).stdout
+      == "{no_changes}11.000,12.000,Shale,Chalk,1\n12.000,13.000,Marl,Clay,1\n"
   })
 }
 

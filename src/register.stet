@@ -14,8 +14,8 @@ pub data Picture {
   label: Label,  // from the name that it had when it was first seen
   depth: Depth,
   place: Place,
-  // The layer that the user last knew it in. This lags behind `place` until the change has been
-  // printed, so that an interrupted run can't lose the news.
+  // The layer that it's to be listed as coming from. This lags behind `place` until the change has
+  // been printed, so that an interrupted run can't lose the news.
   reported_layer: LayerName,
 }
 
@@ -193,7 +193,7 @@ pub fn Register.refiled(self, correction: Correction, layers: Layers) -> Registe
   claim if succeeds {
     result.pictures.size == @pictures.size and every i, picture in result.pictures {
       picture.label == @pictures[i].label
-        and picture.reported_layer == @pictures[i].reported_layer
+        and picture.reported_layer == @pictures[i].old_layer(picture.place.layer)
         and is_filed_by(picture, correction, layers)
     }
   }
@@ -245,13 +245,19 @@ fn Picture.corrected(self, correction: Correction, layers: Layers) -> Picture {
   claim succeeds == lands_in_a_layer(self, correction, layers)
   claim if succeeds {
     result.label == @label
-      and result.reported_layer == @reported_layer
+      and result.reported_layer == @old_layer(result.place.layer)
       and is_filed_by(result, correction, layers)
   }
 
   depth = correction.correct(@label.measured) else fail Unfileable.out_of_range(@place)
   layer = layers.name_at(depth) else fail Unfileable.above_layers(@place, depth)
-  Picture { ..self, depth, place: Place { ..@place, layer } }
+  Picture { ..self, depth, place: Place { ..@place, layer }, reported_layer: @old_layer(layer) }
+}
+
+// The layer that a move to `new_layer` is listed as coming from. A run may have printed its list
+// and then stopped, so going back to the layer that was last reported is a change too.
+fn Picture.old_layer(self, new_layer: LayerName) -> LayerName {
+  if new_layer == @reported_layer { @place.layer } else { @reported_layer }
 }
 
 // After any earlier correction, a picture gets the depth that it would have got without it.
