@@ -272,6 +272,21 @@ test "a picture that was dragged to another folder keeps its measurement" with s
   })
 }
 
+fn rename_folder(from: Str, to: Str) {
+  main_host().run_function(() => if io.exists("w/{from}") { io.rename_new("w/{from}", "w/{to}") })
+}
+
+test "a list that couldn't be printed isn't lost when a folder is renamed" with scenarios {
+  with_well(() => {
+    process = start_command(apply)
+    process.close_output()
+    expect process.wait_for_exit(1m) == 3
+    rename_folder("Shale", "Clay")
+    write_file("layers", "layer,top\nChalk,0\nClay,12\n")
+    expect run_command(apply).stdout == changes.replace("Shale", "Clay")
+  })
+}
+
 test "a picture that's saved again under its current name keeps its measurement" with scenarios {
   with_well(() => {
     expect run_command(apply).exit_code == 0
