@@ -551,6 +551,66 @@ test "whatever is run after a kill, the user gets the list, or is told how to ge
   })
 }
 
+type Boundary = Int where 10 <= it <= 13
+type Trouble = nothing | closed_output | kill(u8)
+type Step = correct(Boundary, Trouble) | add | forget | recover | rename_upper | rename_lower
+
+fn run_with_trouble(command: Str, trouble: Trouble) -> HostProcess {
+  process = start_command(command)
+  match trouble {
+    :nothing => expect process.wait_for_exit(1m) == 0
+    :closed_output => {
+      process.close_output()
+      expect process.wait_for_exit(1m) == 3
+    }
+    :kill(operation) => _ = sim.pause_at_file_operation(
+      1 + Int(operation) % max_operations,
+      1m,
+      () => process.wait_for_exit(5m),
+      _ => process.signal(:kill),
+    )
+  }
+
+  process
+}
+
+// The user believes every row that's printed, and knows a renamed layer by its first letter.
+test "whatever came before, a run that succeeds leaves the user knowing each sample's layer" (
+  steps: [Step; 8],
+) with scenarios {
+  with_well(() => {
+    write_file("pairs", "old,new\n0,0\n")
+    var upper = "Chalk", lower = "Marl"
+    var known = Map<Text, u8>.of_pairs([("10.000", 'C'), ("11.000", 'C'), ("12.000", 'M')])
+    for step in steps[..] + [Step.recover] {
+      (command, trouble) = match step {
+        :correct(boundary, trouble) => {
+          write_file("layers", "layer,top\n{upper},0\n{lower},{boundary}\n")
+          (apply, trouble)
+        }
+        :add | :forget | :recover => ("{step} w", Trouble.nothing)
+        :rename_upper | :rename_lower => {
+          edit name = if step is :rename_upper { upper } else { lower }
+          rename_folder(name, "{name}x")
+          name += "x"
+          continue
+        }
+      }
+
+      process = run_with_trouble(command, trouble)
+      for row in process.stdout().trim_prefix(no_changes).lines() {
+        cells = row.split(',').list()
+        known[cells[0]] = cells[3][0]
+      }
+
+      if process.exit_code() != 0 or process.stderr().contains(reminder) { continue }
+      for measured, letter in known {
+        expect files().any(file => file[0] == letter and file.contains("/00{measured}m"))
+      }
+    }
+  })
+}
+
 test "a kill and then a power cut during recovery lose nothing" (operation: u16, changes_made: u8)
     with scenarios {
   with_well(() => {

@@ -77,6 +77,13 @@ pub fn Register.following_moves(self, found: [Picture]) -> Register {
     picture == @pictures[i] or @has_moved(@pictures[i], picture, found)
   }
 
+  // A change that's waiting to be listed stays so, unless the user has put the picture back.
+  claim every i, was in @pictures {
+    if was.reported_layer != was.place.layer {
+      result.pictures[i].reported_layer == was.reported_layer
+    }
+  }
+
   gone = by_name(absent_from(found, @pictures))
   appeared = by_name(absent_from(@pictures, found))
   namesakes = by_name(@pictures.filter(picture => gone.has(picture.place.name)))
