@@ -96,7 +96,11 @@ pub fn Register.following_moves(self, found: [Picture]) -> Register {
         and lost.place == picture.place
         and appeared.get(name) is some([moved])
         and namesakes[name].all(other => other.label.measured == picture.label.measured) {
-      pictures[at] = Picture { ..picture, place: moved.place, reported_layer: moved.place.layer }
+      pictures[at].place = moved.place
+      if picture.reported_layer == picture.place.layer {
+        pictures[at].reported_layer = moved.place.layer
+      }
+
       prove @has_moved(picture, pictures[at], found)
     }
   }
@@ -109,7 +113,7 @@ spec fn Register.has_moved(self, was: Picture, now: Picture, found: [Picture]) -
   not has_place(found, was.place)
     and has_place(found, now.place)
     and now.place.name == was.place.name
-    and now.reported_layer == now.place.layer
+    and (was.reported_layer != was.place.layer or now.reported_layer == now.place.layer)
     and every other in @pictures {
       if other.place.name == now.place.name { other.label.measured == now.label.measured }
     }
