@@ -307,6 +307,21 @@ test "pictures that an older version filed in lost+found are found once it's ren
   })
 }
 
+test "a new picture can't have the name of one with another measurement" with scenarios {
+  with_well(() => {
+    expect run_command(apply).exit_code == 0
+    write_file("w/Shale/0011.000m.jpg", "late")
+    expect run_unchanging("add w") == refusal(
+      "name taken: Shale/0011.000m.jpg\nrefile: can't tell 1 picture from a corrected one:"
+        + " take out any copy, and put a 0 before the depth of any that's really new"
+    )
+
+    move_by_hand("Shale/0011.000m.jpg", "Shale/00011.000m.jpg")
+    expect run_command("add w").exit_code == 0 and run_command(apply).exit_code == 0
+    expect files().has("Shale/0012.000m~2.jpg late")
+  })
+}
+
 // "ten" has been corrected to this name in Chalk, and "late" was measured under it in Shale.
 const shared_name = "0011.000m.jpg"
 
