@@ -4,7 +4,7 @@ import cli
 import io
 import ./commands { Revision }
 import ./moves
-import ./register { Register, has_place, have_same_labels }
+import ./register { Register, has_one_measurement_per_name, has_place, have_same_labels }
 import ./report
 import ./survey { Survey }
 import ./well { Refusal, Well, register_file }
@@ -32,6 +32,14 @@ claim before Well.save(_, now) {
       or last Survey.of returned survey and every picture in was.pictures {
         if has_place(survey.pictures, picture.place) { now.pictures.has(picture) }
       })
+}
+
+// Pictures of one name can't be told apart once they're moved, so they share their measurement.
+// Only a register from an older version may break this.
+claim before Well.save(_, now) {
+  last Well.load returned was
+    and (has_one_measurement_per_name(now.pictures)
+      or not has_one_measurement_per_name(was.pictures))
 }
 
 // Changes only count as reported once their own list has been printed.

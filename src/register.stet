@@ -43,6 +43,14 @@ pub spec fn has_place(pictures: [Picture], place: Place) -> Bool {
   any picture in pictures { picture.place == place }
 }
 
+pub spec fn has_one_measurement_per_name(pictures: [Picture]) -> Bool {
+  every a in pictures {
+    every b in pictures {
+      if a.place.name == b.place.name { a.label.measured == b.label.measured }
+    }
+  }
+}
+
 // Returns those of `pictures` whose places none of `others` has.
 pub fn absent_from(others: [Picture], pictures: [Picture]) -> List<Picture> {
   claim every picture in result {
