@@ -7,8 +7,6 @@
   so a sample there is shifted by as much as the nearest pair is.
 - **Which scale is a picture on that's added after a correction?** Its name can't say, so it's
   refused until `refile add` confirms that the name holds the original measurement.
-- **May a late picture have the very name of a corrected one in another folder?** We allow it. But a
-  picture is known by its place alone, so if the two trade places by hand, they trade measurements.
 
 ## Rules that must always hold
 1. No picture is ever lost or overwritten: not when its new name is still held by another, not when
@@ -37,6 +35,8 @@
 - A picture that was moved by hand counts as missing if another of its name has moved too, or has a
   different measurement.
 - `add` is refused while a picture is missing, since the new one may be that one under another name.
+- `add` is refused if a new picture has the very name of one with another measurement, since the two
+  couldn't be told apart once moved. If an older version recorded such a pair, `apply` parts them.
 - A correction is refused before anything moves if a new name is too long or held by something that
   isn't a picture, or if a folder that it changes is read-only or on another disk.
 - A correction that fails halfway and is undone may leave the empty folders of its new layers.

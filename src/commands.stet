@@ -19,6 +19,7 @@ pub fn add(path: Path) {
   register = well.load().following_moves(survey.pictures)
   refuse_missing(register, survey)
   added = absent_from(register.pictures, survey.pictures)
+  refuse_clashes(register, added)
   well.save(register.with_added(added))
   report.remark("recorded the measured depth of {count(added)}")
   remind_of_changes(register)
@@ -191,6 +192,18 @@ fn refuse_unknown(register: Register, survey: Survey) {
   fail Refusal {
     message: "no measurement is recorded for {count(unknown)}:"
       + " if the names give original measurements, run `refile add`",
+  }
+}
+
+fn refuse_clashes(register: Register, added: [Picture]) {
+  claim succeeds == every picture in added { not register.clashes_with(picture) }
+
+  taken = register.name_clashes(added)
+  if taken.is_empty() { return }
+  for picture in taken { report.remark("name taken: {picture.place.path()}") }
+  fail Refusal {
+    message: "can't tell {count(taken)} from a corrected one:"
+      + " take out any copy, and put a 0 before the depth of any that's really new",
   }
 }
 

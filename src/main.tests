@@ -322,13 +322,17 @@ test "a new picture can't have the name of one with another measurement" with sc
   })
 }
 
-// "ten" has been corrected to this name in Chalk, and "late" was measured under it in Shale.
+// "ten" has been corrected to this name in Chalk, and an older version has recorded "late" under
+// it in Shale.
 const shared_name = "0011.000m.jpg"
 
 fn with_namesakes(scene: fn()) {
   with_well(() => {
     expect run_command(apply).exit_code == 0
-    write_file("w/Shale/{shared_name}", "late")
+    write_file("w/Shale/11m.jpg", "late")
+    expect run_command("add w").exit_code == 0
+    move_by_hand("Shale/11m.jpg", "Shale/{shared_name}")
+    edit_register(`"11m.jpg"`, "\"{shared_name}\"")
     expect run_command("add w").exit_code == 0
     scene()
     expect run_command(apply).exit_code == 0
@@ -856,6 +860,12 @@ fn shoot(edit model: List<Filed>, id: Int, shot: Shot, layer: Str) {
   name = shot.name(if shot.is_padded { "0000" } else { "0" }, shot.measured, "")
   if is_taken(model, "{layer}/{name}") { return }
   write_file("w/{layer}/{name}", "{id}")
+  if model.any(other => other.name == name and other.shot.measured != shot.measured) {
+    expect run_unchanging("add w").exit_code == 1
+    remove_file("w/{layer}/{name}")
+    return
+  }
+
   model.push(Filed { id, shot, depth: shot.measured, layer, name })
 }
 
@@ -864,14 +874,7 @@ fn drag(edit model: List<Filed>, at: Int, layer: Str) {
   to = "{layer}/{picture.name}"
   if is_taken(model, to) { return }
   move_by_hand(picture.path(), to)
-  if model.any(
-    other => other.name == picture.name and other.shot.measured != picture.shot.measured
-  ) {
-    expect run_unchanging("add w").exit_code == 1
-    move_by_hand(to, picture.path())
-  } else {
-    model[at].layer = layer
-  }
+  model[at].layer = layer
 }
 
 fn correct(edit model: List<Filed>, round: Round) {

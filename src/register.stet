@@ -69,6 +69,23 @@ pub fn Register.with_added(self, added: [Picture]) -> Register {
   Register { pictures: (@pictures + added).sorted_by(picture => picture.label.measured) }
 }
 
+// Returns those of `pictures` whose name is recorded with another measurement.
+pub fn Register.name_clashes(self, pictures: [Picture]) -> List<Picture> {
+  claim result.is_empty() == every picture in pictures { not @clashes_with(picture) }
+
+  recorded = by_name(@pictures)
+  pictures.filter(
+    picture => recorded.get(picture.place.name) is some(namesakes)
+      and namesakes.any(other => other.label.measured != picture.label.measured)
+  )
+}
+
+pub spec fn Register.clashes_with(self, picture: Picture) -> Bool {
+  any other in @pictures {
+    other.place.name == picture.place.name and other.label.measured != picture.label.measured
+  }
+}
+
 pub fn Register.without(self, removed: [Picture]) -> Register {
   claim result.pictures == @pictures.filter(picture => not has_place(removed, picture.place))
 
@@ -220,6 +237,8 @@ pub fn Register.refiled(self, correction: Correction, layers: Layers) -> Registe
   claim if succeeds { keeps_order(result.pictures) } by {
     filing_keeps_order(result.pictures, correction, layers)
   }
+
+  claim if succeeds { result.pictures.all_distinct(picture => picture.place.name) }
 
   // The next run looks in every place that this gives, and takes what's there for a picture.
   claim if succeeds {

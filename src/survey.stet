@@ -12,6 +12,7 @@ pub data Survey {
 
 pub fn Survey.of(well: io.Folder) -> Survey {
   claim never uses files except [files.read]
+  claim if succeeds { are_as_named(result.pictures) }
 
   var survey = Survey {}
   for entry in visible_entries(well, "") {
@@ -26,6 +27,8 @@ pub fn Survey.of(well: io.Folder) -> Survey {
 }
 
 fn Survey.add_layer(edit self, well: io.Folder, layer: LayerName) {
+  claim if are_as_named(old @pictures) { are_as_named(@pictures) }
+
   @folders.add(layer)
   for entry in visible_entries(well, layer) {
     place = Place { layer, name: entry.name }
@@ -35,6 +38,10 @@ fn Survey.add_layer(edit self, well: io.Folder, layer: LayerName) {
       @left_alone.push(place.path())
     }
   }
+}
+
+spec fn are_as_named(pictures: [Picture]) -> Bool {
+  every picture in pictures { names.parse(picture.place.name) == picture.label }
 }
 
 fn visible_entries(well: io.Folder, folder: Str) -> List<io.Entry> {
