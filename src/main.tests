@@ -99,6 +99,17 @@ test "new pictures are recorded once, and listed from top to bottom" with scenar
   })
 }
 
+test "a picture that's named for a range of depths is left alone" with scenarios {
+  with_well(() => {
+    write_file("w/Chalk/5m-5.5m.jpg", "range")
+    left_alone = "refile: left alone: Chalk/5m-5.5m.jpg\n"
+    expect run_command("add w").stderr
+      == "{left_alone}refile: recorded the measured depth of 0 pictures\n"
+    expect run_command(apply).stderr == "{left_alone}refile: renamed 3 of 3 pictures\n"
+    expect files() == (as_corrected + ["Chalk/5m-5.5m.jpg range"]).sorted()
+  })
+}
+
 test "a damaged register isn't replaced" with scenarios {
   with_well(() => {
     write_file("w/refile-register.json", "oops")
