@@ -110,6 +110,30 @@ test "a picture that's named for a range of depths is left alone" with scenarios
   })
 }
 
+test "whatever sign comes before a second number of meters, neither is taken for the depth"
+    with scenarios {
+  with_well(() => {
+    var expected = copy as_corrected
+    for byte in u8(' ')..=u8('~') {
+      if byte.is_letter() or byte.is_digit() or byte == '/' { continue }
+      sign = Char(byte)
+      for name in ["1m{sign}2m.jpg", "W{sign}1.5m_top 2m.jpg", "1m_to{sign}2.5m"] {
+        write_file("w/Chalk/{name}", "two")
+        expected.push("Chalk/{name} two")
+      }
+
+      // None of these is a number of meters.
+      for rest in ["{sign}2mm.jpg", "{sign}x2m.jpg", "{sign}2.jpg"] {
+        write_file("w/Chalk/1m{rest}", "one")
+        expected.push("Chalk/0002.000m{rest} one")
+      }
+    }
+
+    expect run_command("add w").exit_code == 0 and run_command(apply).exit_code == 0
+    expect files() == expected.sorted()
+  })
+}
+
 test "a damaged register isn't replaced" with scenarios {
   with_well(() => {
     write_file("w/refile-register.json", "oops")
