@@ -31,6 +31,7 @@
 - A layer gets a folder when it has a picture. An empty folder that isn't a listed layer is removed.
   If it can't be, `apply` says so, and still succeeds.
 - Hidden files and lost+found are passed over in silence.
+- A name with a second number of meters is still refiled if an older version recorded it.
 - A picture that's saved again under its current name keeps its recorded measurement.
 - A picture that was moved by hand counts as missing if another of its name has moved too, or has a
   different measurement.

@@ -45,8 +45,8 @@ written.
   `old` is always the original measurement. A sample beyond the pairs shifts with the nearest pair.
   A sample on a boundary belongs to the layer below it.
 - **A picture** is any file in a layer's folder with one depth in its name, at the start or after an
-  underscore or a space, as in A7_1234.5m_x40.tif. The rest of the name is kept. Other files, links
-  and deeper folders are left alone, and named on standard error.
+  underscore or a space, as in A7_1234.5m_x40.tif. The rest of the name is kept. Other files, such as
+  1230m-1240m.jpg, are left alone and named on standard error, as are links and deeper folders.
 - **Samples that land on one depth** are marked from the top: 1202.000m~1.jpg, 1202.000m~2.jpg.
 - **The measurements** are kept in the well's refile-register.json, so keep that with the pictures.
   You can move a picture to another folder, or rename a folder, but don't rename a picture by hand.

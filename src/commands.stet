@@ -18,7 +18,7 @@ pub fn add(path: Path) {
   survey = look_at(well)
   register = well.load().following_moves(survey.pictures)
   refuse_missing(register, survey)
-  added = absent_from(register.pictures, survey.pictures)
+  added = new_pictures(register, survey)
   refuse_clashes(register, added)
   well.save(register.with_added(added))
   report.remark("recorded the measured depth of {count(added)}")
@@ -174,6 +174,19 @@ fn look_at(well: Well) -> Survey {
   survey
 }
 
+// The survey can't leave out names with a second depth, since an older version may have recorded
+// some, and they would then count as missing.
+fn new_pictures(register: Register, survey: Survey) -> List<Picture> {
+  claim every picture in result { survey.pictures.has(picture) }
+
+  unknown = absent_from(register.pictures, survey.pictures)
+  for picture in unknown {
+    if picture.label.has_second_depth() { report.remark("left alone: {picture.place.path()}") }
+  }
+
+  unknown.filter(picture => not picture.label.has_second_depth())
+}
+
 // A missing picture may have been renamed by hand. If it were then added as a new one, its
 // corrected depth would pass for a measurement.
 fn refuse_missing(register: Register, survey: Survey) {
@@ -186,7 +199,7 @@ fn refuse_missing(register: Register, survey: Survey) {
 }
 
 fn refuse_unknown(register: Register, survey: Survey) {
-  unknown = absent_from(register.pictures, survey.pictures)
+  unknown = new_pictures(register, survey)
   if unknown.is_empty() { return }
   for picture in unknown { report.remark("new: {picture.place.path()}") }
   fail Refusal {

@@ -134,6 +134,19 @@ test "whatever sign comes before a second number of meters, neither is taken for
   })
 }
 
+test "a name with two depths that an older version recorded keeps its measurement" with scenarios {
+  with_well(() => {
+    for path in ["Chalk/0010.000m", "Chalk/0011.000m", "Marl/0012.000m"] {
+      move_by_hand("{path}.jpg", "{path}-20m.jpg")
+    }
+
+    edit_register(".jpg", "-20m.jpg")
+    expect run_command("forget w").stderr == "refile: forgot 0 pictures\n"
+    expect run_command(apply).stdout == changes
+    expect files() == as_corrected.map(file => file.replace(".jpg", "-20m.jpg"))
+  })
+}
+
 test "a damaged register isn't replaced" with scenarios {
   with_well(() => {
     write_file("w/refile-register.json", "oops")

@@ -94,6 +94,22 @@ fn starts_with_unit(rest: [u8]) -> Bool {
     and not (rest.get(1) is some(next) and (next.is_letter() or next.is_digit()))
 }
 
+// Whether the name has another number of meters, after a sign that `parse` doesn't look behind, as
+// "1230m-1240m.jpg" does. Either one could be the sample's depth.
+pub fn Label.has_second_depth(self) -> Bool { mentions_meters(@prefix) or mentions_meters(@suffix) }
+
+fn mentions_meters(text: [u8]) -> Bool {
+  for start, byte in text {
+    if byte.is_digit()
+        and (start == 0 or not (text[start - 1].is_letter() or text[start - 1].is_digit()))
+        and starts_with_unit(text[text.skip(start, number_bytes)..]) {
+      return true
+    }
+  }
+
+  false
+}
+
 // The name at another depth, whose number is padded with zeros to `width` and followed by `mark`.
 pub fn Label.name_at(self, depth: Depth, width: Size, mark: Str) -> Text {
   claim if is_mark(mark) {
