@@ -24,6 +24,12 @@ test "a mistake in a table is pointed out" {
   }
 }
 
+test "a layer's name can't have a control character" {
+  // The first is what "Åsgard" becomes when it's encoded twice.
+  name = each("Ã\u{85}sgard", "A\u{7f}", "A\u{80}", "A\u{9f}", "A\tB")
+  expect parse_layers("layer,top\n{name},1\n") fails BadTable { .. }
+}
+
 test "a decimal comma isn't taken for another column" {
   expect parse_pairs("old,new\n10,5,12,5\n") fails BadTable { .. }
 }
