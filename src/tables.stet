@@ -61,5 +61,7 @@ fn depth_in(cell: Str, line: Int) -> Depth {
 }
 
 fn layer_name_in(cell: Str, line: Int) -> LayerName {
-  LayerName.of(cell) else fail BadTable { message: "line {line}: \"{cell}\" can't name a folder" }
+  // LayerName can't rule out every control character, since an older register may have some.
+  if not cell.has_controls() and LayerName.of(cell) is some(name) { return name }
+  fail BadTable { message: "line {line}: \"{cell}\" can't name a folder" }
 }
