@@ -7,6 +7,17 @@
   so a sample there is shifted by as much as the nearest pair is.
 - **Which scale is a picture on that's added after a correction?** Its name can't say, so it's
   refused until `refile add` confirms that the name holds the original measurement.
+- **Is a number just before the depth part of it?** We take it for a well's or a slide's number, as
+  in "Åsgard 2 1234m". So 1234_5m is read as 5 m, "1 234.5m" as 234.5 m and "1230 - 1240m" as 1240 m,
+  with no warning. Such names could be left alone, but then so would the first.
+- **Should a picture be known by its contents too?** We go by its name, so that it can be retouched.
+  So a different picture that takes a deleted one's name before `forget` is run, in any folder, gets
+  its measurement with no warning. Comparing contents would catch that, but ask after every retouch.
+- **Do files that differ only in their extension belong together?** We treat each by itself. So if
+  two folders have a 10m.jpg, and only the second has a 10m.xmp, that gets the first picture's `~`
+  mark. They could be marked as a group.
+- **Should `forget` ask first?** It drops the record of every picture that it can't see, such as those
+  in a folder that has become a link, and only prints their measurements. It could keep a copy.
 
 ## Rules that must always hold
 1. No picture is ever lost or overwritten: not when its new name is still held by another, not when
@@ -30,7 +41,11 @@
 - Pictures of one sample whose names would clash, even by case alone, get different `~` marks.
 - A layer gets a folder when it has a picture. An empty folder that isn't a listed layer is removed.
   If it can't be, `apply` says so, and still succeeds.
-- Hidden files and lost+found are passed over in silence.
+- Hidden files and lost+found are passed over in silence. But recovery stops at any file in
+  .refile-holding that isn't in the register, even a hidden one, until it's taken out.
+- A well with no pictures is refused, even by `forget`.
+- `list` gives the recorded places, so a move by hand shows after the next `add`, `apply` or `forget`.
+- In a list, a name that a spreadsheet would take for a formula has a ' before it.
 - A name with a second number of meters is still refiled if an older version recorded it.
 - A picture that's saved again under its current name keeps its recorded measurement.
 - A picture that was moved by hand counts as missing if another of its name has moved too, or has a

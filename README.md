@@ -74,11 +74,14 @@ nothing about a run that panics or runs out of memory.
   new one. That the disk ends up as planned, even after a crash, is only tested.
 - **Measurements.** Whenever the register is saved, it either keeps every measurement, or keeps the
   whole record of each picture that was found in its place. A move by hand is only followed to a file
-  of the same name, and only if all recorded pictures of that name have one measurement. That such a
-  move is followed at all is only tested.
-- **The list** has just the samples whose layer differs from the one last reported, with their
-  numbers of pictures. `apply` prints after the pictures have moved, and only then marks the changes
-  as reported. Writing the list as CSV, and its order, are only tested.
+  of the same name, and only if all recorded pictures of that name have one measurement. No command
+  gives one name a second measurement, unless the register already has such a name. That a move is
+  followed at all, and that `add` records every new picture, is only tested.
+- **The list** has every sample that a correction takes to another layer, or that was still waiting
+  to be listed, with its number of pictures. If none was waiting, it has no others. `apply` tries to
+  print it as soon as the pictures have moved, and changes are only marked as reported once their
+  list is printed. That a waiting list is kept from run to run, and that `recover` prints it, is only
+  tested, as are its order and its CSV.
 - **Refusals.** `preview` only locks and reads. Apart from recovering an interrupted run, `apply`
   changes nothing until its plan has passed its checks. That those find what would stop it halfway
   is only tested.
