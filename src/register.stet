@@ -234,9 +234,7 @@ pub fn Register.refiled(self, correction: Correction, layers: Layers) -> Registe
     }
   }
 
-  claim if succeeds { keeps_order(result.pictures) } by {
-    filing_keeps_order(result.pictures, correction, layers)
-  }
+  claim if succeeds { keeps_order(result.pictures) }
 
   claim if succeeds { result.pictures.all_distinct(picture => picture.place.name) }
 

@@ -64,6 +64,7 @@ proof fn marked_names_differ(names: [Text], marks: [Text], pictures: [Picture]) 
     every i in 0..j { names[i] != names[j] }
   } by {
     if names[i] == names[j] {
+      // Equal names would have equal prefixes, marks and suffixes, which the marks rule out.
       a_name_has_one_reading(
         names[i],
         pictures[i].label,
