@@ -1,23 +1,14 @@
 # Notes
 
 ## Open questions
-- **Which scale is a pair's old depth on?** We take it to be the original measurement, and not the
-  depth that a picture is filed at now. So each table of pairs replaces the one before it.
-- **What happens above the first pair and below the last?** There's nothing to interpolate between,
-  so a sample there is shifted by as much as the nearest pair is.
-- **Which scale is a picture on that's added after a correction?** Its name can't say, so it's
-  refused until `refile add` confirms that the name holds the original measurement.
 - **Is a number just before the depth part of it?** We take it for a well's or a slide's number, as
   in "Åsgard 2 1234m". So 1234_5m is read as 5 m, "1 234.5m" as 234.5 m and "1230 - 1240m" as 1240 m,
   with no warning. Such names could be left alone, but then so would the first.
-- **Should a picture be known by its contents too?** We go by its name, so that it can be retouched.
-  So a different picture that takes a deleted one's name before `forget` is run, in any folder, gets
-  its measurement with no warning. Comparing contents would catch that, but ask after every retouch.
 - **Do files that differ only in their extension belong together?** We treat each by itself. So if
   two folders have a 10m.jpg, and only the second has a 10m.xmp, that gets the first picture's `~`
   mark. They could be marked as a group.
 - **Should `forget` ask first?** It drops the record of every picture that it can't see, such as those
-  in a folder that has become a link, and only prints their measurements. It could keep a copy.
+  in a folder that has become a link, and only prints their measurements.
 
 ## Rules that must always hold
 1. No picture is ever lost or overwritten: not when its new name is still held by another, not when
@@ -31,6 +22,13 @@
 7. A correction that's refused, or only tried out, changes nothing.
 
 ## Other rules
+- A pair's old depth is the original measurement, so each table of pairs replaces the one before it.
+- A sample above the first pair or below the last is shifted by as much as the nearest pair is.
+- A new picture needs `add`, which confirms that its name holds the original measurement. Until
+  then, corrections are refused.
+- A picture is known by its name, never by its contents. So one that takes a deleted picture's name
+  before `forget` is run, in any folder, gets that picture's measurement.
+- `forget` keeps no copy of the records that it drops. It only prints their measurements.
 - Half a millimeter rounds to the deeper side.
 - Pairs that reverse the order are refused even if no sample lies between them. So is one old depth
   with two new ones. A pair that's simply repeated is fine, and one pair alone shifts the whole well.

@@ -50,6 +50,8 @@ written.
 - **Samples that land on one depth** are marked from the top: 1202.000m~1.jpg, 1202.000m~2.jpg.
 - **The measurements** are kept in the well's refile-register.json, so keep that with the pictures.
   You can move a picture to another folder, or rename a folder, but don't rename a picture by hand.
+  A picture is known by its name, never by its contents, so run `forget` before you reuse a deleted
+  picture's name.
 - **Pictures are renamed, never copied,** by way of the well's .refile-holding folder. Ctrl-C is
   ignored while they're in there. After a kill or a power cut, run `apply` again. `recover` also
   puts them back in their layers, but on the old scale if the correction hadn't yet taken effect.
