@@ -335,6 +335,38 @@ test "a list that couldn't be printed isn't lost when a folder is renamed" with 
   })
 }
 
+// Moves a folder or a file out of the well, and leaves a link to `target` in its place.
+fn replace_with_link(path: Str, target: Path) {
+  main_host().run_function(() => {
+    io.rename_new(in_well(path), "elsewhere")
+    file_details.make_symlink(target, in_well(path))
+  })
+}
+
+fn put_back(path: Str) {
+  main_host().run_function(() => {
+    io.remove(in_well(path))
+    io.rename_new("elsewhere", in_well(path))
+  })
+}
+
+fn in_well(path: Str) -> Path {
+  top: Path = "w"
+  top.inside(path) else panic("the path is in the well")
+}
+
+test "a picture keeps its measurement while its folder is a link" with scenarios {
+  with_well(() => {
+    expect run_command(apply).exit_code == 0
+    replace_with_link("Shale", "../elsewhere")
+    forgot = run_command("forget w")
+    put_back("Shale")
+    expect run_command("add w").exit_code == 0 and run_command(apply).exit_code == 0
+    expect files() == as_corrected
+    expect forgot.exit_code == 1
+  })
+}
+
 test "a picture that's saved again under its current name keeps its measurement" with scenarios {
   with_well(() => {
     expect run_command(apply).exit_code == 0
