@@ -34,6 +34,15 @@ claim before Well.save(_, now) {
       })
 }
 
+// A picture whose folder or file has become a link never loses its record.
+claim before Well.save(_, now) {
+  last Well.load returned was
+    and (have_same_labels(was, now)
+      or last Survey.of returned survey and every picture in was.pictures {
+        if survey.is_behind_link(picture.place) { now.still_has(picture, was) }
+      })
+}
+
 // Pictures of one name can't be told apart once they're moved, so they share their measurement.
 // Only a register from an older version may break this.
 claim before Well.save(_, now) {

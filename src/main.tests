@@ -367,6 +367,57 @@ test "a picture keeps its measurement while its folder is a link" with scenarios
   })
 }
 
+fn expect_link_refusal(command: Str, link: Str) {
+  outcome = run_unchanging(command)
+  expect outcome.exit_code == 1 and not outcome.stderr.contains("forget")
+  expect outcome.stderr.count("now a link") == 1
+  expect outcome.stderr.ends_with(
+    "refile: now a link: {link}\nrefile: links aren't followed: put the real folder or file back\n"
+  )
+}
+
+test "whatever has become a link, and wherever it leads, the advice is to put it back"
+    with scenarios {
+  with_well(() => {
+    path = each("Chalk", "Chalk/0011.000m.jpg")
+    replace_with_link(path, each("../elsewhere", "../../elsewhere", "Marl", "nowhere"))
+
+    // A deleted picture has to wait too. If all of Chalk is a link, no picture is then in sight.
+    has_deleted = each(false, true)
+    if has_deleted { remove_file("w/Marl/0012.000m.jpg") }
+    for command in ["forget w", "add w", "preview w pairs layers", apply] {
+      expect_link_refusal(command, path)
+    }
+
+    put_back(path)
+    expect run_command("forget w").exit_code == 0 and run_command(apply).exit_code == 0
+    expect files() == as_corrected[..if has_deleted { 2 } else { 3 }]
+  })
+}
+
+test "a link counts even if it's a lost+found that an older version filed pictures in"
+    with scenarios {
+  with_well(() => {
+    edit_register("Marl", "lost+found")
+    rename_folder("Marl", "lost+found")
+    replace_with_link("lost+found", "../elsewhere")
+    expect_link_refusal("forget w", "lost+found")
+  })
+}
+
+test "a link that hides no picture doesn't stop `forget`" with scenarios {
+  with_well(() => {
+    rename_folder("Marl", "Clay")
+    link = each("Marl", "Sand", "Chalk/0012.000m.jpg", "Clay/0010.000m.jpg")
+    main_host().run_function(() => file_details.make_symlink("Clay", in_well(link)))
+    remove_file("w/Chalk/0010.000m.jpg")
+    expect run_unchanging(apply).stderr.ends_with("or run `refile forget`\n")
+    expect run_command("forget w").exit_code == 0
+    expect run_command("list w").stdout.lines()[1..]
+      == ["11.000,11.000,Chalk/0011.000m.jpg", "12.000,12.000,Clay/0012.000m.jpg"]
+  })
+}
+
 test "a picture that's saved again under its current name keeps its measurement" with scenarios {
   with_well(() => {
     expect run_command(apply).exit_code == 0

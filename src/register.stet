@@ -51,6 +51,16 @@ pub spec fn has_one_measurement_per_name(pictures: [Picture]) -> Bool {
   }
 }
 
+// Whether a picture of the `earlier` register is recorded as it was, or as moved to a free place.
+pub spec fn Register.still_has(self, picture: Picture, earlier: Register) -> Bool {
+  any kept in @pictures {
+    kept == picture
+      or (kept.label == picture.label
+        and kept.place.name == picture.place.name
+        and not has_place(earlier.pictures, kept.place))
+  }
+}
+
 // Returns those of `pictures` whose places none of `others` has.
 pub fn absent_from(others: [Picture], pictures: [Picture]) -> List<Picture> {
   claim every picture in result {
@@ -137,6 +147,7 @@ pub fn Register.following_moves(self, found: [Picture]) -> Register {
 spec fn Register.has_moved(self, was: Picture, now: Picture, found: [Picture]) -> Bool {
   not has_place(found, was.place)
     and has_place(found, now.place)
+    and not has_place(@pictures, now.place)
     and now.place.name == was.place.name
     and (was.reported_layer != was.place.layer or now.reported_layer == now.place.layer)
     and every other in @pictures {
