@@ -7,8 +7,6 @@
 - **Do files that differ only in their extension belong together?** We treat each by itself. So if
   two folders have a 10m.jpg, and only the second has a 10m.xmp, that gets the first picture's `~`
   mark. They could be marked as a group.
-- **Should `forget` ask first?** It drops the record of every picture that it can't see, such as those
-  in a folder that has become a link, and only prints their measurements.
 
 ## Rules that must always hold
 1. No picture is ever lost or overwritten: not when its new name is still held by another, not when
@@ -20,6 +18,7 @@
 5. Every picture ends up in the folder of the layer that its corrected depth is in.
 6. I'm told of every sample that changed layers, and of no other.
 7. A correction that's refused, or only tried out, changes nothing.
+8. `forget` never drops the record of a picture whose folder or file has become a link.
 
 ## Other rules
 - A pair's old depth is the original measurement, so each table of pairs replaces the one before it.
@@ -41,7 +40,8 @@
   If it can't be, `apply` says so, and still succeeds.
 - Hidden files and lost+found are passed over in silence. But recovery stops at any file in
   .refile-holding that isn't in the register, even a hidden one, until it's taken out.
-- A well with no pictures is refused, even by `forget`.
+- A well with no pictures is refused, even by `forget`. If a link hides them, the link is named.
+- A picture that's found in another folder isn't missing, even if it left a link behind.
 - `list` gives the recorded places, so a move by hand shows after the next `add`, `apply` or `forget`.
 - In a list, a name that a spreadsheet would take for a formula has a ' before it.
 - A name with a second number of meters is still refiled if an older version recorded it.

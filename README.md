@@ -52,6 +52,10 @@ written.
   You can move a picture to another folder, or rename a folder, but don't rename a picture by hand.
   A picture is known by its name, never by its contents, so run `forget` before you reuse a deleted
   picture's name.
+- **Links** in a well are never followed. If a missing picture's folder or file is now a symbolic
+  link, even a broken one, `add`, `preview`, `apply` and `forget` are refused until you put the real
+  one back. But a picture that's taken out of the well with no link left behind looks deleted, and
+  `forget` drops its measurement.
 - **Pictures are renamed, never copied,** by way of the well's .refile-holding folder. Ctrl-C is
   ignored while they're in there. After a kill or a power cut, run `apply` again. `recover` also
   puts them back in their layers, but on the old scale if the correction hadn't yet taken effect.
@@ -79,6 +83,8 @@ nothing about a run that panics or runs out of memory.
   of the same name, and only if all recorded pictures of that name have one measurement. No command
   gives one name a second measurement, unless the register already has such a name. That a move is
   followed at all, and that `add` records every new picture, is only tested.
+- **Links.** No command drops the record of a picture whose folder or file was seen to be a link.
+  Seeing the links is only tested, as is the refusal that keeps the other records too.
 - **The list** has every sample that a correction takes to another layer, or that was still waiting
   to be listed, with its number of pictures. If none was waiting, it has no others. `apply` tries to
   print it as soon as the pictures have moved, and changes are only marked as reported once their

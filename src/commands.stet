@@ -15,8 +15,7 @@ import ./well { Refusal, Well }
 
 pub fn add(path: Path) {
   well = open_and_recover(path)
-  survey = look_at(well)
-  register = well.load().following_moves(survey.pictures)
+  (survey, register) = look_at(well)
   refuse_missing(register, survey)
   added = new_pictures(register, survey)
   refuse_clashes(register, added)
@@ -27,8 +26,7 @@ pub fn add(path: Path) {
 
 pub fn forget(path: Path) {
   well = open_and_recover(path)
-  survey = look_at(well)
-  register = well.load().following_moves(survey.pictures)
+  (survey, register) = look_at(well)
   missing = absent_from(survey.pictures, register.pictures)
   remark_on_missing(missing)
   kept = register.without(missing)
@@ -120,8 +118,7 @@ fn make_plan(well: Well, revision: Revision) -> Plan {
     }
   }
 
-  survey = look_at(well)
-  before = well.load().following_moves(survey.pictures)
+  (survey, before) = look_at(well)
   refuse_missing(before, survey)
   refuse_unknown(before, survey)
   after = before.refiled(revision.correction, revision.layers) catch e {
@@ -164,14 +161,27 @@ fn open_finished(path: Path) -> Well {
   well
 }
 
-fn look_at(well: Well) -> Survey {
+// Returns what's in the well, and its register with any moves by hand.
+fn look_at(well: Well) -> (Survey, Register) {
   survey = Survey.of(well.folder)
   for path in survey.left_alone { report.remark("left alone: {path}") }
+  register = well.load().following_moves(survey.pictures)
+  refuse_links(register, survey)
   if survey.pictures.is_empty() {
     fail Refusal { message: "{well.folder.name} has no pictures filed like Chalk/1234.5m.jpg" }
   }
 
-  survey
+  (survey, register)
+}
+
+// A picture behind a link looks deleted, though it may still exist.
+fn refuse_links(register: Register, survey: Survey) {
+  claim succeeds == every picture in register.pictures { not survey.is_behind_link(picture.place) }
+
+  links = register.pictures.filter_map(picture => survey.link_over(picture.place))
+  if links.is_empty() { return }
+  for link in Set.of(links) { report.remark("now a link: {link}") }
+  fail Refusal { message: "links aren't followed: put the real folder or file back" }
 }
 
 // The survey can't leave out names with a second depth, since an older version may have recorded

@@ -59,6 +59,13 @@ fn Survey.read_folder(edit self, well: io.Folder, folder: Str) -> List<io.Entry>
   entries
 }
 
+// Returns the path of the place's folder or file, if that's a link.
+pub fn Survey.link_over(self, place: Place) -> Text? {
+  if @links.has(place.layer) { return place.layer }
+  path = place.path()
+  if @links.has(path) { path } else { none }
+}
+
 pub spec fn Survey.is_behind_link(self, place: Place) -> Bool {
   @links.has(place.layer) or @links.has(place.path())
 }

@@ -1,5 +1,5 @@
 #!/usr/bin/env python3
-"""Runs the built program on a real disk: odd files, a large well, and a kill in mid-move."""
+"""Runs the built program on a real disk: odd files, links, a large well, and a kill in mid-move."""
 import os
 import subprocess
 import time
@@ -12,6 +12,12 @@ def refile(*arguments):
     run = subprocess.run([PROGRAM, *arguments], capture_output=True)
     assert run.returncode == 0, run.stderr
     return run.stdout.decode()
+
+
+def refusal(*arguments):
+    run = subprocess.run([PROGRAM, *arguments], capture_output=True)
+    assert run.returncode == 1, run.stderr
+    return run.stderr.decode()
 
 
 def write(path, text):
@@ -49,6 +55,26 @@ def odd_files_are_kept_as_they_are():
         assert getattr(after, field) == getattr(before, field)
 
 
+def a_link_keeps_its_pictures_records():
+    write("linked/Marl/1220m.jpg", "picture")
+    write("pairs", "old,new\n1200,1202\n1220,1226\n")
+    write("layers", "layer,top\nChalk,1100\nMarl,1213\n")
+    refile("add", "linked")
+    refile("apply", "linked", "pairs", "layers")
+
+    for path in ["Marl", "Marl/1226.000m.jpg"]:
+        for target in ["elsewhere", "nowhere"]:
+            os.rename(f"linked/{path}", "elsewhere")
+            os.symlink(os.path.abspath(target), f"linked/{path}")
+            assert f"now a link: {path}\n" in refusal("forget", "linked")
+            os.remove(f"linked/{path}")
+            os.rename("elsewhere", f"linked/{path}")
+
+    refile("add", "linked")
+    refile("apply", "linked", "pairs", "layers")
+    assert contents("linked") == {"Marl/1226.000m.jpg": "picture"}
+
+
 def a_large_well_survives_a_kill():
     count = 50_000
 
@@ -76,4 +102,5 @@ def a_large_well_survives_a_kill():
 
 
 odd_files_are_kept_as_they_are()
+a_link_keeps_its_pictures_records()
 a_large_well_survives_a_kill()
