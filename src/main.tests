@@ -147,6 +147,15 @@ test "a name with two depths that an older version recorded keeps its measuremen
   })
 }
 
+test "1210_5m isn't recorded at 5 m without a word" with scenarios {
+  with_new_well(() => {
+    write_file("w/Chalk/1210_5m.jpg", "misread")
+    outcome = run_command("add w")
+    expect run_command("list w").stdout == "measured,depth,picture\n"
+    expect outcome.exit_code == 1 and outcome.stderr.contains("Chalk/1210_5m.jpg")
+  })
+}
+
 test "a damaged register isn't replaced" with scenarios {
   with_well(() => {
     write_file("w/refile-register.json", "oops")
