@@ -4,6 +4,7 @@ import cli
 import io
 import ./commands { Revision }
 import ./moves
+import ./names { ends_with_a_number }
 import ./register { Register, has_one_measurement_per_name, has_place, have_same_labels }
 import ./report
 import ./survey { Survey }
@@ -39,7 +40,7 @@ claim before Well.save(_, now) {
   last Well.load returned was
     and (have_same_labels(was, now)
       or last Survey.of returned survey and every picture in was.pictures {
-        if survey.is_behind_link(picture.place) { now.still_has(picture, was) }
+        if survey.is_behind_link(picture.place) { now.shares(picture, was) }
       })
 }
 
@@ -49,6 +50,14 @@ claim before Well.save(_, now) {
   last Well.load returned was
     and (has_one_measurement_per_name(now.pictures)
       or not has_one_measurement_per_name(was.pictures))
+}
+
+// A number just before a depth may be part of it, so such a name is never newly recorded.
+claim before Well.save(_, now) {
+  last Well.load returned was
+    and (have_same_labels(was, now) or every picture in now.pictures {
+      if ends_with_a_number(picture.label.prefix) { was.shares(picture, now) }
+    })
 }
 
 // Changes only count as reported once their own list has been printed.

@@ -110,6 +110,18 @@ fn mentions_meters(text: [u8]) -> Bool {
   false
 }
 
+// Whether only spaces, underscores and hyphens lie between the depth and a run of digits that
+// begins the name or follows one of those signs, a dot or a comma.
+pub spec fn ends_with_a_number(prefix: [u8]) -> Bool {
+  any start in 0..prefix.size {
+    (start == 0 or prefix[start - 1] is ' ' | '_' | '-' | '.' | ',')
+      and any end in start + 1..=prefix.size {
+        (every at in start..end { prefix[at].is_digit() })
+          and every at in end..prefix.size { prefix[at] is ' ' | '_' | '-' }
+      }
+  }
+}
+
 // The name at another depth, whose number is padded with zeros to `width` and followed by `mark`.
 pub fn Label.name_at(self, depth: Depth, width: Size, mark: Str) -> Text {
   claim if is_mark(mark) {

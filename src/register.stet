@@ -51,13 +51,13 @@ pub spec fn has_one_measurement_per_name(pictures: [Picture]) -> Bool {
   }
 }
 
-// Whether a picture of the `earlier` register is recorded as it was, or as moved to a free place.
-pub spec fn Register.still_has(self, picture: Picture, earlier: Register) -> Bool {
+// Whether this also has a picture of `other`, in the same place or in one that's free there.
+pub spec fn Register.shares(self, picture: Picture, other: Register) -> Bool {
   any kept in @pictures {
     kept == picture
       or (kept.label == picture.label
         and kept.place.name == picture.place.name
-        and not has_place(earlier.pictures, kept.place))
+        and not has_place(other.pictures, kept.place))
   }
 }
 
