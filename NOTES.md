@@ -1,9 +1,6 @@
 # Notes
 
 ## Open questions
-- **Is a number just before the depth part of it?** We take it for a well's or a slide's number, as
-  in "Åsgard 2 1234m". So 1234_5m is read as 5 m, "1 234.5m" as 234.5 m and "1230 - 1240m" as 1240 m,
-  with no warning. Such names could be left alone, but then so would the first.
 - **Do files that differ only in their extension belong together?** We treat each by itself. So if
   two folders have a 10m.jpg, and only the second has a 10m.xmp, that gets the first picture's `~`
   mark. They could be marked as a group.
@@ -19,6 +16,7 @@
 6. I'm told of every sample that changed layers, and of no other.
 7. A correction that's refused, or only tried out, changes nothing.
 8. `forget` never drops the record of a picture whose folder or file has become a link.
+9. A doubtful name is never newly recorded unless I say so.
 
 ## Other rules
 - A pair's old depth is the original measurement, so each table of pairs replaces the one before it.
@@ -51,6 +49,7 @@
 - `add` is refused while a picture is missing, since the new one may be that one under another name.
 - `add` is refused if a new picture has the very name of one with another measurement, since the two
   couldn't be told apart once moved. If an older version recorded such a pair, `apply` parts them.
+- `add` asks about doubtful names last, once it has no other reason to refuse.
 - A correction is refused before anything moves if a new name is too long or held by something that
   isn't a picture, or if a folder that it changes is read-only or on another disk.
 - A correction that fails halfway and is undone may leave the empty folders of its new layers.

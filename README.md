@@ -29,7 +29,7 @@ The pictures are now Chalk/1202.000m.jpg, Marl/1214.000m.jpg and Marl/1226.500m_
 
 | Command | What it does |
 |-|-|
-| `add WELL` | Records new pictures. Their names have to give original measurements. |
+| `add WELL` | Records new pictures. Their names have to give original measurements. With `--as-read`, it records doubtful names too. |
 | `preview WELL PAIRS LAYERS` | Shows what `apply` would list, or with `--renames` every rename. |
 | `apply WELL PAIRS LAYERS` | Refiles the pictures, and lists the samples that changed layers. |
 | `list WELL` | Lists each recorded picture with its measured and its corrected depth. |
@@ -47,6 +47,13 @@ written.
 - **A picture** is any file in a layer's folder with one depth in its name, at the start or after an
   underscore or a space, as in A7_1234.5m_x40.tif. The rest of the name is kept. Other files, such as
   1230m-1240m.jpg, are left alone and named on standard error, as are links and deeper folders.
+- **A doubtful name** has a number just before its depth, which may be part of it. That's when only
+  spaces, underscores and hyphens lie between the depth and an earlier run of digits, and that run
+  begins the name or follows a space, underscore, hyphen, dot or comma. So 1210_5m.jpg and
+  "Åsgard 2 1210m.jpg" are doubtful, and A7_1210m.jpg isn't. If any new name is, `add` records nothing,
+  and shows the depth that each would get. Rename those that are misread, and run
+  `add WELL --as-read` for the rest. Other spellings can still be misread: A1210_5m.jpg is recorded
+  at 5 m with no warning.
 - **Samples that land on one depth** are marked from the top: 1202.000m~1.jpg, 1202.000m~2.jpg.
 - **The measurements** are kept in the well's refile-register.json, so keep that with the pictures.
   You can move a picture to another folder, or rename a folder, but don't rename a picture by hand.
@@ -85,6 +92,8 @@ nothing about a run that panics or runs out of memory.
   followed at all, and that `add` records every new picture, is only tested.
 - **Links.** No command drops the record of a picture whose folder or file was seen to be a link.
   Seeing the links is only tested, as is the refusal that keeps the other records too.
+- **Doubtful names** are told by the rule above, and none is newly recorded without `--as-read`.
+  What the refusal prints, and that it holds back the other new pictures too, is only tested.
 - **The list** has every sample that a correction takes to another layer, or that was still waiting
   to be listed, with its number of pictures. If none was waiting, it has no others. `apply` tries to
   print it as soon as the pictures have moved, and changes are only marked as reported once their

@@ -5,7 +5,7 @@ import ./correction { Correction }
 import ./depth { meters }
 import ./layers { Layers }
 import ./moves { Plan }
-import ./names { is_passed_over }
+import ./names { ends_with_a_number, is_passed_over }
 import ./obstacles
 import ./register { Picture, Register, absent_from, is_filed_by }
 import ./report
@@ -13,12 +13,13 @@ import ./survey { Survey }
 import ./tables { BadTable }
 import ./well { Refusal, Well }
 
-pub fn add(path: Path) {
+pub fn add(path: Path, accepts_doubtful: Bool) {
   well = open_and_recover(path)
   (survey, register) = look_at(well)
   refuse_missing(register, survey)
   added = new_pictures(register, survey)
   refuse_clashes(register, added)
+  if not accepts_doubtful { refuse_doubtful(added) }
   well.save(register.with_added(added))
   report.remark("recorded the measured depth of {count(added)}")
   remind_of_changes(register)
@@ -227,6 +228,21 @@ fn refuse_clashes(register: Register, added: [Picture]) {
   fail Refusal {
     message: "can't tell {count(taken)} from a corrected one:"
       + " take out any copy, and put a 0 before the depth of any that's really new",
+  }
+}
+
+fn refuse_doubtful(added: [Picture]) {
+  claim succeeds == every picture in added { not ends_with_a_number(picture.label.prefix) }
+
+  doubtful = added.filter(picture => picture.label.is_doubtful())
+  if doubtful.is_empty() { return }
+  for picture in doubtful {
+    report.remark("doubtful: {picture.place.path()}, read as {meters(picture.label.measured)} m")
+  }
+
+  fail Refusal {
+    message: "can't be sure of the depth of {count(doubtful)}:"
+      + " rename any that's misread, or if all are right, run `refile add WELL --as-read`",
   }
 }
 

@@ -52,14 +52,6 @@ claim before Well.save(_, now) {
       or not has_one_measurement_per_name(was.pictures))
 }
 
-// A number just before a depth may be part of it, so such a name is never newly recorded.
-claim before Well.save(_, now) {
-  last Well.load returned was
-    and (have_same_labels(was, now) or every picture in now.pictures {
-      if ends_with_a_number(picture.label.prefix) { was.shares(picture, now) }
-    })
-}
-
 // Changes only count as reported once their own list has been printed.
 claim before Register.as_reported(register) {
   last report.layer_changes(listed) returned list
@@ -69,7 +61,7 @@ claim before Register.as_reported(register) {
 
 // Renames and regroups a well's slide pictures when its depths are corrected.
 type Command =
-  | add(well: cli.File)  // record the depths in new pictures' names as original measurements
+  | add(well: cli.File, Add)  // record the depths in new pictures' names as original measurements
   | forget(well: cli.File)  // drop the records of pictures that were deleted
   | list(well: cli.File)  // list each picture with its measured and its corrected depth
   | preview(well: cli.File, pairs: cli.File, layers: cli.File, Preview)  // show what apply would do
@@ -78,6 +70,10 @@ type Command =
   // after an interruption, put the pictures in their places and list any that changed layers
   | recover(well: cli.File)
 
+data Add {
+  as_read: Bool,  // also record names with a number just before the depth, such as 2_1210m.jpg
+}
+
 data Preview {
   renames: Bool,  // list every rename, in place of the samples that would change layers
 }
@@ -85,8 +81,20 @@ data Preview {
 Command is cli.Cli
 
 fn run(command: Command) {
+  // A number just before a depth may be part of it, so such a name is only newly recorded if the
+  // user says so.
+  claim before Well.save(_, now) {
+    (command is :add(_, options) and options.as_read)
+      or last Well.load returned was
+        and (have_same_labels(was, now)
+          or last Register.following_moves(was, _) returned known
+            and every picture in now.pictures {
+              if ends_with_a_number(picture.label.prefix) { known.pictures.has(picture) }
+            })
+  }
+
   match command {
-    :add(well) => commands.add(well.path())
+    :add(well, options) => commands.add(well.path(), options.as_read)
     :forget(well) => commands.forget(well.path())
     :list(well) => commands.list(well.path())
     :preview(well, pairs, layers, options) =>

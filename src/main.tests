@@ -156,6 +156,62 @@ test "1210_5m isn't recorded at 5 m without a word" with scenarios {
   })
 }
 
+test "doubtful names are only recorded with --as-read, and aren't asked about again"
+    with scenarios {
+  scenarios.run(main, autostart: false, () => {
+    for name in ["1200m.jpg", "Åsgard 2 1210m.jpg", "1 210.5m.jpg"] {
+      write_file("w/Chalk/{name}", "")
+    }
+
+    expect run_unchanging("add w") == refusal(
+      "doubtful: Chalk/1 210.5m.jpg, read as 210.500 m\n"
+        + "refile: doubtful: Chalk/Åsgard 2 1210m.jpg, read as 1210.000 m\n"
+        + "refile: can't be sure of the depth of 2 pictures:"
+        + " rename any that's misread, or if all are right, run `refile add WELL --as-read`"
+    )
+    expect run_command(each("add w --as-read", "add --as-read w"))
+      == CommandResult { stderr: "refile: recorded the measured depth of 3 pictures\n" }
+    expect run_command("list w").stdout.lines() == [
+      "measured,depth,picture",
+      "210.500,210.500,Chalk/1 210.5m.jpg",
+      "1200.000,1200.000,Chalk/1200m.jpg",
+      "1210.000,1210.000,Chalk/Åsgard 2 1210m.jpg",
+    ]
+
+    rename_folder("Chalk", "Marl")
+    expect run_command("add w")
+      == CommandResult { stderr: "refile: recorded the measured depth of 0 pictures\n" }
+  })
+}
+
+test "a file that's left alone isn't asked about, or recorded by --as-read" with scenarios {
+  with_well(() => {
+    for path in ["1_2m.jpg", "Chalk/1_2m-3m.jpg", "Chalk/.1_2m.jpg", "Chalk/deeper/1_2m.jpg"] {
+      write_file("w/{path}", "")
+    }
+
+    outcome = run_command(each("add w", "add w --as-read"))
+    expect outcome.exit_code == 0 and outcome.stderr.ends_with("depth of 0 pictures\n")
+  })
+}
+
+test "--as-read lifts no other refusal" with scenarios {
+  with_well(() => {
+    expect run_command(apply).exit_code == 0
+    write_file("w/Chalk/2_9m.jpg", "doubtful")
+    reason = each("name taken", "missing", "now a link")
+    match reason {
+      "name taken" => write_file("w/Shale/0011.000m.jpg", "late")
+      "missing" => remove_file("w/Shale/0012.000m.jpg")
+      else => replace_with_link("Shale", "../elsewhere")
+    }
+
+    outcome = run_unchanging("add w --as-read")
+    expect outcome.exit_code == 1 and outcome.stderr.contains(reason)
+    expect run_unchanging("add w") == outcome
+  })
+}
+
 test "a damaged register isn't replaced" with scenarios {
   with_well(() => {
     write_file("w/refile-register.json", "oops")
@@ -1004,6 +1060,11 @@ fn shoot(edit model: List<Filed>, id: Int, shot: Shot, layer: Str) {
     expect run_unchanging("add w").exit_code == 1
     remove_file("w/{layer}/{name}")
     return
+  }
+
+  if shot.prefix is :number {
+    expect run_unchanging("add w").exit_code == 1
+    expect run_command("add w --as-read").exit_code == 0
   }
 
   model.push(Filed { id, shot, depth: shot.measured, layer, name })

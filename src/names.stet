@@ -110,9 +110,24 @@ fn mentions_meters(text: [u8]) -> Bool {
   false
 }
 
+const gap_bytes = ascii_set(" _-")
+
+// Whether a number comes just before the depth. It may be part of it, as in "1210_5m.jpg", or not,
+// as in "Åsgard 2 1210m.jpg".
+pub fn Label.is_doubtful(self) -> Bool {
+  claim result == ends_with_a_number(@prefix)
+
+  prefix = @prefix.bytes
+  last = prefix.find_last_where(byte => not gap_bytes.has(byte)) else return false
+  if not prefix[last].is_digit() { return false }
+  before = prefix[..last].find_last_where(byte => not byte.is_digit()) else return true
+  gap_bytes.has(prefix[before]) or prefix[before] is '.' | ','
+}
+
 // Whether only spaces, underscores and hyphens lie between the depth and a run of digits that
 // begins the name or follows one of those signs, a dot or a comma.
 pub spec fn ends_with_a_number(prefix: [u8]) -> Bool {
+  opaque
   any start in 0..prefix.size {
     (start == 0 or prefix[start - 1] is ' ' | '_' | '-' | '.' | ',')
       and any end in start + 1..=prefix.size {

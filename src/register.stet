@@ -75,6 +75,7 @@ pub fn absent_from(others: [Picture], pictures: [Picture]) -> List<Picture> {
 
 pub fn Register.with_added(self, added: [Picture]) -> Register {
   claim is_permutation(result.pictures, @pictures + added)
+  claim every picture in result.pictures { @pictures.has(picture) or added.has(picture) }
 
   Register { pictures: (@pictures + added).sorted_by(picture => picture.label.measured) }
 }
@@ -98,6 +99,7 @@ pub spec fn Register.clashes_with(self, picture: Picture) -> Bool {
 
 pub fn Register.without(self, removed: [Picture]) -> Register {
   claim result.pictures == @pictures.filter(picture => not has_place(removed, picture.place))
+  claim every picture in result.pictures { @pictures.has(picture) }
 
   Register { pictures: absent_from(removed, @pictures) }
 }
@@ -111,6 +113,9 @@ pub fn Register.following_moves(self, found: [Picture]) -> Register {
   claim every i, picture in result.pictures {
     picture == @pictures[i] or @has_moved(@pictures[i], picture, found)
   }
+
+  claim every picture in @pictures { result.shares(picture, self) }
+  claim if has_one_measurement_per_name(@pictures) { has_one_measurement_per_name(result.pictures) }
 
   // A change that's waiting to be listed stays so, unless the user has put the picture back.
   claim every i, was in @pictures {
