@@ -276,6 +276,46 @@ test "pictures that land on one depth survive, and can be told apart again" with
   })
 }
 
+test "a picture's notes get its mark, in this correction and the next" with scenarios {
+  scenarios.run(main, autostart: false, () => {
+    renames = [
+      ("Chalk/A7_1200m.jpg", "Chalk/A7_1202.000m.jpg"),
+      ("Chalk/A7_1200m.xmp", "Chalk/A7_1202.000m.xmp"),
+      ("Chalk/1210m.jpg", "Marl/1214.000m~1.jpg"),
+      ("Marl/1210m.jpg", "Marl/1214.000m~2.jpg"),
+      ("Marl/1210m.jpg.xmp", "Marl/1214.000m~2.jpg.xmp"),
+      ("Marl/1210m.xmp", "Marl/1214.000m~2.xmp"),
+      ("Marl/1210m_x40.jpg", "Marl/1214.000m~1_x40.jpg"),
+      ("Chalk/1220m.jpg", "Marl/1226.000m~1.jpg"),
+      ("Marl/1220m.tif", "Marl/1226.000m~2.tif"),
+      ("Marl/1220m.xmp", "Marl/1226.000m~2.xmp"),
+    ]
+    for (from, _) in renames { write_file("w/{from}", from) }
+    write_file("pairs", "old,new\n1200,1202\n1220,1226\n")
+    write_file("layers", "layer,top\nChalk,1100\nMarl,1213\n")
+    expect run_command("add w").exit_code == 0
+    expect run_unchanging("preview w pairs layers --renames").stdout
+      == "from,to\n" + renames.map(((from, to)) => "{from},{to}\n").join("")
+    expect run_command(apply).stdout
+      == "{no_changes}1210.000,1214.000,Chalk,Marl,1\n1220.000,1226.000,Chalk,Marl,1\n"
+    expect files() == renames.map(((from, to)) => "{to} {from}").sorted()
+    expect run_command(apply).stderr == "refile: renamed 0 of 10 pictures\n"
+
+    write_file("squeezed", "old,new\n1200,1202\n1210,1215\n1220,1215\n")
+    expect run_unchanging("preview w squeezed layers --renames").stdout.lines() == [
+      "from,to",
+      "Marl/1214.000m~1.jpg,Marl/1215.000m~1.jpg",
+      "Marl/1214.000m~2.jpg,Marl/1215.000m~2.jpg",
+      "Marl/1214.000m~2.jpg.xmp,Marl/1215.000m~2.jpg.xmp",
+      "Marl/1214.000m~2.xmp,Marl/1215.000m~2.xmp",
+      "Marl/1214.000m~1_x40.jpg,Marl/1215.000m~1_x40.jpg",
+      "Marl/1226.000m~1.jpg,Marl/1215.000m~3.jpg",
+      "Marl/1226.000m~2.tif,Marl/1215.000m~4.tif",
+      "Marl/1226.000m~2.xmp,Marl/1215.000m~4.xmp",
+    ]
+  })
+}
+
 test "a correction that would reverse the order is refused" with scenarios {
   with_well(() => {
     write_file("pairs", "old,new\n10,12\n11,11\n")
