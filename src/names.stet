@@ -110,6 +110,13 @@ fn mentions_meters(text: [u8]) -> Bool {
   false
 }
 
+// All of a name before the first dot after its depth's "m". The rest is its extension.
+pub fn stem(name: Str) -> Str {
+  start = find_only_depth(name) else return name
+  unit = name.skip(start, number_bytes)
+  name[..unit + name[unit..].find_or_end('.')]
+}
+
 const gap_bytes = ascii_set(" _-")
 
 // Whether a number comes just before the depth. It may be part of it, as in "1210_5m.jpg", or not,

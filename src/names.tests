@@ -26,6 +26,11 @@ test "a name is doubtful if a number of its own comes just before the depth" {
   for name in clear { expect parse(name)?.is_doubtful() == false }
 }
 
+test "a stem ends at the first dot after the depth" {
+  start = each("1m", "1.5m~2", "m.A_1.5m_x40", "1.5mm 2.5m ")
+  expect stem(start + each("", ".", ".jpg", ".jpg.xmp", ".5x.tif")) == start
+}
+
 test "a new name differs only in its depth and its mark" (depth: Depth) {
   label = try parse(each("1m.jpg", "A7_1234.5m_x40.jpg", "2 3m 4.tif"))
   mark = each("", "~2")

@@ -3,7 +3,7 @@ import json { Json }
 import ./correction { Correction }
 import ./depth { Depth, meters }
 import ./layers { LayerName, Layers }
-import ./names { Label, is_passed_over, reads_as }
+import ./names { Label, is_passed_over, reads_as, stem }
 import ./renaming { new_names }
 
 pub data Place { layer: LayerName, name: Text }
@@ -17,6 +17,13 @@ pub data Picture {
   // The layer that it's to be listed as coming from. This lags behind `place` until the change has
   // been printed, so that an interrupted run can't lose the news.
   reported_layer: LayerName,
+}
+
+// Whether two files belong together, as a picture and its notes do.
+pub spec fn are_one_set(a: Picture, b: Picture) -> Bool {
+  a.label.measured == b.label.measured
+    and a.place.layer == b.place.layer
+    and stem(a.place.name) == stem(b.place.name)
 }
 
 // The pictures that share a measurement make up one sample.
@@ -253,6 +260,15 @@ pub fn Register.refiled(self, correction: Correction, layers: Layers) -> Registe
   claim if succeeds { keeps_order(result.pictures) }
 
   claim if succeeds { result.pictures.all_distinct(picture => picture.place.name) }
+
+  // No set is split, and no two are joined.
+  claim if succeeds {
+    every i, a in @pictures {
+      every j, b in @pictures {
+        are_one_set(result.pictures[i], result.pictures[j]) == are_one_set(a, b)
+      }
+    }
+  }
 
   // The next run looks in every place that this gives, and takes what's there for a picture.
   claim if succeeds {
