@@ -1,9 +1,10 @@
 # Notes
 
 ## Open questions
-- **Do files that differ only in their extension belong together?** We treat each by itself. So if
-  two folders have a 10m.jpg, and only the second has a 10m.xmp, that gets the first picture's `~`
-  mark. They could be marked as a group.
+- **How should notes be added to a picture that's already corrected?** A new 1214.000m.xmp beside
+  1214.000m.jpg, which was measured at 1210 m, is recorded at 1214 m, as any new file would be. Named
+  1210m.xmp, it has another stem. Either way it's a set of its own, and the next correction gives it
+  another name than the picture's. `add` could give it the measurement of the file beside it.
 
 ## Rules that must always hold
 1. No picture is ever lost or overwritten: not when its new name is still held by another, not when
@@ -17,6 +18,7 @@
 7. A correction that's refused, or only tried out, changes nothing.
 8. `forget` never drops the record of a picture whose folder or file has become a link.
 9. A doubtful name is never newly recorded unless I say so.
+10. A correction never splits a set or joins two.
 
 ## Other rules
 - A pair's old depth is the original measurement, so each table of pairs replaces the one before it.
@@ -33,7 +35,8 @@
 - A layer's name may appear at several tops. Two layers at one top are refused, as are names that
   differ only in case, begin with a dot, contain a slash or a control character, or are lost+found.
 - Depths in names are padded to four digits before the point, or more if the deepest needs them.
-- Pictures of one sample whose names would clash, even by case alone, get different `~` marks.
+- A set's new stem comes from the original name of its first file in `list`. So a file that joins a
+  marked picture's set doesn't keep that mark as part of its name while the picture is there.
 - A layer gets a folder when it has a picture. An empty folder that isn't a listed layer is removed.
   If it can't be, `apply` says so, and still succeeds.
 - Hidden files and lost+found are passed over in silence. But recovery stops at any file in

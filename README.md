@@ -55,6 +55,11 @@ written.
   `add WELL --as-read` for the rest. Other spellings can still be misread: A1210_5m.jpg is recorded
   at 5 m with no warning.
 - **Samples that land on one depth** are marked from the top: 1202.000m~1.jpg, 1202.000m~2.jpg.
+- **A picture and its notes stay together.** A name's stem is all of it before the first dot after
+  the depth's `m`. Files that share a measurement, a folder and exactly one stem when a correction
+  begins are a set, such as 1210m.jpg, 1210m.xmp and 1210m.jpg.xmp, and get one mark. Sets whose new
+  stems would clash, even by case alone, get different marks, whatever their extensions. Within a
+  sample, they're numbered in the order that `list` gives their first files.
 - **The measurements** are kept in the well's refile-register.json, so keep that with the pictures.
   You can move a picture to another folder, or rename a folder, but don't rename a picture by hand.
   A picture is known by its name, never by its contents, so run `forget` before you reuse a deleted
@@ -80,9 +85,11 @@ nothing about a run that panics or runs out of memory.
   keeps its measurement, and gets its corrected depth and the layer at that depth. Earlier
   corrections make no difference to that depth, and a deeper measurement never gets a shallower one.
   The refusals that depend on the disk, such as for a missing picture, are only tested.
-- **Names.** No two pictures get the same place. No new name or layer is one that the next run passes
-  over, and each name reads back as a picture at its corrected depth. That names differ by more than
-  case, that they sort from the top, and that the folders are really searched is only tested.
+- **Names.** No two pictures get the same place. No new stem or layer is one that the next run passes
+  over, and each stem reads back as its corrected depth. That stems differ by more than case, that
+  they sort from the top, and that the folders are really searched is only tested.
+- **Sets.** Two files are one set after a correction just if they were before it, and each keeps its
+  extension. Where a stem ends, and the order of the marks, is only tested.
 - **Moves.** A plan moves just the pictures whose place changes, each once, from its old place to its
   new one. That the disk ends up as planned, even after a crash, is only tested.
 - **Measurements.** Whenever the register is saved, it either keeps every measurement, or keeps the
@@ -108,7 +115,8 @@ nothing about a run that panics or runs out of memory.
   picture.
 
 Checked on every run: a register is in order of measurement and has no two pictures in one place,
-and one that's read has only prefixes and suffixes that a picture's name could have.
+one that's read has only prefixes and suffixes that a picture's name could have, and a new stem still
+reads as a picture once it has a file's extension.
 
 Reading the tables, the original names and the register's JSON is only tested too. The tests compare
 with a simple model, on names of many shapes, with pictures added, deleted and moved between

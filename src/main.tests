@@ -316,6 +316,32 @@ test "a picture's notes get its mark, in this correction and the next" with scen
   })
 }
 
+test "notes that are added beside a marked picture stay with it" with scenarios {
+  with_well(() => {
+    write_file("flat", "old,new\n10,11\n11,11\n")
+    expect run_command("apply w flat layers").exit_code == 0
+    write_file("w/Chalk/0011.000m~2.xmp", "notes")
+    expect run_command("add w").exit_code == 0
+    expect run_command("apply w flat layers").stderr == "refile: renamed 0 of 4 pictures\n"
+    for _ in 0..2 {
+      expect run_command(apply).exit_code == 0
+      expect files() == (as_corrected + ["Shale/0012.000m.xmp notes"]).sorted()
+    }
+  })
+}
+
+test "sets go by where the files are when a correction begins" with scenarios {
+  with_well(() => {
+    (from, to) = each(("Chalk", "Marl"), ("Marl", "Chalk"))
+    write_file("w/{from}/0010.000m.xmp", "notes")
+    expect run_command("add w").exit_code == 0
+    move_by_hand("{from}/0010.000m.xmp", "{to}/0010.000m.xmp")
+    expect run_command(apply).exit_code == 0
+    (first, second) = if to == "Chalk" { ("", "") } else { ("~1", "~2") }
+    expect files()[..2] == ["Chalk/0011.000m{first}.jpg ten", "Chalk/0011.000m{second}.xmp notes"]
+  })
+}
+
 test "a correction that would reverse the order is refused" with scenarios {
   with_well(() => {
     write_file("pairs", "old,new\n10,12\n11,11\n")
@@ -1019,23 +1045,33 @@ table Prefix | text: Str {
   number     | "7 "
 }
 
-table Suffix  | text: Str {
-  lower       | ".jpg"
-  upper       | ".JPG"
-  marked      | "~1.jpg"
-  second_mark | "~2.jpg"
-  zoomed      | "_x40.jpg"
+table Suffix   | tail: Str | extension: Str {
+  lower        | ""        | ".jpg"
+  upper        | ""        | ".JPG"
+  marked       | "~1"      | ".jpg"
+  second_mark  | "~2"      | ".jpg"
+  zoomed       | "_x40"    | ".jpg"
+  upper_zoomed | "_X40"    | ".tif"
+  notes        | ""        | ".xmp"
+  long_notes   | ""        | ".jpg.xmp"
+  bare         | ""        | ""
 }
 
 // A picture as it comes from the microscope. A padded name looks like one that's been corrected.
-data Shot { prefix: Prefix, measured: Shallow, is_padded: Bool, suffix: Suffix }
+data Shot {
+  prefix: Prefix,
+  measured: Shallow,
+  is_padded: Bool,
+  suffix: Suffix,
+  companion: Suffix,  // gives the extension of a second file, unless that's the picture's own
+}
 
-fn Shot.name(self, meters: Str, depth: Int, mark: Str) -> Text {
-  "{@prefix.text}{meters}.{depth.zero_pad(3)}m{mark}{@suffix.text}"
+fn Shot.stem(self, meters: Str, depth: Int, mark: Str) -> Text {
+  "{@prefix.text}{meters}.{depth.zero_pad(3)}m{mark}{@suffix.tail}"
 }
 
 fn Shot.clashes_with(self, other: Shot) -> Bool {
-  @name("0", @measured, "").equals_no_case_ascii(other.name("0", other.measured, ""))
+  @stem("0", @measured, "").equals_no_case_ascii(other.stem("0", other.measured, ""))
 }
 
 data Round {
@@ -1064,56 +1100,70 @@ fn model_depth(pairs: [(Shallow, Shallow)], measured: Int) -> Int {
 }
 
 // The model keeps its pictures in the order in which they were recorded. Each file holds its id.
-data Filed { id: Int, shot: Shot, depth: Int, layer: Text, name: Text }
+data Filed { id: Int, shot: Shot, depth: Int, layer: Text, stem: Text, extension: Text }
 
-fn Filed.path(self) -> Text { "{@layer}/{@name}" }
+fn Filed.name(self) -> Text { @stem + @extension }
+fn Filed.path(self) -> Text { "{@layer}/{@name()}" }
 
-fn is_taken(model: [Filed], path: Str) -> Bool {
-  model.any(picture => picture.path().equals_no_case_ascii(path))
+// The disk decides whether case counts.
+fn is_taken(path: Str) -> Bool { main_host().run_function(() => io.exists(in_well(path))) }
+
+fn first_of_set(model: [Filed], picture: Filed) -> Int {
+  model.find_where(
+    other => other.shot.measured == picture.shot.measured
+      and other.layer == picture.layer
+      and other.stem == picture.stem
+  ) else panic("a picture is in its own set")
 }
 
-// A picture's number comes after those of the samples above it at its depth, and of its namesakes.
-fn model_number(model: [Filed], picture: Filed) -> Int {
-  earlier = model.filter(
-    other => other.depth == picture.depth
-      and (other.shot.measured < picture.shot.measured
-        or (other.id < picture.id and other.shot.clashes_with(picture.shot)))
+// A set's number comes after those of the samples above it at its depth, and of its namesakes.
+fn model_number(firsts: [Filed], first: Filed) -> Int {
+  earlier = firsts.filter(
+    other => other.depth == first.depth
+      and (other.shot.measured < first.shot.measured
+        or (other.id < first.id and other.shot.clashes_with(first.shot)))
   )
-  1 + (earlier.map(other => model_number(model, other)).max() else 0)
+  1 + (earlier.map(other => model_number(firsts, other)).max() else 0)
 }
 
-fn model_name(model: [Filed], picture: Filed) -> Text {
+fn model_stem(firsts: [Filed], first: Filed) -> Text {
   numbers =
-    model.filter(other => other.depth == picture.depth).map(other => model_number(model, other))
+    firsts.filter(other => other.depth == first.depth).map(other => model_number(firsts, other))
   digits = if numbers.has(10) { 2 } else { 1 }
-  mark = if numbers.has(2) { "~{model_number(model, picture).zero_pad(digits)}" } else { "" }
-  picture.shot.name("0000", picture.depth, mark)
+  mark = if numbers.has(2) { "~{model_number(firsts, first).zero_pad(digits)}" } else { "" }
+  first.shot.stem("0000", first.depth, mark)
 }
 
 fn in_meters(depth: Int) -> Text { "0.{depth.zero_pad(3)}" }
 
-fn shoot(edit model: List<Filed>, id: Int, shot: Shot, layer: Str) {
-  name = shot.name(if shot.is_padded { "0000" } else { "0" }, shot.measured, "")
-  if is_taken(model, "{layer}/{name}") { return }
-  write_file("w/{layer}/{name}", "{id}")
-  if model.any(other => other.name == name and other.shot.measured != shot.measured) {
+fn shoot(edit model: List<Filed>, number: Int, shot: Shot, layer: Str) {
+  stem = shot.stem(if shot.is_padded { "0000" } else { "0" }, shot.measured, "")
+  for i, extension in [shot.suffix.extension, shot.companion.extension].sorted() {
+    file = Filed { id: 2 * number + i, shot, depth: shot.measured, layer, stem, extension }
+    if not is_taken(file.path()) { save_new(edit model, file) }
+  }
+}
+
+fn save_new(edit model: List<Filed>, file: Filed) {
+  write_file("w/{file.path()}", "{file.id}")
+  if model.any(other => other.name() == file.name() and other.shot.measured != file.shot.measured) {
     expect run_unchanging("add w").exit_code == 1
-    remove_file("w/{layer}/{name}")
+    remove_file("w/{file.path()}")
     return
   }
 
-  if shot.prefix is :number {
+  if file.shot.prefix is :number {
     expect run_unchanging("add w").exit_code == 1
     expect run_command("add w --as-read").exit_code == 0
   }
 
-  model.push(Filed { id, shot, depth: shot.measured, layer, name })
+  model.push(file)
 }
 
 fn drag(edit model: List<Filed>, at: Int, layer: Str) {
   picture = model[at]
-  to = "{layer}/{picture.name}"
-  if is_taken(model, to) { return }
+  to = "{layer}/{picture.name()}"
+  if is_taken(to) { return }
   move_by_hand(picture.path(), to)
   model[at].layer = layer
 }
@@ -1128,6 +1178,7 @@ fn correct(edit model: List<Filed>, round: Round) {
     return
   }
 
+  first_at = model.map(picture => first_of_set(model, picture))
   var rows = Map<Text, Int>()
   for at in List.filled_by(model.size, i => i).sorted_by(i => model[i].shot.measured) {
     edit picture = model[at]
@@ -1142,7 +1193,8 @@ fn correct(edit model: List<Filed>, round: Round) {
     picture.layer = layer
   }
 
-  model = model.map(picture => Filed { ..picture, name: model_name(model, picture) })
+  firsts = Set.of(first_at).map(at => model[at])
+  for at, first in first_at { model[at].stem = model_stem(firsts, model[first]) }
   listed = no_changes + rows.map((row, count) => "{row},{count}\n").join("")
   expect run_unchanging("preview w pairs layers").stdout == listed
   outcome = run_command(apply)

@@ -117,6 +117,30 @@ pub fn stem(name: Str) -> Str {
   name[..unit + name[unit..].find_or_end('.')]
 }
 
+pub fn extension(name: Str) -> Str { name[stem(name).size..] }
+
+// Puts a name's extension on a stem that differs from its own only in the depth and the marks.
+pub fn with_stem(name: Str, new_stem: Str) -> Text {
+  proved require parse(new_stem) is not none and stem(new_stem) == new_stem
+  claim stem(result) == new_stem and extension(result) == extension(name)
+  claim every depth: Depth {
+    if reads_as(new_stem, depth) { reads_as(result, depth) }
+  }
+
+  renamed = new_stem + extension(name)
+  if parse(renamed) is none {
+    panic("the register's label for {name} doesn't fit its name")
+  }
+
+  renamed
+}
+
+pub fn Label.without_extension(self) -> Label {
+  claim not result.suffix.has('.')
+
+  Label { ..self, suffix: @suffix[..@suffix.find_or_end('.')] }
+}
+
 const gap_bytes = ascii_set(" _-")
 
 // Whether a number comes just before the depth. It may be part of it, as in "1210_5m.jpg", or not,

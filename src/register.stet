@@ -279,7 +279,8 @@ pub fn Register.refiled(self, correction: Correction, layers: Layers) -> Registe
 
   var pictures = @pictures.map(picture => picture.corrected(correction, layers))
   proof filing_keeps_order(pictures, correction, layers)
-  for i, name in new_names(pictures) { pictures[i].place.name = name }
+  depths = pictures.map(picture => picture.depth)
+  for i, name in new_names(@pictures, depths) { pictures[i].place.name = name }
 
   // Register's own test of its places can't fail here.
   prove pictures.all_distinct(picture => picture.place)

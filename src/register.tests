@@ -32,8 +32,22 @@ test "samples that land on one depth are marked in order, each with its own file
 }
 
 test "pictures of one sample whose names would clash all survive" {
-  expect register_of(["2m.jpg", "2.0m.jpg", "2m.JPG"]).by("2,5").paths()
+  expect register_of(["2m.jpg", "2.0m.jpg", "02m.JPG"]).by("2,5").paths()
     == ["A/0005.000m~1.jpg", "A/0005.000m~2.jpg", "A/0005.000m~3.JPG"]
+}
+
+test "a set has one mark, even if its extensions differ only in case" {
+  expect register_of(["2m.jpg", "2.0m.jpg", "2m.JPG"]).by("2,5").paths()
+    == ["A/0005.000m~1.jpg", "A/0005.000m~2.jpg", "A/0005.000m~1.JPG"]
+  expect register_of(["2m.jpg", "2m.JPG", "2m"]).by("2,5").paths()
+    == ["A/0005.000m.jpg", "A/0005.000m.JPG", "A/0005.000m"]
+}
+
+test "sets are marked just when their stems would clash, whatever their extensions" {
+  expect register_of(["2m_a.jpg", "2m_A.xmp"]).by("2,5").paths()
+    == ["A/0005.000m~1_a.jpg", "A/0005.000m~2_A.xmp"]
+  expect register_of(["2m_a.jpg", "2m_a .jpg"]).by("2,5").paths()
+    == ["A/0005.000m_a.jpg", "A/0005.000m_a .jpg"]
 }
 
 test "a mark that a name already had isn't confused with a new one" {

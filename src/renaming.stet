@@ -1,60 +1,131 @@
-// Gives each picture a name of its own at its corrected depth.
+// Gives each set of files, such as a picture and its notes, a stem of its own at its new depth.
 part proofs/renaming
 
 import unicode
-import ./depth { meters }
-import ./names { a_name_has_one_reading, consists_of, is_mark, reads_as }
-import ./register { Picture }
+import ./depth { Depth, meters }
+import ./names {
+  Label, a_name_has_one_reading, a_name_without_a_dot_is_a_stem, consists_of, extension, is_mark,
+  reads_as, stem, with_stem,
+}
+import ./register { Picture, are_one_set }
 
-// All depths are padded to one width, so that sorting by name goes from top to bottom.
-pub fn new_names(pictures: [Picture]) -> List<Text> {
-  proved require every j in 0..pictures.size {
-    every i in 0..j { pictures[i].depth <= pictures[j].depth }
-  }
+// A set is named by its first file's label. The others' labels may differ, since a file that was
+// added beside a marked picture has that mark in its own.
+type FileSet { label: Label, depth: Depth }
+  claim not @label.suffix.has('.')  // The extension is left off.
 
-  claim are_names_for(result, pictures)
-
-  deepest = pictures.last() else return []
-  width = max("0000.000".size, meters(deepest.depth).size)
-  var names = List<Text>()
-  while names.size < pictures.size {
-    // A name reads as its depth, so those of the deeper pictures that are left can't repeat it.
-    invariant every i in 0..names.size {
-      every j in names.size..pictures.size { pictures[i].depth < pictures[j].depth }
+// Returns the pictures' names at their new `depths`. Each has its set's stem and its own extension.
+pub fn new_names(pictures: [Picture], depths: [Depth]) -> List<Text> {
+  proved require depths.size == pictures.size and every j in 0..pictures.size {
+    every i in 0..j {
+      depths[i] <= depths[j]
+        and (depths[i] == depths[j] or not are_one_set(pictures[i], pictures[j]))
     }
-
-    rest = pictures[names.size..]
-    tied = rest.find_where(picture => picture.depth != rest[0].depth) else rest.size
-    names.append(names_at_one_depth(rest[..tied], width))
   }
 
-  names
-}
+  claim result.size == pictures.size and every i, name in result {
+    reads_as(name, depths[i]) and extension(name) == extension(pictures[i].place.name)
+  }
 
-// Whether each picture has a name of its own, which the next run reads as its depth.
-pub spec fn are_names_for(names: [Text], pictures: [Picture]) -> Bool {
-  names.size == pictures.size
-    and names.all_distinct(name => name)
-    and every i, name in names { reads_as(name, pictures[i].depth) }
-}
+  claim every i, a in pictures {
+    every j, b in pictures { (stem(result[i]) == stem(result[j])) == are_one_set(a, b) }
+  }
 
-fn names_at_one_depth(pictures: [Picture], width: Size) -> List<Text> {
-  claim are_names_for(result, pictures)
+  (firsts, set_of) = find_sets(pictures)
+  stems = new_stems(firsts.map(at => FileSet {
+    label: pictures[at].label.without_extension(),
+    depth: depths[at],
+  }))
 
-  marks = tie_marks(pictures)
   var names = List<Text>()
   for at, picture in pictures {
-    invariant names.size == at
+    invariant names.size == at and every i, name in names {
+      stem(name) == stems[set_of[i]]
+        and reads_as(name, depths[i])
+        and extension(name) == extension(pictures[i].place.name)
+    }
 
-    names.push(picture.label.name_at(picture.depth, width, marks[at]))
+    prove reads_as(stems[set_of[at]], depths[at])
+    names.push(with_stem(picture.place.name, stems[set_of[at]]))
   }
 
-  proof marked_names_differ(names, marks, pictures)
   names
+}
+
+// Returns the position of each set's first file, and for each picture, which of those sets it's in.
+fn find_sets(pictures: [Picture]) -> (List<Int>, List<Int>) {
+  claim are_sets_of(result.0, result.1, pictures)
+
+  var firsts = List<Int>(), set_of = List<Int>(), known = Map<(Depth, Str, Str), Int>()
+  keys = pictures.map(picture => set_key(picture))
+  for at, key in keys {
+    invariant set_of.size == at and every i, set in set_of { known.get(keys[i]) == set }
+    invariant every seen, set in known { 0 <= set < firsts.size and keys[firsts[set]] == seen }
+    invariant every set, first in firsts {
+      0 <= first < at and every earlier in 0..set { firsts[earlier] < first }
+    }
+
+    set = known.get_or_insert(key, firsts.size)
+    if set == firsts.size { firsts.push(at) }
+    set_of.push(set)
+  }
+
+  (firsts, set_of)
+}
+
+fn set_key(picture: Picture) -> (Depth, Str, Str) {
+  (picture.label.measured, picture.place.layer, stem(picture.place.name))
+}
+
+// All depths are padded to one width, so that sorting by name goes from top to bottom.
+fn new_stems(sets: [FileSet]) -> List<Text> {
+  proved require every j in 0..sets.size {
+    every i in 0..j { sets[i].depth <= sets[j].depth }
+  }
+
+  claim are_stems_for(result, sets)
+
+  deepest = sets.last() else return []
+  width = max("0000.000".size, meters(deepest.depth).size)
+  var stems = List<Text>()
+  while stems.size < sets.size {
+    // A stem reads as its depth, so those of the deeper sets that are left can't repeat it.
+    invariant every i in 0..stems.size {
+      every j in stems.size..sets.size { sets[i].depth < sets[j].depth }
+    }
+
+    rest = sets[stems.size..]
+    tied = rest.find_where(set => set.depth != rest[0].depth) else rest.size
+    stems.append(stems_at_one_depth(rest[..tied], width))
+  }
+
+  stems
+}
+
+// Whether each set has a stem of its own, which the next run reads as its depth.
+spec fn are_stems_for(stems: [Text], sets: [FileSet]) -> Bool {
+  stems.size == sets.size
+    and stems.all_distinct(name => name)
+    and every i, name in stems { reads_as(name, sets[i].depth) and stem(name) == name }
+}
+
+fn stems_at_one_depth(sets: [FileSet], width: Size) -> List<Text> {
+  claim are_stems_for(result, sets)
+
+  marks = tie_marks(sets)
+  var stems = List<Text>()
+  for at, set in sets {
+    invariant stems.size == at
+
+    stems.push(set.label.name_at(set.depth, width, marks[at]))
+  }
+
+  proof marked_stems_differ(stems, marks, sets)
+  stems
 }
 
 // Marks the samples that land on one depth "~1", "~2" and so on, from the top.
-fn tie_marks(at_one_depth: [Picture]) -> List<Text> {
+fn tie_marks(at_one_depth: [FileSet]) -> List<Text> {
   claim are_marks_for(result, at_one_depth)
 
   numbers = tie_numbers(at_one_depth)
@@ -70,13 +141,13 @@ fn tie_mark(number: Int, highest: Int) -> Text {
   if highest == 1 { "" } else { "~{number.zero_pad("{highest}".size)}" }
 }
 
-// A sample's pictures share its number, unless their names would then be the same, even on a disk
+// A sample's sets share its number, unless their stems would then be the same, even on a disk
 // that ignores case.
-fn tie_numbers(at_one_depth: [Picture]) -> List<Int> {
+fn tie_numbers(at_one_depth: [FileSet]) -> List<Int> {
   claim are_numbers_for(result, at_one_depth)
 
   var numbers = List<Int>(), highest = 0, used_above = 0, latest = Map<Text, Int>()
-  for at, picture in at_one_depth {
+  for at, set in at_one_depth {
     invariant 0 <= used_above <= highest and every _, number in latest { number >= used_above }
 
     // So the next number for a key is higher than any that the key has had.
@@ -87,12 +158,12 @@ fn tie_numbers(at_one_depth: [Picture]) -> List<Int> {
             else used_above)
     }
 
-    if at > 0 and picture.label.measured != at_one_depth[at - 1].label.measured {
+    if at > 0 and set.label.measured != at_one_depth[at - 1].label.measured {
       used_above = highest
       latest = Map()
     }
 
-    key = clash_key(picture.label.prefix, picture.label.suffix)
+    key = clash_key(set.label.prefix, set.label.suffix)
     number = (latest.get(key) else used_above) + 1
     latest[key] = number
     numbers.push(number)
@@ -102,4 +173,5 @@ fn tie_numbers(at_one_depth: [Picture]) -> List<Int> {
   numbers
 }
 
-fn clash_key(prefix: Str, suffix: Str) -> Text { unicode.name_key("{prefix}/{suffix}") }
+// The last slash keeps `name_key` from trimming a space that comes before an extension.
+fn clash_key(prefix: Str, suffix: Str) -> Text { unicode.name_key("{prefix}/{suffix}/") }

@@ -1,23 +1,35 @@
-// Why no two pictures get the same name.
+// Why no two sets get the same stem.
 part of renaming
 
-spec fn differ_only_in_depth(a: Picture, b: Picture) -> Bool {
+spec fn are_sets_of(firsts: [Int], set_of: [Int], pictures: [Picture]) -> Bool {
+  set_of.size == pictures.size
+    and (every set, first in firsts {
+      0 <= first < pictures.size and every earlier in 0..set { firsts[earlier] < first }
+    })
+    and every i, set in set_of {
+      0 <= set < firsts.size
+        and are_one_set(pictures[firsts[set]], pictures[i])
+        and every j, other in set_of { (set == other) == are_one_set(pictures[i], pictures[j]) }
+    }
+}
+
+spec fn differ_only_in_depth(a: FileSet, b: FileSet) -> Bool {
   a.label.prefix == b.label.prefix and a.label.suffix == b.label.suffix
 }
 
-spec fn are_numbers_for(numbers: [Int], pictures: [Picture]) -> Bool {
-  numbers.size == pictures.size and every j, number in numbers {
+spec fn are_numbers_for(numbers: [Int], sets: [FileSet]) -> Bool {
+  numbers.size == sets.size and every j, number in numbers {
     number >= 1 and every i in 0..j {
-      if differ_only_in_depth(pictures[i], pictures[j]) { numbers[i] != number }
+      if differ_only_in_depth(sets[i], sets[j]) { numbers[i] != number }
     }
   }
 }
 
 // Marks of one size can't be confused with the start of a suffix that already has one.
-spec fn are_marks_for(marks: [Text], pictures: [Picture]) -> Bool {
-  marks.size == pictures.size and every j, mark in marks {
+spec fn are_marks_for(marks: [Text], sets: [FileSet]) -> Bool {
+  marks.size == sets.size and every j, mark in marks {
     is_mark(mark) and mark.size == marks[0].size and every i in 0..j {
-      if differ_only_in_depth(pictures[i], pictures[j]) { marks[i] != mark }
+      if differ_only_in_depth(sets[i], sets[j]) { marks[i] != mark }
     }
   }
 }
@@ -26,13 +38,13 @@ spec fn written_mark(number: Int, highest: Int) -> [u8] {
   if highest == 1 { [] } else { ['~'] + zero_padded(number, signed_decimal(highest).size) }
 }
 
-proof fn numbers_make_marks(numbers: [Int], highest: Int, marks: [Text], pictures: [Picture]) {
-  require are_numbers_for(numbers, pictures), marks.size == numbers.size
+proof fn numbers_make_marks(numbers: [Int], highest: Int, marks: [Text], sets: [FileSet]) {
+  require are_numbers_for(numbers, sets), marks.size == numbers.size
   require every i, number in numbers {
     number <= highest and marks[i] == written_mark(number, highest)
   }
 
-  claim are_marks_for(marks, pictures)
+  claim are_marks_for(marks, sets)
 
   prove every j, mark in marks { is_mark(mark) and mark.size == marks[0].size } by {
     smaller_is_no_longer(numbers[j], highest)
@@ -47,31 +59,40 @@ proof fn smaller_is_no_longer(a: Int, b: Int) {
   if a >= 10 { smaller_is_no_longer(a / 10, b / 10) }
 }
 
-proof fn marked_names_differ(names: [Text], marks: [Text], pictures: [Picture]) {
-  require are_marks_for(marks, pictures), names.size == pictures.size
-  require every i, name in names {
+proof fn marked_stems_differ(stems: [Text], marks: [Text], sets: [FileSet]) {
+  require are_marks_for(marks, sets), stems.size == sets.size
+  require every i, name in stems {
     consists_of(
       name,
-      pictures[i].label.prefix,
-      pictures[i].depth,
-      marks[i].bytes + pictures[i].label.suffix.bytes,
+      sets[i].label.prefix,
+      sets[i].depth,
+      marks[i].bytes + sets[i].label.suffix.bytes,
     )
   }
 
-  claim are_names_for(names, pictures)
+  claim are_stems_for(stems, sets)
 
-  prove every j in 0..names.size {
-    every i in 0..j { names[i] != names[j] }
+  prove every i, name in stems { stem(name) == name } by {
+    a_name_without_a_dot_is_a_stem(
+      name,
+      sets[i].label.prefix,
+      sets[i].depth,
+      marks[i].bytes + sets[i].label.suffix.bytes,
+    )
+  }
+
+  prove every j in 0..stems.size {
+    every i in 0..j { stems[i] != stems[j] }
   } by {
-    if names[i] == names[j] {
-      // Equal names would have equal prefixes, marks and suffixes, which the marks rule out.
+    if stems[i] == stems[j] {
+      // Equal stems would have equal prefixes, marks and suffixes, which the marks rule out.
       a_name_has_one_reading(
-        names[i],
-        pictures[i].label,
-        pictures[i].depth,
+        stems[i],
+        sets[i].label,
+        sets[i].depth,
         marks[i],
-        pictures[j].label,
-        pictures[j].depth,
+        sets[j].label,
+        sets[j].depth,
         marks[j],
       )
     }
