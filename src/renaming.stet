@@ -4,8 +4,7 @@ part proofs/renaming
 import unicode
 import ./depth { Depth, meters }
 import ./names {
-  Label, a_name_has_one_reading, a_name_without_a_dot_is_a_stem, consists_of, extension, is_mark,
-  reads_as, stem, with_stem,
+  Label, a_name_has_one_reading, consists_of, extension, is_mark, reads_as, stem, with_stem,
 }
 import ./register { Picture, are_one_set }
 
@@ -45,7 +44,6 @@ pub fn new_names(pictures: [Picture], depths: [Depth]) -> List<Text> {
         and extension(name) == extension(pictures[i].place.name)
     }
 
-    prove reads_as(stems[set_of[at]], depths[at])
     names.push(with_stem(picture.place.name, stems[set_of[at]]))
   }
 

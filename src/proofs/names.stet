@@ -34,8 +34,3 @@ pub proof fn a_name_has_one_reading(
     depth_b,
   )
 }
-
-pub proof fn a_name_without_a_dot_is_a_stem(name: Str, prefix: [u8], depth: Depth, suffix: [u8]) {
-  require consists_of(name, prefix, depth, suffix), not suffix.has('.')
-  claim stem(name) == name
-}

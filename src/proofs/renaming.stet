@@ -72,15 +72,6 @@ proof fn marked_stems_differ(stems: [Text], marks: [Text], sets: [FileSet]) {
 
   claim are_stems_for(stems, sets)
 
-  prove every i, name in stems { stem(name) == name } by {
-    a_name_without_a_dot_is_a_stem(
-      name,
-      sets[i].label.prefix,
-      sets[i].depth,
-      marks[i].bytes + sets[i].label.suffix.bytes,
-    )
-  }
-
   prove every j in 0..stems.size {
     every i in 0..j { stems[i] != stems[j] }
   } by {
