@@ -1,10 +1,10 @@
 # Notes
 
 ## Open questions
-- **How should notes be added to a picture that's already corrected?** A new 1214.000m.xmp beside
-  1214.000m.jpg, which was measured at 1210 m, is recorded at 1214 m, as any new file would be. Named
-  1210m.xmp, it has another stem. Either way it's a set of its own, and the next correction gives it
-  another name than the picture's. `add` could give it the measurement of the file beside it.
+- **Should notes join a picture whose name would now be left alone?** An older version may have
+  filed "1200 to 1195.000m.jpg" at a single depth. A new "1200 to 1195.000m.xmp" has its folder and
+  stem, but also a top that's deeper than its base. For now it's left alone, as is one with a further
+  number of meters, so it keeps its name when the picture is renamed.
 
 ## Rules that must always hold
 1. No picture is ever lost or overwritten: not when its new name is still held by another, not when
@@ -19,6 +19,11 @@
 8. `forget` never drops the record of a picture whose folder or file has become a link.
 9. A doubtful name is never newly recorded unless I say so.
 10. A correction never splits a set or joins two.
+11. Each end of an interval gets exactly the depth that a single sample measured there would get,
+    whatever corrections came before.
+12. Every interval is filed in the layer of its corrected base, under a name that reads back as both
+    corrected ends.
+13. A file that joins a set has that set's measurement.
 
 ## Other rules
 - A pair's old depth is the original measurement, so each table of pairs replaces the one before it.
@@ -31,7 +36,8 @@
 - Half a millimeter rounds to the deeper side.
 - Pairs that reverse the order are refused even if no sample lies between them. So is one old depth
   with two new ones. A pair that's simply repeated is fine, and one pair alone shifts the whole well.
-- A correction is refused if it would put a picture above the surface or above the first layer.
+- A correction is refused if it would put a picture above the surface or above the first layer. Only
+  an interval's top may lie above the first layer.
 - A layer's name may appear at several tops. Two layers at one top are refused, as are names that
   differ only in case, begin with a dot, contain a slash or a control character, or are lost+found.
 - Depths in names are padded to four digits before the point, or more if the deepest needs them.
@@ -45,13 +51,19 @@
 - A picture that's found in another folder isn't missing, even if it left a link behind.
 - `list` gives the recorded places, so a move by hand shows after the next `add`, `apply` or `forget`.
 - In a list, a name that a spreadsheet would take for a formula has a ' before it.
-- A name with a second number of meters is still refiled if an older version recorded it.
+- A name with an interval or a second number of meters is still refiled at a single depth if an older
+  version recorded it so. Only that number changes, and a file that joins it is treated alike.
+- A new name that's written as an interval is never read as a single depth. If an end isn't a depth,
+  as in "1200.0005 to 1210m.jpg", the file is left alone.
+- A file that joins a set is doubtful by its own name, and not by the measurement that it takes. But
+  it's by that measurement that its name counts as taken or not.
 - A picture that's saved again under its current name keeps its recorded measurement.
 - A picture that was moved by hand counts as missing if another of its name has moved too, or has a
   different measurement.
 - `add` is refused while a picture is missing, since the new one may be that one under another name.
-- `add` is refused if a new picture has the very name of one with another measurement, since the two
-  couldn't be told apart once moved. If an older version recorded such a pair, `apply` parts them.
+- `add` is refused if a new picture has the very name of one with another measurement, recorded or
+  new, since the two couldn't be told apart once moved. If an older version recorded such a pair,
+  `apply` parts them.
 - `add` asks about doubtful names last, once it has no other reason to refuse.
 - A correction is refused before anything moves if a new name is too long or held by something that
   isn't a picture, or if a folder that it changes is read-only or on another disk.
