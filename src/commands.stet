@@ -3,6 +3,7 @@ import io
 import sockets
 import ./correction { Correction }
 import ./depth { meters }
+import ./joining
 import ./layers { Layers }
 import ./moves { Plan }
 import ./names { ends_with_a_number, is_passed_over }
@@ -17,10 +18,19 @@ pub fn add(path: Path, accepts_doubtful: Bool) {
   well = open_and_recover(path)
   (survey, register) = look_at(well)
   refuse_missing(register, survey)
-  added = new_pictures(register, survey)
-  refuse_clashes(register, added)
-  if not accepts_doubtful { refuse_doubtful(added) }
-  well.save(register.with_added(added))
+  as_named = new_pictures(register, survey)
+  additions = joining.additions(register.pictures, as_named)
+  added = additions.map(addition => addition.picture)
+  extended = register.with_added(added)
+
+  // Two new files of one name can clash too, if just one of them joins a set.
+  refuse_clashes(extended, added)
+  if not accepts_doubtful { refuse_doubtful(as_named) }
+  well.save(extended)
+  for addition in additions {
+    if addition.joins_a_set { remark_on("joins a set", addition.picture) }
+  }
+
   report.remark("recorded the measured depth of {count(added)}")
   remind_of_changes(register)
 }
@@ -247,9 +257,11 @@ fn refuse_doubtful(added: [Picture]) {
 }
 
 fn remark_on_missing(missing: [Picture]) {
-  for picture in missing {
-    report.remark("missing: {picture.place.path()}, measured at {meters(picture.label.measured)} m")
-  }
+  for picture in missing { remark_on("missing", picture) }
+}
+
+fn remark_on(news: Str, picture: Picture) {
+  report.remark("{news}: {picture.place.path()}, measured at {meters(picture.label.measured)} m")
 }
 
 fn count(pictures: [Picture]) -> Text { pictures.size.with_noun("picture", "pictures") }

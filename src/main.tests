@@ -330,6 +330,81 @@ test "notes that are added beside a marked picture stay with it" with scenarios 
   })
 }
 
+test "notes that are added beside a corrected picture take its measurement" with scenarios {
+  with_well(() => {
+    expect run_command(apply).exit_code == 0
+    folder = each("Chalk", "Clay")
+    if folder != "Chalk" { rename_folder("Chalk", folder) }
+    extension = each(".xmp", ".jpg.xmp", "")
+    notes = "{folder}/0011.000m{extension}"
+    write_file("w/{notes}", "notes")
+    expect run_unchanging(apply).exit_code == 1
+    expect run_command("add w").stderr.lines() == [
+      "refile: joins a set: {notes}, measured at 10.000 m",
+      "refile: recorded the measured depth of 1 picture",
+    ]
+    expect list_rows().has("10.000,11.000,{notes}")
+
+    write_file("pairs", "old,new\n10,5\n")
+    expect run_command(apply).exit_code == 0
+    expect files().has("Chalk/0005.000m{extension} notes")
+  })
+}
+
+fn list_rows() -> List<Text> {
+  run_unchanging("list w").stdout.lines()[1..].map(row => copy row)
+}
+
+test "a file only joins a set if it has exactly its folder and stem" with scenarios {
+  with_well(() => {
+    write_file("w/Chalk/9m_a.jpg", "nine")
+    expect run_command("add w").exit_code == 0 and run_command(apply).exit_code == 0
+    stem = each("Shale/0010.000m_a", "Chalk/00010.000m_a", "Chalk/0010.000m_A", "Chalk/0010.000m")
+    write_file("w/{stem}.xmp", "other")
+    expect run_command("add w").stderr == "refile: recorded the measured depth of 1 picture\n"
+    expect list_rows().has("10.000,10.000,{stem}.xmp")
+  })
+}
+
+test "of several sets with its folder and stem, a file joins the first in the list" with scenarios {
+  with_well(() => {
+    // An older version has recorded the picture's notes at the depth in their name.
+    expect run_command(apply).exit_code == 0
+    write_file("w/Chalk/11m.doc", "notes")
+    expect run_command("add w").exit_code == 0
+    move_by_hand("Chalk/11m.doc", "Chalk/0011.000m.doc")
+    edit_register("11m.doc", "0011.000m.doc")
+
+    write_file("w/Chalk/0011.000m.xmp", "more notes")
+    expect run_command("add w").exit_code == 0
+    expect list_rows().has("10.000,11.000,Chalk/0011.000m.xmp")
+    expect list_rows().has("11.000,11.000,Chalk/0011.000m.doc")
+  })
+}
+
+test "a file that joins a set can't share its name with one of another measurement" with scenarios {
+  with_well(() => {
+    expect run_command(apply).exit_code == 0
+    write_file("w/Shale/0011.000m.xmp", "other")
+    if each(false, true) { expect run_command("add w").exit_code == 0 }
+    write_file("w/Chalk/0011.000m.xmp", "notes")
+    outcome = run_unchanging("add w")
+    expect outcome.exit_code == 1 and outcome.stderr.contains("name taken: Chalk/0011.000m.xmp")
+    expect not outcome.stderr.contains("joins")
+  })
+}
+
+test "a doubtful name only joins a set with --as-read" with scenarios {
+  with_well(() => {
+    write_file("w/Chalk/2_9m.jpg", "nine")
+    expect run_command("add w --as-read").exit_code == 0 and run_command(apply).exit_code == 0
+    write_file("w/Chalk/2_0010.000m.xmp", "notes")
+    expect run_unchanging("add w").stderr.starts_with("refile: doubtful: Chalk/2_0010.000m.xmp")
+    expect run_command("add w --as-read").exit_code == 0
+    expect list_rows().has("9.000,10.000,Chalk/2_0010.000m.xmp")
+  })
+}
+
 test "sets go by where the files are when a correction begins" with scenarios {
   with_well(() => {
     (from, to) = each(("Chalk", "Marl"), ("Marl", "Chalk"))
@@ -1138,8 +1213,22 @@ fn in_meters(depth: Int) -> Text { "0.{depth.zero_pad(3)}" }
 
 fn shoot(edit model: List<Filed>, number: Int, shot: Shot, layer: Str) {
   stem = shot.stem(if shot.is_padded { "0000" } else { "0" }, shot.measured, "")
+  members = model.filter(other => other.layer == layer and other.stem == stem)
+  (measured, depth) = match members.min_by(member => (member.shot.measured, member.id)) {
+    some(member) => (member.shot.measured, member.depth)
+    none => (shot.measured, shot.measured)
+  }
+
   for i, extension in [shot.suffix.extension, shot.companion.extension].sorted() {
-    file = Filed { id: 2 * number + i, shot, depth: shot.measured, layer, stem, extension }
+    file = Filed {
+      id: 2 * number + i,
+      shot: Shot { ..shot, measured },
+      depth,
+      layer,
+      stem,
+      extension,
+    }
+
     if not is_taken(file.path()) { save_new(edit model, file) }
   }
 }

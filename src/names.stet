@@ -135,6 +135,8 @@ pub fn with_stem(name: Str, new_stem: Str) -> Text {
   renamed
 }
 
+pub fn Label.measured_at(self, measured: Depth) -> Label { Label { ..self, measured } }
+
 pub fn Label.without_extension(self) -> Label {
   claim not result.suffix.has('.')
 
