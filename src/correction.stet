@@ -1,5 +1,6 @@
 // A revised depth scale, which takes an original measurement to its corrected depth.
 import ./depth { Depth, meters }
+import ./span { Interval, Span }
 
 pub data Pair { measured: Depth, corrected: Depth }
 
@@ -63,6 +64,25 @@ pub fn Correction.correct(self, measured: Depth) -> Depth? {
   if below == 0 { return shift(@pairs[0], measured) }
   if below == @pairs.size { return shift(@pairs[below - 1], measured) }
   interpolate(@pairs[below - 1], @pairs[below], measured)
+}
+
+// Corrects each end by itself, and returns none if either has no corrected depth.
+pub fn Correction.correct_span(self, measured: Span) -> Span? {
+  claim (result is none) == (@correct(measured.top()) is none or @correct(measured.base()) is none)
+  claim if result is some(corrected) { @takes(measured, corrected) }
+
+  base = try @correct(measured.base())
+  match measured {
+    :single(_) => :single(base)
+    :interval(interval) => :interval(Interval { top: try @correct(interval.top), base })
+  }
+}
+
+// Whether each end of `corrected` is the depth that a single sample measured there would get.
+pub spec fn Correction.takes(self, measured: Span, corrected: Span) -> Bool {
+  corrected.kind() == measured.kind()
+    and @correct(measured.top()) == corrected.top()
+    and @correct(measured.base()) == corrected.base()
 }
 
 fn shift(nearest: Pair, measured: Depth) -> Depth? {

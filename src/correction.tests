@@ -35,3 +35,12 @@ test "pairs that reverse the order or disagree are refused" {
   expect of([(1000, 2000), (1001, 1999)]) fails :reversed(_, _)
   expect of([(1000, 2000), (1000, 2001)]) fails :contradictory(_, _)
 }
+
+test "each end of a span is corrected by itself, and neither may leave the well" {
+  correction = of([(1000, 900), (2000, 2500)])
+  expect correction.correct_span(:single(1500)) == Span.single(1700)
+  expect correction.correct_span(:interval(Interval { top: 100, base: 1500 }))
+    == Span.interval(Interval { top: 0, base: 1700 })
+  expect correction.correct_span(:interval(Interval { top: 99, base: 1500 })) is none
+  expect correction.correct_span(:interval(Interval { top: 100, base: Int.max_value() })) is none
+}
