@@ -2,11 +2,10 @@
 import io
 import sockets
 import ./correction { Correction }
-import ./depth { meters }
 import ./joining
 import ./layers { Layers }
 import ./moves { Plan }
-import ./names { ends_with_a_number, is_passed_over }
+import ./names { ends_with_a_number, is_passed_over, is_unclear }
 import ./obstacles
 import ./register { Picture, Register, absent_from, is_filed_by }
 import ./report
@@ -195,17 +194,19 @@ fn refuse_links(register: Register, survey: Survey) {
   fail Refusal { message: "links aren't followed: put the real folder or file back" }
 }
 
-// The survey can't leave out names with a second depth, since an older version may have recorded
-// some, and they would then count as missing.
+// The survey can't leave out unclear names, since an older version may have recorded some, and they
+// would then count as missing.
 fn new_pictures(register: Register, survey: Survey) -> List<Picture> {
   claim every picture in result { survey.pictures.has(picture) }
 
   unknown = absent_from(register.pictures, survey.pictures)
   for picture in unknown {
-    if picture.label.has_second_depth() { report.remark("left alone: {picture.place.path()}") }
+    if is_unclear(picture.place.name, picture.label) {
+      report.remark("left alone: {picture.place.path()}")
+    }
   }
 
-  unknown.filter(picture => not picture.label.has_second_depth())
+  unknown.filter(picture => not is_unclear(picture.place.name, picture.label))
 }
 
 // A missing picture may have been renamed by hand. If it were then added as a new one, its
@@ -247,7 +248,7 @@ fn refuse_doubtful(added: [Picture]) {
   doubtful = added.filter(picture => picture.label.is_doubtful())
   if doubtful.is_empty() { return }
   for picture in doubtful {
-    report.remark("doubtful: {picture.place.path()}, read as {meters(picture.label.measured)} m")
+    report.remark("doubtful: {picture.place.path()}, read as {picture.label.measured.meters()} m")
   }
 
   fail Refusal {
@@ -261,7 +262,7 @@ fn remark_on_missing(missing: [Picture]) {
 }
 
 fn remark_on(news: Str, picture: Picture) {
-  report.remark("{news}: {picture.place.path()}, measured at {meters(picture.label.measured)} m")
+  report.remark("{news}: {picture.place.path()}, measured at {picture.label.measured.meters()} m")
 }
 
 fn count(pictures: [Picture]) -> Text { pictures.size.with_noun("picture", "pictures") }

@@ -1,5 +1,5 @@
 // Lets a new file join a recorded set, as notes do when they're saved beside a corrected picture.
-import ./names { stem }
+import ./names { stem_as_read }
 import ./register { Picture, Place }
 
 // A new file as it's to be recorded.
@@ -15,8 +15,16 @@ pub fn additions(recorded: [Picture], files: [Picture]) -> List<Addition> {
   })
 }
 
-fn folder_and_stem(place: Place) -> (Str, Str) { (place.layer, stem(place.name)) }
+fn folder_and_stem(place: Place) -> (Str, Str) { (place.layer, stem_as_read(place.name)) }
 
 fn joined(file: Picture, member: Picture) -> Picture {
-  Picture { ..file, label: file.label.measured_at(member.label.measured), depth: member.depth }
+  // The kinds differ if an older version recorded an interval's name at a single depth. The file's
+  // name then has to be taken apart where that one's was.
+  label = if file.kind() == member.kind() {
+    file.label.measured_at(member.label.measured)
+  } else {
+    member.label
+  }
+
+  Picture { ..file, label, depth: member.depth }
 }

@@ -99,14 +99,16 @@ test "new pictures are recorded once, and listed from top to bottom" with scenar
   })
 }
 
-test "a picture that's named for a range of depths is left alone" with scenarios {
+test "an interval that's upside down, or has a further number of meters, is left alone"
+    with scenarios {
   with_well(() => {
-    write_file("w/Chalk/5m-5.5m.jpg", "range")
-    left_alone = "refile: left alone: Chalk/5m-5.5m.jpg\n"
+    path = each("Chalk/5.5m-5m.jpg", "Chalk/5.5 to 5m.jpg", "Chalk/5-6m-7m.jpg")
+    write_file("w/{path}", "range")
+    left_alone = "refile: left alone: {path}\n"
     expect run_command("add w").stderr
       == "{left_alone}refile: recorded the measured depth of 0 pictures\n"
     expect run_command(apply).stderr == "{left_alone}refile: renamed 3 of 3 pictures\n"
-    expect files() == (as_corrected + ["Chalk/5m-5.5m.jpg range"]).sorted()
+    expect files() == (as_corrected + ["{path} range"]).sorted()
   })
 }
 
@@ -119,7 +121,9 @@ test "whatever sign comes before a second number of meters, neither is taken for
       sign = Char(byte)
       for name in ["1m{sign}2m.jpg", "W{sign}1.5m_top 2m.jpg", "1m_to{sign}2.5m"] {
         write_file("w/Chalk/{name}", "two")
-        expected.push("Chalk/{name} two")
+        expected.push(
+          if name == "1m-2m.jpg" { "Chalk/0002.000-0003.000m.jpg two" } else { "Chalk/{name} two" }
+        )
       }
 
       // None of these is a number of meters.
@@ -136,14 +140,47 @@ test "whatever sign comes before a second number of meters, neither is taken for
 
 test "a name with two depths that an older version recorded keeps its measurement" with scenarios {
   with_well(() => {
+    ending = each("-20m.jpg", "-20.5m.jpg", "-2m.jpg", "+20m.jpg")
     for path in ["Chalk/0010.000m", "Chalk/0011.000m", "Marl/0012.000m"] {
-      move_by_hand("{path}.jpg", "{path}-20m.jpg")
+      move_by_hand("{path}.jpg", "{path}{ending}")
     }
 
-    edit_register(".jpg", "-20m.jpg")
+    edit_register(".jpg", ending)
     expect run_command("forget w").stderr == "refile: forgot 0 pictures\n"
     expect run_command(apply).stdout == changes
-    expect files() == as_corrected.map(file => file.replace(".jpg", "-20m.jpg"))
+    expect files() == as_corrected.map(file => file.replace(".jpg", ending))
+  })
+}
+
+// The last version without intervals wrote this, after it had corrected "1200 to 1210m.jpg".
+const old_register = `{"pictures": [{"label": {"prefix": "1200 to ", "measured": 1210000,`
+  + ` "suffix": ".jpg"}, "depth": 1214000,`
+  + ` "place": {"layer": "Shale", "name": "1200 to 1214.000m.jpg"}, "reported_layer": "Shale"}]}`
+
+test "an interval's name that was recorded at a single depth stays so, as do notes that join it"
+    with scenarios {
+  scenarios.run(main, autostart: false, () => {
+    write_file("w/refile-register.json", old_register)
+    write_file("w/Shale/1200 to 1214.000m.jpg", "old")
+    write_file("w/Shale/1200 to 1214.000m.xmp", "notes")
+    write_file("w/Shale/1200 to 1210m.jpg", "new")
+    write_file("layers", "layer,top\nShale,0\n")
+    expect run_command("add w").exit_code == 0
+    expect list_rows() == [
+      "1200.000-1210.000,1200.000-1210.000,Shale/1200 to 1210m.jpg",
+      "1210.000,1214.000,Shale/1200 to 1214.000m.jpg",
+      "1210.000,1214.000,Shale/1200 to 1214.000m.xmp",
+    ]
+    for base in [1190, 1220] {
+      write_file("pairs", "old,new\n1210,{base}\n")
+      expect run_command(apply).stderr == "refile: renamed 3 of 3 pictures\n"
+      expect files()
+        == [
+          "Shale/{base - 10}.000-{base}.000m.jpg new",
+          "Shale/1200 to {base}.000m.jpg old",
+          "Shale/1200 to {base}.000m.xmp notes",
+        ].sorted()
+    }
   })
 }
 
@@ -186,7 +223,7 @@ test "doubtful names are only recorded with --as-read, and aren't asked about ag
 
 test "a file that's left alone isn't asked about, or recorded by --as-read" with scenarios {
   with_well(() => {
-    for path in ["1_2m.jpg", "Chalk/1_2m-3m.jpg", "Chalk/.1_2m.jpg", "Chalk/deeper/1_2m.jpg"] {
+    for path in ["1_2m.jpg", "Chalk/1_3m-2m.jpg", "Chalk/.1_2m.jpg", "Chalk/deeper/1_2m.jpg"] {
       write_file("w/{path}", "")
     }
 

@@ -1,19 +1,29 @@
-// The depth in a picture's file name, such as the 1234.5 meters of "A7_1234.5m_x40.jpg".
+// The depth in a picture's file name, such as the 1234.5 meters of "A7_1234.5m_x40.jpg", or the
+// interval that stands in its place, as in "A7_1200-1210m_DC.jpg".
 part proofs/names
 
 import json { Json }
 import ./depth { Depth, a_number_spells_one_depth, padded_meters, parse_padded_meters, spells }
+import ./span { Interval, Kind, Span }
 
 // A name taken apart at its depth: "A7_", 1_234_500 and "_x40.jpg".
-pub type Label {
-  pub readonly prefix: Text,
-  pub readonly measured: Depth,
-  pub readonly suffix: Text,
-}
+pub type Label { pub readonly prefix: Text, pub readonly measured: Span, pub readonly suffix: Text }
+  claim can_precede_a_depth(@prefix)
+  claim can_follow_a_depth(@suffix)
+  claim if @measured is :interval(_) { has_no_interval(@prefix) }
+
+pub Label is Json
+
+// A label as it was saved before there were intervals.
+pub type LabelV1 { prefix: Text, pub readonly measured: Depth, suffix: Text }
   claim can_precede_a_depth(@prefix)
   claim can_follow_a_depth(@suffix)
 
-pub Label is Json
+pub LabelV1 is Json
+
+pub fn LabelV1.upgraded(self) -> Label {
+  Label { prefix: @prefix, measured: :single(@measured), suffix: @suffix }
+}
 
 spec fn can_precede_a_depth(prefix: [u8]) -> Bool {
   has_no_depth(prefix)
@@ -36,6 +46,32 @@ spec fn has_depth_at(name: [u8], start: Int) -> Bool {
   end < name.size and name[end] == 'm' and word_ends_at(name, end + 1)
 }
 
+spec fn has_no_interval(text: [u8]) -> Bool {
+  every start in 0..text.size { base_of_interval_at(text, start) is none }
+}
+
+// If an interval is written at `start`, in any of its four spellings, where its base begins.
+spec fn base_of_interval_at(name: [u8], start: Int) -> Int? {
+  if not (0 <= start < name.size and name[start].is_digit()) { return none }
+  if start > 0 and name[start - 1] is not '_' | ' ' { return none }
+  top_end = name.skip(start, number_bytes)
+  sign = if name.get(top_end) == 'm' { top_end + 1 } else { top_end }
+  base = if name.get(sign) == '-' {
+    sign + 1
+  } else if name.get(sign) == ' '
+      and name.get(sign + 1) == 't'
+      and name.get(sign + 2) == 'o'
+      and name.get(sign + 3) == ' ' {
+    sign + 4
+  } else {
+    return none
+  }
+
+  if not (base < name.size and name[base].is_digit()) { return none }
+  end = name.skip(base, number_bytes)
+  if name.get(end) == 'm' and word_ends_at(name, end + 1) { base } else { none }
+}
+
 spec fn word_ends_at(name: [u8], at: Int) -> Bool {
   not (0 <= at < name.size and (name[at].is_letter() or name[at].is_digit()))
 }
@@ -46,17 +82,31 @@ pub fn is_passed_over(name: Str) -> Bool { name.starts_with(".") or name == "los
 
 const number_bytes = ascii_set("0123456789.")
 
-// Returns none unless the name has exactly one depth. Only an underscore or a space may come before
-// it, so that "1230-1240m" and "1234,5m" aren't mistaken for 1240 and 5 meters.
+// Reads a name as a new file's is read.
 pub fn parse(name: Str) -> Label? {
   claim never panics
 
+  parse_interval(name) else parse_single(name)
+}
+
+// An older version may have recorded a name such as "1200 to 1210m.jpg" at a single depth, so a
+// recorded name is read as the kind that its measurement is.
+pub fn parse_as(name: Str, kind: Kind) -> Label? {
+  match kind {
+    :single => parse_single(name)
+    :interval => parse_interval(name)
+  }
+}
+
+// Returns none unless the name has exactly one depth. Only an underscore or a space may come before
+// it, so that "1230-1240m" and "1234,5m" aren't mistaken for 1240 and 5 meters.
+fn parse_single(name: Str) -> Label? {
   if name.starts_with(".") or name.has('/') { return none }
   start = try find_only_depth(name)
   end = name.skip(start, number_bytes)
   Label {
     prefix: name[..start],
-    measured: try parse_padded_meters(name[start..end]),
+    measured: :single(try parse_padded_meters(name[start..end])),
     suffix: name[end + 1..],
   }
 }
@@ -68,14 +118,11 @@ fn find_only_depth(name: [u8]) -> Int? {
   }
 
   var found: Int? = none
-  for start, byte in name {
+  for start in 0..name.size {
     invariant if found is some(first) { 0 <= first < start and has_depth_at(name, first) }
     invariant every i in 0..start { has_depth_at(name, i) == (found == i) }
 
-    if byte.is_digit()
-        and (start == 0 or name[start - 1] is '_' | ' ')
-        and starts_with_unit(name[name.skip(start, number_bytes)..]) {
-      prove has_depth_at(name, start)
+    if is_depth_at(name, start) {
       if found is not none { return none }
       found = start
     }
@@ -88,15 +135,73 @@ spec fn has_only_depth_at(name: [u8], start: Int) -> Bool {
   has_depth_at(name, start) and every i in 0..name.size { i == start or not has_depth_at(name, i) }
 }
 
+// Returns none if the name's first interval is upside down, or there's a depth outside it.
+fn parse_interval(name: Str) -> Label? {
+  if name.starts_with(".") or name.has('/') { return none }
+  (start, base_start) = try find_interval(name)
+  end = name.skip(base_start, number_bytes)
+  (prefix, suffix) = (name[..start], name[end + 1..])
+  top = try parse_padded_meters(name[start..name.skip(start, number_bytes)])
+  base = try parse_padded_meters(name[base_start..end])
+  if top > base or has_a_depth(prefix) or has_a_depth(suffix) { return none }
+  Label { prefix, measured: :interval(Interval { top, base }), suffix }
+}
+
+// Returns where the top and the base of the name's first interval begin.
+fn find_interval(name: [u8]) -> (Int, Int)? {
+  for start in 0..name.size {
+    if starts_a_number(name, start) and find_base(name, start) is some(base) {
+      return (start, base)
+    }
+  }
+
+  none
+}
+
+fn find_base(name: [u8], top: Int) -> Int? {
+  top_end = name.skip(top, number_bytes)
+  sign = if name.get(top_end) == 'm' { top_end + 1 } else { top_end }
+  rest = try (name[sign..].strip_prefix("-") else name[sign..].strip_prefix(" to "))
+  base = name.size - rest.size
+  if is_meters_at(name, base) { base } else { none }
+}
+
+fn has_a_depth(text: [u8]) -> Bool {
+  for start in 0..text.size {
+    if is_depth_at(text, start) { return true }
+  }
+
+  false
+}
+
+fn is_depth_at(name: [u8], start: Int) -> Bool {
+  starts_a_number(name, start) and is_meters_at(name, start)
+}
+
+fn starts_a_number(name: [u8], start: Int) -> Bool {
+  name[start].is_digit() and (start == 0 or name[start - 1] is '_' | ' ')
+}
+
+fn is_meters_at(name: [u8], start: Int) -> Bool {
+  name.get(start) is some(first)
+    and first.is_digit()
+    and starts_with_unit(name[name.skip(start, number_bytes)..])
+}
+
 // An "m" that begins a longer word, such as "mm" or "mesh", doesn't count.
 fn starts_with_unit(rest: [u8]) -> Bool {
   rest.starts_with("m")
     and not (rest.get(1) is some(next) and (next.is_letter() or next.is_digit()))
 }
 
-// Whether the name has another number of meters, after a sign that `parse` doesn't look behind, as
-// "1230m-1240m.jpg" does. Either one could be the sample's depth.
-pub fn Label.has_second_depth(self) -> Bool { mentions_meters(@prefix) or mentions_meters(@suffix) }
+// Whether a new file of this name, which was read as `label`, is left alone. It may have a further
+// number of meters, after a sign that `parse` doesn't look behind, as "1230m+1240m.jpg" does. Or
+// its depth may be one end of a faulty interval, as in "1230 to 1220m.jpg".
+pub fn is_unclear(name: Str, label: Label) -> Bool {
+  mentions_meters(label.prefix)
+    or mentions_meters(label.suffix)
+    or (label.measured is :single(_) and find_interval(name) is not none)
+}
 
 fn mentions_meters(text: [u8]) -> Bool {
   for start, byte in text {
@@ -110,32 +215,49 @@ fn mentions_meters(text: [u8]) -> Bool {
   false
 }
 
-// All of a name before the first dot after its depth's "m". The rest is its extension.
-pub fn stem(name: Str) -> Str {
-  start = find_only_depth(name) else return name
+// All of a name before the first dot after the "m" of its depth, or of its interval's base. The
+// rest is its extension.
+pub fn stem(name: Str, kind: Kind) -> Str {
+  start = find_last_number(name, kind) else return name
   unit = name.skip(start, number_bytes)
   name[..unit + name[unit..].find_or_end('.')]
 }
 
-pub fn extension(name: Str) -> Str { name[stem(name).size..] }
+fn find_last_number(name: [u8], kind: Kind) -> Int? {
+  match kind {
+    :single => find_only_depth(name)
+    :interval => (try find_interval(name)).1
+  }
+}
+
+// The stem that a new file of this name would have.
+pub fn stem_as_read(name: Str) -> Str {
+  stem(name, if parse_interval(name) is none { :single } else { :interval })
+}
+
+pub fn extension(name: Str, kind: Kind) -> Str { name[stem(name, kind).size..] }
 
 // Puts a name's extension on a stem that differs from its own only in the depth and the marks.
-pub fn with_stem(name: Str, new_stem: Str) -> Text {
-  proved require parse(new_stem) is not none and stem(new_stem) == new_stem
-  claim stem(result) == new_stem and extension(result) == extension(name)
-  claim every depth: Depth {
-    if reads_as(new_stem, depth) { reads_as(result, depth) }
+pub fn with_stem(name: Str, new_stem: Str, kind: Kind) -> Text {
+  proved require parse_as(new_stem, kind) is not none and stem(new_stem, kind) == new_stem
+  claim stem(result, kind) == new_stem and extension(result, kind) == extension(name, kind)
+  claim every depth: Span {
+    if depth.kind() == kind and reads_as(new_stem, depth) { reads_as(result, depth) }
   }
 
-  renamed = new_stem + extension(name)
-  if parse(renamed) is none {
+  renamed = new_stem + extension(name, kind)
+  if parse_as(renamed, kind) is none {
     panic("the register's label for {name} doesn't fit its name")
   }
 
   renamed
 }
 
-pub fn Label.measured_at(self, measured: Depth) -> Label { Label { ..self, measured } }
+pub fn Label.measured_at(self, measured: Span) -> Label {
+  require measured.kind() == @measured.kind()
+
+  Label { ..self, measured }
+}
 
 pub fn Label.without_extension(self) -> Label {
   claim not result.suffix.has('.')
@@ -170,20 +292,25 @@ pub spec fn ends_with_a_number(prefix: [u8]) -> Bool {
   }
 }
 
-// The name at another depth, whose number is padded with zeros to `width` and followed by `mark`.
-pub fn Label.name_at(self, depth: Depth, width: Size, mark: Str) -> Text {
-  claim if is_mark(mark) {
+// The name at another depth, whose numbers are padded with zeros to `width` and followed by `mark`.
+pub fn Label.name_at(self, depth: Span, width: Size, mark: Str) -> Text {
+  claim if is_mark(mark) and depth.kind() == @measured.kind() {
     consists_of(result, @prefix, depth, mark.bytes + @suffix.bytes)
   }
 
-  number = padded_meters(depth, width)
+  base = padded_meters(depth.base(), width)
   spec ending = mark.bytes + @suffix.bytes
-  spec name = @prefix.bytes + number.bytes + ['m'] + ending
-  prove if is_mark(mark) { consists_of(name, @prefix, depth, ending) } by {
-    parts_make_a_name(@prefix, number, depth, ending)
+  if depth is :interval(interval) {
+    top = padded_meters(interval.top, width)
+    return "{@prefix}{top}-{base}m{mark}{@suffix}"
   }
 
-  "{@prefix}{number}m{mark}{@suffix}"
+  spec name = @prefix.bytes + base.bytes + ['m'] + ending
+  prove if is_mark(mark) { has_depth_between(name, @prefix, depth.base(), ending) } by {
+    parts_make_a_name(@prefix, base, depth.base(), ending)
+  }
+
+  "{@prefix}{base}m{mark}{@suffix}"
 }
 
 pub spec fn is_mark(mark: [u8]) -> Bool {
@@ -192,8 +319,15 @@ pub spec fn is_mark(mark: [u8]) -> Bool {
   }
 }
 
-// Whether this is the name of a visible file, with one depth between `prefix` and `suffix`.
-pub spec fn consists_of(name: [u8], prefix: [u8], depth: Int, suffix: [u8]) -> Bool {
+// Whether this is the name of a visible file, with just `depth` between `prefix` and `suffix`.
+pub spec fn consists_of(name: [u8], prefix: [u8], depth: Span, suffix: [u8]) -> Bool {
+  match depth {
+    :single(single) => has_depth_between(name, prefix, single, suffix)
+    :interval(interval) => has_interval_between(name, prefix, interval, suffix)
+  }
+}
+
+spec fn has_depth_between(name: [u8], prefix: [u8], depth: Int, suffix: [u8]) -> Bool {
   opaque
   if not has_only_depth_at(name, prefix.size) { return false }
   end = name.skip(prefix.size, number_bytes)
@@ -204,15 +338,31 @@ pub spec fn consists_of(name: [u8], prefix: [u8], depth: Int, suffix: [u8]) -> B
     and name[end + 1..] == suffix
 }
 
-// Whether a file of this name is seen in a layer's folder, and taken for a picture at `depth`.
-pub spec fn reads_as(name: Str, depth: Int) -> Bool {
-  not is_passed_over(name) and parse(name) is some(label) and label.measured == depth
+spec fn has_interval_between(name: [u8], prefix: [u8], interval: Interval, suffix: [u8]) -> Bool {
+  opaque
+  base = base_of_interval_at(name, prefix.size) else return false
+  end = name.skip(base, number_bytes)
+  (every start in 0..prefix.size { base_of_interval_at(name, start) is none })
+    and has_no_depth(name)
+    and name[0] != '.'
+    and not name.has('/')
+    and name[..prefix.size] == prefix
+    and spells(name[prefix.size..name.skip(prefix.size, number_bytes)], interval.top)
+    and spells(name[base..end], interval.base)
+    and name[end + 1..] == suffix
 }
 
-pub proof fn a_new_name_reads_back(name: Str, prefix: [u8], depth: Depth, suffix: [u8]) {
+// Whether a file of this name is seen in a layer's folder, and taken for a picture at `depth`.
+pub spec fn reads_as(name: Str, depth: Span) -> Bool {
+  not is_passed_over(name)
+    and parse_as(name, depth.kind()) is some(label)
+    and label.measured == depth
+}
+
+pub proof fn a_new_name_reads_back(name: Str, prefix: [u8], depth: Span, suffix: [u8]) {
   require consists_of(name, prefix, depth, suffix)
   claim reads_as(name, depth)
-  claim parse(name) is some(label)
+  claim parse_as(name, depth.kind()) is some(label)
     and label.prefix.bytes == prefix
     and label.measured == depth
     and label.suffix.bytes == suffix

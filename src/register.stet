@@ -1,39 +1,51 @@
 // The register of a well's pictures: each one's original measurement, and where it's filed now.
+part register_v1
+
 import json { Json }
 import ./correction { Correction }
-import ./depth { Depth, meters }
+import ./depth { Depth }
 import ./layers { LayerName, Layers }
-import ./names { Label, is_passed_over, reads_as, stem }
+import ./names { Label, LabelV1, is_passed_over, reads_as }
 import ./renaming { new_names }
+import ./span { Kind, Span }
 
 pub data Place { layer: LayerName, name: Text }
 
 pub fn Place.path(self) -> Text { "{@layer}/{@name}" }
 
 pub data Picture {
-  label: Label,  // from the name that it had when it was first seen
-  depth: Depth,
+  // from the name that it was added under, with the measurement of any set that it joined
+  label: Label,
+  depth: Span,
   place: Place,
   // The layer that it's to be listed as coming from. This lags behind `place` until the change has
   // been printed, so that an interrupted run can't lose the news.
   reported_layer: LayerName,
 }
 
+pub fn Picture.kind(self) -> Kind { @label.measured.kind() }
+pub fn Picture.stem(self) -> Str { names.stem(@place.name, @kind()) }
+
 // Whether two files belong together, as a picture and its notes do.
 pub spec fn are_one_set(a: Picture, b: Picture) -> Bool {
-  a.label.measured == b.label.measured
-    and a.place.layer == b.place.layer
-    and stem(a.place.name) == stem(b.place.name)
+  a.label.measured == b.label.measured and a.place.layer == b.place.layer and a.stem() == b.stem()
 }
 
 // The pictures that share a measurement make up one sample.
 pub data Register { pictures: List<Picture> = [] }
   where is_top_to_bottom(pictures) and has_distinct_places(pictures)
 
-pub Register is Json { is_saved = true }
+pub Register is Json {
+  is_saved = true
+  version = 2
+
+  fn upgrade(take old: RegisterV1) -> Register {
+    Register { pictures: old.pictures.map(picture => picture.upgraded()) }
+  }
+}
 
 fn is_top_to_bottom(pictures: [Picture]) -> Bool {
-  pictures.map(picture => picture.label.measured).is_sorted()
+  pictures.map(picture => picture.label.measured.rank()).is_sorted()
 }
 
 fn has_distinct_places(pictures: [Picture]) -> Bool {
@@ -84,7 +96,7 @@ pub fn Register.with_added(self, added: [Picture]) -> Register {
   claim is_permutation(result.pictures, @pictures + added)
   claim every picture in result.pictures { @pictures.has(picture) or added.has(picture) }
 
-  Register { pictures: (@pictures + added).sorted_by(picture => picture.label.measured) }
+  Register { pictures: (@pictures + added).sorted_by(picture => picture.label.measured.rank()) }
 }
 
 // Returns those of `pictures` whose name is recorded with another measurement.
@@ -179,7 +191,7 @@ fn by_name(pictures: [Picture]) -> Map<Text, List<Picture>> {
   pictures.group_by(picture => picture.place.name)
 }
 
-pub data LayerChange { measured: Depth, depth: Depth, from: LayerName, to: LayerName }
+pub data LayerChange { measured: Span, depth: Span, from: LayerName, to: LayerName }
 
 // The changes that the user hasn't been told of, from the top, each with its number of pictures.
 pub fn Register.layer_changes(self) -> Map<LayerChange, Int> {
@@ -236,13 +248,13 @@ pub fn Register.as_reported(self) -> Register {
   }
 }
 
-pub type Unfileable = out_of_range(Place) | above_layers(Place, Depth)
+pub type Unfileable = out_of_range(Place) | above_layers(Place, Span)
 
 pub fn Unfileable.message(self) -> Text {
   match self {
     :out_of_range(place) => "{place.path()} would be corrected to a depth outside the well"
-    :above_layers(place, depth) =>
-      "{place.path()} would be at {meters(depth)} m, above the first layer"
+    :above_layers(place, corrected) =>
+      "{place.path()} would be at {corrected.meters()} m, above the first layer"
   }
 }
 
@@ -288,19 +300,22 @@ pub fn Register.refiled(self, correction: Correction, layers: Layers) -> Registe
 }
 
 spec fn lands_in_a_layer(picture: Picture, correction: Correction, layers: Layers) -> Bool {
-  correction.correct(picture.label.measured) is some(depth)
-    and any layer in layers.all { layer.top <= depth }
+  correction.correct(picture.label.measured.top()) is not none
+    and correction.correct(picture.label.measured.base()) is some(base)
+    and any layer in layers.all { layer.top <= base }
 }
 
 pub spec fn is_filed_by(picture: Picture, correction: Correction, layers: Layers) -> Bool {
-  correction.correct(picture.label.measured) == picture.depth
-    and layers.is_in(picture.place.layer, picture.depth)
+  correction.takes(picture.label.measured, picture.depth)
+    and layers.is_in(picture.place.layer, picture.depth.base())
 }
 
 spec fn keeps_order(pictures: [Picture]) -> Bool {
   every upper in pictures {
     every lower in pictures {
-      if upper.label.measured <= lower.label.measured { upper.depth <= lower.depth }
+      (a, b) = (upper.label.measured, lower.label.measured)
+      (a.top() > b.top() or upper.depth.top() <= lower.depth.top())
+        and (a.base() > b.base() or upper.depth.base() <= lower.depth.base())
     }
   }
 }
@@ -318,8 +333,8 @@ fn Picture.corrected(self, correction: Correction, layers: Layers) -> Picture {
       and is_filed_by(result, correction, layers)
   }
 
-  depth = correction.correct(@label.measured) else fail Unfileable.out_of_range(@place)
-  layer = layers.name_at(depth) else fail Unfileable.above_layers(@place, depth)
+  depth = correction.correct_span(@label.measured) else fail Unfileable.out_of_range(@place)
+  layer = layers.name_at(depth.base()) else fail Unfileable.above_layers(@place, depth)
   Picture { ..self, depth, place: Place { ..@place, layer }, reported_layer: @old_layer(layer) }
 }
 

@@ -1,3 +1,4 @@
+import ./depth { meters }
 import ./names
 import ./tables { parse_layers, parse_pairs }
 
@@ -63,8 +64,28 @@ test "prefixes clash whatever their case, and however an accent is encoded" {
 }
 
 test "a picture that would have no layer stops the correction" {
-  expect register_of(["2m.jpg"]).by("2,0.999") fails Unfileable.above_layers(_, 999)
+  expect register_of(["2m.jpg"]).by("2,0.999") fails Unfileable.above_layers(_, :single(999))
   expect register_of(["2m.jpg"]).by("10,1") fails Unfileable.out_of_range(_)
+}
+
+test "an interval is filed by its base, and its top only has to be below the surface" {
+  expect register_of(["1-12.999m", "1-13m"]).by("1,0").paths()
+    == ["A/0000.000-0011.999m", "B/0000.000-0012.000m"]
+  expect register_of(["0.999-13m"]).by("1,0") fails Unfileable.out_of_range(_)
+  expect register_of(["1-1.999m"]).by("1,0") fails Unfileable.above_layers(_, _)
+}
+
+test "both ends are padded to the width of the deepest base" {
+  expect register_of(["1-2m", "9990-9999m"]).by("0,1").paths()
+    == ["A/00002.000-00003.000m", "B/09991.000-10000.000m"]
+}
+
+test "intervals are marked among those with both their ends, whatever lies between them" {
+  expect register_of(["1-4m", "3-4m", "4m", "1-5m", "2-5m", "3-5m", "5m"]).by("3,3\n5,3").paths()
+    == [
+      "A/0001.000-0003.000m~1", "A/0003.000-0003.000m~1", "A/0003.000m~1", "A/0001.000-0003.000m~2",
+      "A/0002.000-0003.000m", "A/0003.000-0003.000m~2", "A/0003.000m~2",
+    ]
 }
 
 test "names sort from top to bottom, whatever came before" (count: u8, first: u8, second: u8) {

@@ -2,32 +2,35 @@
 part proofs/renaming
 
 import unicode
-import ./depth { Depth, meters }
+import ./depth { meters }
 import ./names {
   Label, a_name_has_one_reading, consists_of, extension, is_mark, reads_as, stem, with_stem,
 }
 import ./register { Picture, are_one_set }
+import ./span { Span }
 
 // A set is named by its first file's label. The others' labels may differ, since a file that was
 // added beside a marked picture has that mark in its own.
-type FileSet { label: Label, depth: Depth }
+type FileSet { label: Label, depth: Span }
   claim not @label.suffix.has('.')  // The extension is left off.
+  claim @depth.kind() == @label.measured.kind()
 
 // Returns the pictures' names at their new `depths`. Each has its set's stem and its own extension.
-pub fn new_names(pictures: [Picture], depths: [Depth]) -> List<Text> {
+pub fn new_names(pictures: [Picture], depths: [Span]) -> List<Text> {
   proved require depths.size == pictures.size and every j in 0..pictures.size {
-    every i in 0..j {
-      depths[i] <= depths[j]
-        and (depths[i] == depths[j] or not are_one_set(pictures[i], pictures[j]))
+    depths[j].kind() == pictures[j].kind() and every i in 0..j {
+      depths[i] == depths[j] or not are_one_set(pictures[i], pictures[j])
     }
   }
 
   claim result.size == pictures.size and every i, name in result {
-    reads_as(name, depths[i]) and extension(name) == extension(pictures[i].place.name)
+    reads_as(name, depths[i]) and has_extension_of(name, pictures[i])
   }
 
   claim every i, a in pictures {
-    every j, b in pictures { (stem(result[i]) == stem(result[j])) == are_one_set(a, b) }
+    every j, b in pictures {
+      (stem(result[i], a.kind()) == stem(result[j], b.kind())) == are_one_set(a, b)
+    }
   }
 
   (firsts, set_of) = find_sets(pictures)
@@ -39,22 +42,26 @@ pub fn new_names(pictures: [Picture], depths: [Depth]) -> List<Text> {
   var names = List<Text>()
   for at, picture in pictures {
     invariant names.size == at and every i, name in names {
-      stem(name) == stems[set_of[i]]
+      stem(name, pictures[i].kind()) == stems[set_of[i]]
         and reads_as(name, depths[i])
-        and extension(name) == extension(pictures[i].place.name)
+        and has_extension_of(name, pictures[i])
     }
 
-    names.push(with_stem(picture.place.name, stems[set_of[at]]))
+    names.push(with_stem(picture.place.name, stems[set_of[at]], picture.kind()))
   }
 
   names
+}
+
+spec fn has_extension_of(name: Str, picture: Picture) -> Bool {
+  extension(name, picture.kind()) == extension(picture.place.name, picture.kind())
 }
 
 // Returns the position of each set's first file, and for each picture, which of those sets it's in.
 fn find_sets(pictures: [Picture]) -> (List<Int>, List<Int>) {
   claim are_sets_of(result.0, result.1, pictures)
 
-  var firsts = List<Int>(), set_of = List<Int>(), known = Map<(Depth, Str, Str), Int>()
+  var firsts = List<Int>(), set_of = List<Int>(), known = Map<(Span, Str, Str), Int>()
   keys = pictures.map(picture => set_key(picture))
   for at, key in keys {
     invariant set_of.size == at and every i, set in set_of { known.get(keys[i]) == set }
@@ -71,40 +78,36 @@ fn find_sets(pictures: [Picture]) -> (List<Int>, List<Int>) {
   (firsts, set_of)
 }
 
-fn set_key(picture: Picture) -> (Depth, Str, Str) {
-  (picture.label.measured, picture.place.layer, stem(picture.place.name))
+fn set_key(picture: Picture) -> (Span, Str, Str) {
+  (picture.label.measured, picture.place.layer, picture.stem())
 }
 
 // All depths are padded to one width, so that sorting by name goes from top to bottom.
 fn new_stems(sets: [FileSet]) -> List<Text> {
-  proved require every j in 0..sets.size {
-    every i in 0..j { sets[i].depth <= sets[j].depth }
-  }
-
   claim are_stems_for(result, sets)
 
-  deepest = sets.last() else return []
-  width = max("0000.000".size, meters(deepest.depth).size)
-  var stems = List<Text>()
-  while stems.size < sets.size {
-    // A stem reads as its depth, so those of the deeper sets that are left can't repeat it.
-    invariant every i in 0..stems.size {
-      every j in stems.size..sets.size { sets[i].depth < sets[j].depth }
-    }
-
-    rest = sets[stems.size..]
-    tied = rest.find_where(set => set.depth != rest[0].depth) else rest.size
-    stems.append(stems_at_one_depth(rest[..tied], width))
+  deepest = sets.map(set => set.depth.base()).max() else return []
+  width = max("0000.000".size, meters(deepest).size)
+  var stems = List<Text>.filled(sets.size, "")
+  for _, tied in positions_by_depth(sets) {
+    for i, name in stems_at_one_depth(tied.map(at => sets[at]), width) { stems[tied[i]] = name }
   }
 
   stems
 }
 
+// Sets that land on one depth needn't be neighbors, since others may share just their base.
+fn positions_by_depth(sets: [FileSet]) -> Map<Span, List<Int>> {
+  var positions = Map<Span, List<Int>>()
+  for at, set in sets { positions.get_or_insert(set.depth, []).push(at) }
+  positions
+}
+
 // Whether each set has a stem of its own, which the next run reads as its depth.
 spec fn are_stems_for(stems: [Text], sets: [FileSet]) -> Bool {
-  stems.size == sets.size
-    and stems.all_distinct(name => name)
-    and every i, name in stems { reads_as(name, sets[i].depth) and stem(name) == name }
+  stems.size == sets.size and stems.all_distinct(name => name) and every i, name in stems {
+    reads_as(name, sets[i].depth) and stem(name, sets[i].depth.kind()) == name
+  }
 }
 
 fn stems_at_one_depth(sets: [FileSet], width: Size) -> List<Text> {

@@ -1,7 +1,6 @@
 // What the program tells its user: CSV tables on standard output, and remarks on standard error.
 import csv
 import system
-import ./depth { meters }
 import ./moves { Move }
 import ./register { Register }
 
@@ -10,7 +9,7 @@ pub fn remark(message: Str) { Log.line("refile: {system.unquoted_line(message)}"
 pub fn pictures(register: Register) -> Text {
   var table = new_table(["measured", "depth", "picture"])
   for picture in register.pictures {
-    table.write_row([meters(picture.label.measured), meters(picture.depth), picture.place.path()])
+    table.write_row([picture.label.measured.meters(), picture.depth.meters(), picture.place.path()])
   }
 
   table.take_text()
@@ -21,8 +20,8 @@ pub fn layer_changes(register: Register) -> Text {
   var table = new_table(["measured", "depth", "old layer", "new layer", "pictures"])
   for change, count in register.layer_changes() {
     table.write_row([
-      meters(change.measured),
-      meters(change.depth),
+      change.measured.meters(),
+      change.depth.meters(),
       change.from,
       change.to,
       "{count}",

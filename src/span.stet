@@ -7,7 +7,7 @@ pub data Interval { top: Depth, base: Depth } where top <= base
 // An interval whose ends are equal is still an interval.
 pub type Span = single(Depth) | interval(Interval)
 
-// A single depth is saved as a bare number, as it was before there were intervals.
+// A single depth is saved as a bare number.
 pub Span is Json { tag = :untagged }
 
 pub type Kind = single | interval

@@ -6,7 +6,7 @@ proof fn parts_make_a_name(prefix: [u8], number: [u8], depth: Int, suffix: [u8])
   require number.size > 0,
     number[0].is_digit(),
     every byte in number { byte.is_digit() or byte == '.' }
-  claim consists_of(prefix + number + ['m'] + suffix, prefix, depth, suffix)
+  claim has_depth_between(prefix + number + ['m'] + suffix, prefix, depth, suffix)
 
   spec name = prefix + number + ['m'] + suffix
   spec end = prefix.size + number.size
@@ -17,10 +17,10 @@ proof fn parts_make_a_name(prefix: [u8], number: [u8], depth: Int, suffix: [u8])
 pub proof fn a_name_has_one_reading(
   name: [u8],
   a: Label,
-  depth_a: Depth,
+  depth_a: Span,
   mark_a: [u8],
   b: Label,
-  depth_b: Depth,
+  depth_b: Span,
   mark_b: [u8],
 ) {
   require consists_of(name, a.prefix, depth_a, mark_a + a.suffix.bytes)
@@ -30,7 +30,7 @@ pub proof fn a_name_has_one_reading(
 
   a_number_spells_one_depth(
     name[a.prefix.size..name.skip(a.prefix.size, number_bytes)],
-    depth_a,
-    depth_b,
+    depth_a.top(),
+    depth_b.top(),
   )
 }
