@@ -5,7 +5,7 @@ import ./correction { Correction }
 import ./joining
 import ./layers { Layers }
 import ./moves { Plan }
-import ./names { ends_with_a_number, is_passed_over, is_unclear }
+import ./names { is_passed_over, is_unclear }
 import ./obstacles
 import ./register { Picture, Register, absent_from, is_filed_by }
 import ./report
@@ -243,7 +243,7 @@ fn refuse_clashes(register: Register, added: [Picture]) {
 }
 
 fn refuse_doubtful(added: [Picture]) {
-  claim succeeds == every picture in added { not ends_with_a_number(picture.label.prefix) }
+  claim succeeds == every picture in added { not picture.label.may_be_misread() }
 
   doubtful = added.filter(picture => picture.label.is_doubtful())
   if doubtful.is_empty() { return }

@@ -4,7 +4,7 @@ import cli
 import io
 import ./commands { Revision }
 import ./moves
-import ./names { ends_with_a_number }
+import ./names
 import ./register { Register, has_one_measurement_per_name, has_place, have_same_labels }
 import ./report
 import ./survey { Survey }
@@ -71,7 +71,7 @@ type Command =
   | recover(well: cli.File)
 
 data Add {
-  as_read: Bool,  // also record names with a number just before the depth, such as 2_1210m.jpg
+  as_read: Bool,  // also record doubtful names, such as 2_1210m.jpg or an interval of over 30 m
 }
 
 data Preview {
@@ -81,15 +81,16 @@ data Preview {
 Command is cli.Cli
 
 fn run(command: Command) {
-  // A number just before a depth may be part of it, so such a name is only newly recorded if the
-  // user says so.
+  // A name that may be misread is only newly recorded if the user says so.
   claim before Well.save(_, now) {
     (command is :add(_, options) and options.as_read)
       or last Well.load returned was
         and (have_same_labels(was, now)
           or last Register.following_moves(was, _) returned known
             and every picture in now.pictures {
-              if ends_with_a_number(picture.label.prefix) { known.pictures.has(picture) }
+              if names.parse(picture.place.name) is some(label) and label.may_be_misread() {
+                known.pictures.has(picture)
+              }
             })
   }
 

@@ -221,6 +221,40 @@ test "doubtful names are only recorded with --as-read, and aren't asked about ag
   })
 }
 
+test "an interval is doubtful if it follows a number, or is longer than 30 m" with scenarios {
+  with_well(() => {
+    (name, ends) = each(
+      ("1200-1230.001m.jpg", "1200.000-1230.001"),
+      ("slide 3-1210m.jpg", "3.000-1210.000"),
+      ("2 1200 to 1210m.jpg", "1200.000-1210.000"),
+      ("1200_1210m.jpg", "1210.000"),
+      ("1200 - 1210m.jpg", "1210.000"),
+    )
+    for file in [name, "1170-1200m.jpg", "IMG_1195-1210m.jpg"] { write_file("w/Chalk/{file}", "") }
+    outcome = run_unchanging("add w")
+    expect outcome.exit_code == 1 and outcome.stderr.count("doubtful") == 1
+    expect outcome.stderr.starts_with("refile: doubtful: Chalk/{name}, read as {ends} m\n")
+    expect run_command("add w --as-read").exit_code == 0
+
+    // A row is quoted if a spreadsheet that splits at spaces would find a formula in it.
+    quote = if name.contains(" -") { "\"" } else { "" }
+    expect list_rows()
+      .has([ends, ends, "Chalk/{name}"].map(cell => "{quote}{cell}{quote}").join(","))
+  })
+}
+
+test "notes beside an interval that was stretched beyond 30 m have a doubtful name" with scenarios {
+  with_well(() => {
+    write_file("w/Chalk/0-30m.jpg", "cuttings")
+    write_file("pairs", "old,new\n0,0\n30,31\n")
+    expect run_command("add w").exit_code == 0 and run_command(apply).exit_code == 0
+    write_file("w/Shale/0000.000-0031.000m.xmp", "notes")
+    expect run_unchanging("add w").stderr.starts_with("refile: doubtful")
+    expect run_command("add w --as-read").exit_code == 0
+    expect list_rows().has("0.000-30.000,0.000-31.000,Shale/0000.000-0031.000m.xmp")
+  })
+}
+
 test "a file that's left alone isn't asked about, or recorded by --as-read" with scenarios {
   with_well(() => {
     for path in ["1_2m.jpg", "Chalk/1_3m-2m.jpg", "Chalk/.1_2m.jpg", "Chalk/deeper/1_2m.jpg"] {

@@ -265,11 +265,25 @@ pub fn Label.without_extension(self) -> Label {
   Label { ..self, suffix: @suffix[..@suffix.find_or_end('.')] }
 }
 
+const longest_likely_interval = 30_000
+
+// A longer interval may be another number and a single depth, as in "slide 3-1210m.jpg".
+pub fn Label.is_doubtful(self) -> Bool {
+  claim result == @may_be_misread()
+
+  @follows_a_number() or @measured.base() - @measured.top() > longest_likely_interval
+}
+
+pub spec fn Label.may_be_misread(self) -> Bool {
+  ends_with_a_number(@prefix)
+    or (@measured is :interval(interval) and interval.base - interval.top > 30_000)
+}
+
 const gap_bytes = ascii_set(" _-")
 
 // Whether a number comes just before the depth. It may be part of it, as in "1210_5m.jpg", or not,
 // as in "Åsgard 2 1210m.jpg".
-pub fn Label.is_doubtful(self) -> Bool {
+fn Label.follows_a_number(self) -> Bool {
   claim result == ends_with_a_number(@prefix)
 
   prefix = @prefix.bytes
@@ -281,7 +295,7 @@ pub fn Label.is_doubtful(self) -> Bool {
 
 // Whether only spaces, underscores and hyphens lie between the depth and a run of digits that
 // begins the name or follows one of those signs, a dot or a comma.
-pub spec fn ends_with_a_number(prefix: [u8]) -> Bool {
+spec fn ends_with_a_number(prefix: [u8]) -> Bool {
   opaque
   any start in 0..prefix.size {
     (start == 0 or prefix[start - 1] is ' ' | '_' | '-' | '.' | ',')
