@@ -104,14 +104,19 @@ fn remind_of_changes(register: Register) {
   }
 }
 
-pub fn preview(path: Path, revision: Revision, lists_renames: Bool) {
+pub type Listing = layer_changes | renames | boundaries
+
+pub fn preview(path: Path, revision: Revision, listing: Listing) {
   claim never uses files except [files.read, Well.open_to_read]
 
   well = open_finished(path)
   plan = make_plan(well, revision)
-  io.write_stdout(
-    if lists_renames { report.renames(plan.moves) } else { report.layer_changes(plan.after) }
-  )
+  io.write_stdout(match listing {
+    :layer_changes => report.layer_changes(plan.after)
+    :renames => report.renames(plan.moves)
+    :boundaries => report.boundaries(plan.after, revision.layers)
+  })
+
   report.remark("would rename {plan.summary()}")
 }
 

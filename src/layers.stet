@@ -2,6 +2,7 @@
 import unicode
 import ./depth { Depth, meters }
 import ./names { is_passed_over }
+import ./span { Span }
 
 // A layer's name is also its folder's.
 pub type LayerName = Text where is_layer_name(it)
@@ -84,6 +85,20 @@ pub fn Layers.name_at(self, depth: Depth) -> LayerName? {
 
   below = @all.partition_point(layer => layer.top <= depth)
   if below == 0 { none } else { @all[below - 1].name }
+}
+
+// Returns the layers that begin within an interval, from the top. A single depth has none.
+pub fn Layers.beginning_in(self, sample: Span) -> [Layer] {
+  claim every layer: Layer {
+    result.has(layer) == (@all.has(layer) and sample.top() < layer.top <= sample.base())
+  }
+
+  claim every j in 0..result.size {
+    every i in 0..j { result[i].top < result[j].top }
+  }
+
+  deeper = @all[@all.partition_point(layer => layer.top <= sample.top())..]
+  deeper[..deeper.partition_point(layer => layer.top <= sample.base())]
 }
 
 // Whether a layer of this name begins at or above `depth`, with no other top in between.

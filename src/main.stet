@@ -2,7 +2,7 @@
 // can't be read or written.
 import cli
 import io
-import ./commands { Revision }
+import ./commands { Listing, Revision }
 import ./moves
 import ./names
 import ./register { Register, has_one_measurement_per_name, has_place, have_same_labels }
@@ -75,7 +75,12 @@ data Add {
 }
 
 data Preview {
-  renames: Bool,  // list every rename, in place of the samples that would change layers
+  renames: Bool,     // list every rename, in place of the samples that would change layers
+  boundaries: Bool,  // list the boundaries that each interval would cross, in place of those
+} where not (renames and boundaries), "--renames and --boundaries can't be given together"
+
+fn Preview.listing(self) -> Listing {
+  if @renames { :renames } else if @boundaries { :boundaries } else { :layer_changes }
 }
 
 Command is cli.Cli
@@ -99,7 +104,7 @@ fn run(command: Command) {
     :forget(well) => commands.forget(well.path())
     :list(well) => commands.list(well.path())
     :preview(well, pairs, layers, options) =>
-      commands.preview(well.path(), Revision.read(pairs.path(), layers.path()), options.renames)
+      commands.preview(well.path(), Revision.read(pairs.path(), layers.path()), options.listing())
     :apply(well, pairs, layers) =>
       commands.apply(well.path(), Revision.read(pairs.path(), layers.path()))
     :recover(well) => commands.recover(well.path())

@@ -1,6 +1,8 @@
 // What the program tells its user: CSV tables on standard output, and remarks on standard error.
 import csv
 import system
+import ./depth { meters }
+import ./layers { Layers }
 import ./moves { Move }
 import ./register { Register }
 
@@ -26,6 +28,19 @@ pub fn layer_changes(register: Register) -> Text {
       change.to,
       "{count}",
     ])
+  }
+
+  table.take_text()
+}
+
+// A sample has a row for each boundary that it crosses, however many pictures it has.
+pub fn boundaries(register: Register, layers: Layers) -> Text {
+  var table = new_table(["measured", "depth", "layer", "top"])
+  for sample in register.pictures.chunks_by(picture => picture.label.measured) {
+    (measured, corrected) = (sample[0].label.measured, sample[0].depth)
+    for layer in layers.beginning_in(corrected) {
+      table.write_row([measured.meters(), corrected.meters(), layer.name, meters(layer.top)])
+    }
   }
 
   table.take_text()
