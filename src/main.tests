@@ -598,6 +598,13 @@ test "--boundaries is refused whenever a correction is" with scenarios {
   })
 }
 
+test "an interval keeps its measurement while its file is a link" with scenarios {
+  with_cuttings(() => {
+    replace_with_link("Chalk/1200-1210m.jpg", "../../elsewhere")
+    expect_link_refusal(each("forget w", "add w", apply), "Chalk/1200-1210m.jpg")
+  })
+}
+
 test "a correction that would reverse the order is refused" with scenarios {
   with_well(() => {
     write_file("pairs", "old,new\n10,12\n11,11\n")
@@ -1060,6 +1067,19 @@ test "when `recover` finishes a correction, it lists the samples that changed la
   })
 }
 
+test "an interval that was set aside by a kill is recovered" with scenarios {
+  with_new_well(() => {
+    move_by_hand("Marl/0012.000m.jpg", "Marl/9 to 12m.jpg")
+    expect run_command("add w").exit_code == 0
+    before = files()
+    after = as_corrected[..1] + ["Shale/0010.000-0013.000m.jpg twelve", as_corrected[1]]
+    during_apply(each(1..=max_operations), process => process.signal(:kill))
+    expect_recovery(changes.replace("12.000,13.000", "9.000-12.000,10.000-13.000"))
+    expect files() == before or files() == after
+    expect run_command(apply).exit_code == 0 and files() == after
+  })
+}
+
 test "a change that was printed just before a kill is listed again when it's taken back"
     with scenarios {
   with_well(() => {
@@ -1313,26 +1333,40 @@ table Suffix   | tail: Str | extension: Str {
   bare         | ""        | ""
 }
 
+table Spelling | joint: Str {
+  hyphen       | "-"
+  unit_hyphen  | "m-"
+  word         | " to "
+  unit_word    | "m to "
+}
+
+type Length = Int where 0 <= it <= 3
+
+// A single depth has no top.
+data Ends { top: Int?, base: Int }
+
+fn Ends.order(self) -> (Int, Int) { (@base, @top else Int.max_value()) }
+
+fn Ends.written(self, meters: Str = "0", joint: Str = "-") -> Text {
+  base = "{meters}.{@base.zero_pad(3)}"
+  if @top is some(top) { "{meters}.{top.zero_pad(3)}{joint}{base}" } else { base }
+}
+
 // A picture as it comes from the microscope. A padded name looks like one that's been corrected.
 data Shot {
   prefix: Prefix,
-  measured: Shallow,
+  base: Shallow,
+  length: Length?,  // none for a single depth
+  spelling: Spelling,
   is_padded: Bool,
   suffix: Suffix,
   companion: Suffix,  // gives the extension of a second file, unless that's the picture's own
 }
 
-fn Shot.stem(self, meters: Str, depth: Int, mark: Str) -> Text {
-  "{@prefix.text}{meters}.{depth.zero_pad(3)}m{mark}{@suffix.tail}"
-}
-
-fn Shot.clashes_with(self, other: Shot) -> Bool {
-  @stem("0", @measured, "").equals_no_case_ascii(other.stem("0", other.measured, ""))
-}
-
 data Round {
   deleted: u8?,
   added: Shot?,
+  annotated: u8?,
   dragged: u8?,
   pairs: List<(Shallow, Shallow)>,
   boundary: Shallow,
@@ -1356,7 +1390,22 @@ fn model_depth(pairs: [(Shallow, Shallow)], measured: Int) -> Int {
 }
 
 // The model keeps its pictures in the order in which they were recorded. Each file holds its id.
-data Filed { id: Int, shot: Shot, depth: Int, layer: Text, stem: Text, extension: Text }
+data Filed {
+  id: Int,
+  prefix: Prefix,
+  tail: Text,  // what followed the depth in its original stem
+  measured: Ends,
+  depth: Ends,
+  layer: Text,
+  stem: Text,
+  extension: Text,
+}
+
+fn Filed.clashes_with(self, other: Filed) -> Bool {
+  @measured == other.measured
+    and @prefix.text.equals_no_case_ascii(other.prefix.text)
+    and @tail.equals_no_case_ascii(other.tail)
+}
 
 fn Filed.name(self) -> Text { @stem + @extension }
 fn Filed.path(self) -> Text { "{@layer}/{@name()}" }
@@ -1366,7 +1415,7 @@ fn is_taken(path: Str) -> Bool { main_host().run_function(() => io.exists(in_wel
 
 fn first_of_set(model: [Filed], picture: Filed) -> Int {
   model.find_where(
-    other => other.shot.measured == picture.shot.measured
+    other => other.measured == picture.measured
       and other.layer == picture.layer
       and other.stem == picture.stem
   ) else panic("a picture is in its own set")
@@ -1376,8 +1425,8 @@ fn first_of_set(model: [Filed], picture: Filed) -> Int {
 fn model_number(firsts: [Filed], first: Filed) -> Int {
   earlier = firsts.filter(
     other => other.depth == first.depth
-      and (other.shot.measured < first.shot.measured
-        or (other.id < first.id and other.shot.clashes_with(first.shot)))
+      and (other.measured.order() < first.measured.order()
+        or (other.id < first.id and other.clashes_with(first)))
   )
   1 + (earlier.map(other => model_number(firsts, other)).max() else 0)
 }
@@ -1387,42 +1436,48 @@ fn model_stem(firsts: [Filed], first: Filed) -> Text {
     firsts.filter(other => other.depth == first.depth).map(other => model_number(firsts, other))
   digits = if numbers.has(10) { 2 } else { 1 }
   mark = if numbers.has(2) { "~{model_number(firsts, first).zero_pad(digits)}" } else { "" }
-  first.shot.stem("0000", first.depth, mark)
+  "{first.prefix.text}{first.depth.written("0000")}m{mark}{first.tail}"
 }
-
-fn in_meters(depth: Int) -> Text { "0.{depth.zero_pad(3)}" }
 
 fn shoot(edit model: List<Filed>, number: Int, shot: Shot, layer: Str) {
-  stem = shot.stem(if shot.is_padded { "0000" } else { "0" }, shot.measured, "")
-  members = model.filter(other => other.layer == layer and other.stem == stem)
-  (measured, depth) = match members.min_by(member => (member.shot.measured, member.id)) {
-    some(member) => (member.shot.measured, member.depth)
-    none => (shot.measured, shot.measured)
-  }
-
+  ends = Ends { top: shot.length.map(length => max(shot.base - length, 0)), base: shot.base }
+  written = ends.written(if shot.is_padded { "0000" } else { "0" }, shot.spelling.joint)
   for i, extension in [shot.suffix.extension, shot.companion.extension].sorted() {
-    file = Filed {
-      id: 2 * number + i,
-      shot: Shot { ..shot, measured },
-      depth,
+    save_new(edit model, Filed {
+      id: 3 * number + i,
+      prefix: shot.prefix,
+      tail: shot.suffix.tail,
+      measured: ends,
+      depth: ends,
       layer,
-      stem,
+      stem: "{shot.prefix.text}{written}m{shot.suffix.tail}",
       extension,
-    }
-
-    if not is_taken(file.path()) { save_new(edit model, file) }
+    })
   }
 }
 
-fn save_new(edit model: List<Filed>, file: Filed) {
+fn annotate(edit model: List<Filed>, number: Int, at: Int) {
+  picture = model[at]
+  tail = picture.stem.cut_last('m').1 else panic("a stem has a depth")
+  save_new(edit model, Filed { ..picture, id: 3 * number + 2, tail, extension: ".txt" })
+}
+
+fn save_new(edit model: List<Filed>, take file: Filed) {
+  if is_taken(file.path()) { return }
+  members = model.filter(other => other.layer == file.layer and other.stem == file.stem)
+  if members.min_by(other => (other.measured.order(), other.id)) is some(member) {
+    file.measured = member.measured
+    file.depth = member.depth
+  }
+
   write_file("w/{file.path()}", "{file.id}")
-  if model.any(other => other.name() == file.name() and other.shot.measured != file.shot.measured) {
+  if model.any(other => other.name() == file.name() and other.measured != file.measured) {
     expect run_unchanging("add w").exit_code == 1
     remove_file("w/{file.path()}")
     return
   }
 
-  if file.shot.prefix is :number {
+  if file.prefix is :number {
     expect run_unchanging("add w").exit_code == 1
     expect run_command("add w --as-read").exit_code == 0
   }
@@ -1443,21 +1498,28 @@ fn correct(edit model: List<Filed>, round: Round) {
   write_file("layers", "layer,top\n{upper},0\n{lower},{round.boundary + 1}e-3")
   write_file("pairs", "old,new\n" + round.pairs.map(((a, b)) => "{a}e-3,{b}e-3").join("\n"))
   reverses = round.pairs.any(a => round.pairs.any(b => a.0 <= b.0 and a.1 > b.1))
-  if reverses or model.any(picture => model_depth(round.pairs, picture.shot.measured) < 0) {
+  if reverses
+      or model.any(
+        picture => model_depth(round.pairs, picture.measured.top else picture.measured.base) < 0
+      ) {
     expect run_unchanging(apply).exit_code == 1
     return
   }
 
   first_at = model.map(picture => first_of_set(model, picture))
-  var rows = Map<Text, Int>()
-  for at in List.filled_by(model.size, i => i).sorted_by(i => model[i].shot.measured) {
+  var rows = Map<Text, Int>(), crossings = Set<Text>()
+  for at in List.filled_by(model.size, i => i).sorted_by(i => model[i].measured.order()) {
     edit picture = model[at]
-    picture.depth = model_depth(round.pairs, picture.shot.measured)
-    layer = if picture.depth <= round.boundary { upper } else { lower }
-    if layer != picture.layer {
-      rows.increment(
-        "{in_meters(picture.shot.measured)},{in_meters(picture.depth)},{picture.layer},{layer}"
-      )
+    picture.depth = Ends {
+      top: picture.measured.top.map(top => model_depth(round.pairs, top)),
+      base: model_depth(round.pairs, picture.measured.base),
+    }
+
+    sample = "{picture.measured.written()},{picture.depth.written()}"
+    layer = if picture.depth.base <= round.boundary { upper } else { lower }
+    if layer != picture.layer { rows.increment("{sample},{picture.layer},{layer}") }
+    if picture.depth.top is some(top) and top <= round.boundary and layer == lower {
+      crossings.add("{sample},{lower},0.{(round.boundary + 1).zero_pad(3)}")
     }
 
     picture.layer = layer
@@ -1467,6 +1529,8 @@ fn correct(edit model: List<Filed>, round: Round) {
   for at, first in first_at { model[at].stem = model_stem(firsts, model[first]) }
   listed = no_changes + rows.map((row, count) => "{row},{count}\n").join("")
   expect run_unchanging("preview w pairs layers").stdout == listed
+  expect run_unchanging("preview w pairs layers --boundaries").stdout.lines()[1..]
+    == crossings.map(row => row[..])
   outcome = run_command(apply)
   expect outcome.exit_code == 0 and outcome.stdout == listed
 
@@ -1491,6 +1555,11 @@ fn compare_with_model(shots: [Shot], rounds: [Round], ignores_case: Bool) {
         expect run_command("add w").exit_code == 0
       }
 
+      if round.annotated is some(choice) {
+        annotate(edit model, shots.size + number, choice % model.size)
+        expect run_command("add w").exit_code == 0
+      }
+
       if round.dragged is some(choice) { drag(edit model, choice % model.size, "L1") }
       correct(edit model, round)
       expect files() == model.map(picture => "{picture.path()} {picture.id}").sorted()
@@ -1500,9 +1569,9 @@ fn compare_with_model(shots: [Shot], rounds: [Round], ignores_case: Bool) {
       expect run_unchanging("list w").stdout
         == "measured,depth,picture\n"
           + model
-            .sorted_by(picture => picture.shot.measured)
+            .sorted_by(picture => picture.measured.order())
             .map(
-              picture => "{in_meters(picture.shot.measured)},{in_meters(picture.depth)},{picture.path()}\n"
+              picture => "{picture.measured.written()},{picture.depth.written()},{picture.path()}\n"
             )
             .join("")
     }
@@ -1522,13 +1591,14 @@ test "names of every shape survive on one depth, and come apart again" (shots: [
   flat = Round {
     deleted: none,
     added: none,
+    annotated: none,
     dragged: none,
     pairs: [(0, 5), (20, 5)],
     boundary: 9,
     swaps_layers: false,
   }
 
-  crowded = shots.map(shot => Shot { ..shot, measured: shot.measured % 3 })
+  crowded = shots.map(shot => Shot { ..shot, base: shot.base % 3 })
   compare_with_model(crowded, [flat, Round { ..flat, pairs: [(0, 0)] }], true)
 }
 
