@@ -20,6 +20,10 @@ pub fn add(path: Path, accepts_doubtful: Bool) {
   as_named = new_pictures(register, survey)
   additions = joining.additions(register.pictures, as_named)
   added = additions.map(addition => addition.picture)
+  prove every picture in added {
+    any file in as_named { names.parse(picture.place.name) == file.label }
+  }
+
   extended = register.with_added(added)
 
   // Two new files of one name can clash too, if just one of them joins a set.

@@ -3,6 +3,7 @@
 import cli
 import io
 import ./commands { Listing, Revision }
+import ./joining { has_its_sets_measurement }
 import ./moves
 import ./names
 import ./register { Register, has_one_measurement_per_name, has_place, have_same_labels }
@@ -50,6 +51,15 @@ claim before Well.save(_, now) {
   last Well.load returned was
     and (has_one_measurement_per_name(now.pictures)
       or not has_one_measurement_per_name(was.pictures))
+}
+
+// A file that's newly recorded beside one with its stem has that one's measurement.
+claim before Well.save(_, now) {
+  last Well.load returned was
+    and (have_same_labels(was, now)
+      or last Register.following_moves(was, _) returned known and every picture in now.pictures {
+        known.pictures.has(picture) or has_its_sets_measurement(picture, known.pictures)
+      })
 }
 
 // Changes only count as reported once their own list has been printed.

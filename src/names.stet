@@ -149,16 +149,28 @@ fn parse_interval(name: Str) -> Label? {
 
 // Returns where the top and the base of the name's first interval begin.
 fn find_interval(name: [u8]) -> (Int, Int)? {
+  claim (result is none) == has_no_interval(name)
+  claim if result is some((top, base)) { has_first_interval_at(name, top, base) }
+
   for start in 0..name.size {
-    if starts_a_number(name, start) and find_base(name, start) is some(base) {
-      return (start, base)
-    }
+    invariant every earlier in 0..start { base_of_interval_at(name, earlier) is none }
+
+    if find_base(name, start) is some(base) { return (start, base) }
   }
 
   none
 }
 
+spec fn has_first_interval_at(name: [u8], top: Int, base: Int) -> Bool {
+  base_of_interval_at(name, top) == base
+    and every earlier in 0..top { base_of_interval_at(name, earlier) is none }
+}
+
 fn find_base(name: [u8], top: Int) -> Int? {
+  require 0 <= top < name.size
+  claim result == base_of_interval_at(name, top)
+
+  if not starts_a_number(name, top) { return none }
   top_end = name.skip(top, number_bytes)
   sign = if name.get(top_end) == 'm' { top_end + 1 } else { top_end }
   rest = try (name[sign..].strip_prefix("-") else name[sign..].strip_prefix(" to "))
@@ -167,7 +179,11 @@ fn find_base(name: [u8], top: Int) -> Int? {
 }
 
 fn has_a_depth(text: [u8]) -> Bool {
+  claim result == not has_no_depth(text)
+
   for start in 0..text.size {
+    invariant every earlier in 0..start { not has_depth_at(text, earlier) }
+
     if is_depth_at(text, start) { return true }
   }
 
@@ -175,6 +191,9 @@ fn has_a_depth(text: [u8]) -> Bool {
 }
 
 fn is_depth_at(name: [u8], start: Int) -> Bool {
+  require 0 <= start < name.size
+  claim result == has_depth_at(name, start)
+
   starts_a_number(name, start) and is_meters_at(name, start)
 }
 
@@ -235,7 +254,12 @@ pub fn stem_as_read(name: Str) -> Str {
   stem(name, if parse_interval(name) is none { :single } else { :interval })
 }
 
-pub fn extension(name: Str, kind: Kind) -> Str { name[stem(name, kind).size..] }
+pub fn extension(name: Str, kind: Kind) -> Str {
+  claim result.size == 0 or result[0] == '.'
+  claim name.bytes == stem(name, kind).bytes + result.bytes
+
+  name[stem(name, kind).size..]
+}
 
 // Puts a name's extension on a stem that differs from its own only in the depth and the marks.
 pub fn with_stem(name: Str, new_stem: Str, kind: Kind) -> Text {
@@ -250,6 +274,7 @@ pub fn with_stem(name: Str, new_stem: Str, kind: Kind) -> Text {
     panic("the register's label for {name} doesn't fit its name")
   }
 
+  proof an_extension_changes_no_reading(new_stem, extension(name, kind), renamed, kind)
   renamed
 }
 
@@ -356,7 +381,7 @@ spec fn has_interval_between(name: [u8], prefix: [u8], interval: Interval, suffi
   opaque
   base = base_of_interval_at(name, prefix.size) else return false
   end = name.skip(base, number_bytes)
-  (every start in 0..prefix.size { base_of_interval_at(name, start) is none })
+  has_first_interval_at(name, prefix.size, base)
     and has_no_depth(name)
     and name[0] != '.'
     and not name.has('/')
@@ -366,11 +391,24 @@ spec fn has_interval_between(name: [u8], prefix: [u8], interval: Interval, suffi
     and name[end + 1..] == suffix
 }
 
-// Whether a file of this name is seen in a layer's folder, and taken for a picture at `depth`.
+// Whether a file of this name is seen in a layer's folder, and taken for a picture at `depth`. An
+// interval's name mustn't also pass for a single depth's, as "1200m-1210m.jpg" does.
 pub spec fn reads_as(name: Str, depth: Span) -> Bool {
   not is_passed_over(name)
     and parse_as(name, depth.kind()) is some(label)
     and label.measured == depth
+    and (depth is :single(_) or has_no_depth(name))
+}
+
+pub proof fn a_name_reads_as_one_depth(name: Str, a: Span, b: Span) {
+  require reads_as(name, a), reads_as(name, b)
+  claim a == b
+}
+
+// The next run takes the name for a picture, and reads both of an interval's ends.
+pub proof fn a_name_that_reads_back_is_found(name: Str, depth: Span) {
+  require reads_as(name, depth)
+  claim parse(name) is some(label) and (depth is :single(_) or label.measured == depth)
 }
 
 pub proof fn a_new_name_reads_back(name: Str, prefix: [u8], depth: Span, suffix: [u8]) {

@@ -2,7 +2,7 @@
 part register_v1
 
 import json { Json }
-import ./correction { Correction }
+import ./correction { Correction, samples_keep_their_order }
 import ./depth { Depth }
 import ./layers { LayerName, Layers }
 import ./names { Label, LabelV1, is_passed_over, reads_as }
@@ -323,6 +323,18 @@ spec fn keeps_order(pictures: [Picture]) -> Bool {
 proof fn filing_keeps_order(pictures: [Picture], correction: Correction, layers: Layers) {
   require every picture in pictures { is_filed_by(picture, correction, layers) }
   claim keeps_order(pictures)
+
+  prove every upper: Depth {
+    every lower: Depth {
+      if upper <= lower
+          and correction.correct(upper) is some(a)
+          and correction.correct(lower) is some(b) {
+        a <= b
+      }
+    }
+  } by {
+    if upper <= lower { samples_keep_their_order(correction, upper, lower) }
+  }
 }
 
 fn Picture.corrected(self, correction: Correction, layers: Layers) -> Picture {

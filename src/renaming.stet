@@ -4,7 +4,8 @@ part proofs/renaming
 import unicode
 import ./depth { meters }
 import ./names {
-  Label, a_name_has_one_reading, consists_of, extension, is_mark, reads_as, stem, with_stem,
+  Label, a_name_has_one_reading, a_name_reads_as_one_depth, consists_of, extension, is_mark,
+  reads_as, stem, with_stem,
 }
 import ./register { Picture, are_one_set }
 import ./span { Span }
@@ -31,6 +32,14 @@ pub fn new_names(pictures: [Picture], depths: [Span]) -> List<Text> {
     every j, b in pictures {
       (stem(result[i], a.kind()) == stem(result[j], b.kind())) == are_one_set(a, b)
     }
+  }
+
+  claim every i, a in pictures {
+    every j, b in pictures {
+      if result[i] == result[j] { a.place == b.place }
+    }
+  } by {
+    if result[i] == result[j] { a_name_reads_as_one_depth(result[i], depths[i], depths[j]) }
   }
 
   (firsts, set_of) = find_sets(pictures)
@@ -89,8 +98,24 @@ fn new_stems(sets: [FileSet]) -> List<Text> {
   deepest = sets.map(set => set.depth.base()).max() else return []
   width = max("0000.000".size, meters(deepest).size)
   var stems = List<Text>.filled(sets.size, "")
-  for _, tied in positions_by_depth(sets) {
-    for i, name in stems_at_one_depth(tied.map(at => sets[at]), width) { stems[tied[i]] = name }
+  groups = positions_by_depth(sets)
+  for _, tied in groups {
+    invariant stems.size == sets.size
+    invariant every i, set in sets { _rest.has(set.depth) or is_stem_for(stems[i], set) }
+    invariant every j, set in sets {
+      _rest.has(set.depth) or every i in 0..j { sets[i].depth != set.depth or stems[i] != stems[j] }
+    }
+
+    put_at(edit stems, tied, stems_at_one_depth(tied.map(at => sets[at]), width))
+  }
+
+  // A stem reads as its depth, so one at another depth can't repeat it.
+  prove every j in 0..stems.size {
+    every i in 0..j { stems[i] != stems[j] }
+  } by {
+    if stems[i] == stems[j] {
+      a_name_reads_as_one_depth(stems[i], sets[i].depth, sets[j].depth)
+    }
   }
 
   stems
@@ -98,16 +123,40 @@ fn new_stems(sets: [FileSet]) -> List<Text> {
 
 // Sets that land on one depth needn't be neighbors, since others may share just their base.
 fn positions_by_depth(sets: [FileSet]) -> Map<Span, List<Int>> {
+  claim every depth, tied in result {
+    every at in tied { 0 <= at < sets.size and sets[at].depth == depth }
+  }
+
+  claim every at, set in sets { result.get(set.depth) is some(tied) and tied.has(at) }
+
   var positions = Map<Span, List<Int>>()
   for at, set in sets { positions.get_or_insert(set.depth, []).push(at) }
   positions
 }
 
+fn put_at(edit stems: List<Text>, positions: [Int], added: [Text]) {
+  require added.size == positions.size
+  claim stems.size == (old stems).size and every at, name in stems {
+    if positions.has(at) {
+      any i, position in positions { position == at and added[i] == name }
+    } else {
+      name == (old stems)[at]
+    }
+  }
+
+  for i, at in positions { stems[at] = added[i] }
+}
+
 // Whether each set has a stem of its own, which the next run reads as its depth.
 spec fn are_stems_for(stems: [Text], sets: [FileSet]) -> Bool {
-  stems.size == sets.size and stems.all_distinct(name => name) and every i, name in stems {
-    reads_as(name, sets[i].depth) and stem(name, sets[i].depth.kind()) == name
-  }
+  stems.size == sets.size
+    and stems.all_distinct(name => name)
+    and every i, name in stems { is_stem_for(name, sets[i]) }
+}
+
+spec fn is_stem_for(name: Str, set: FileSet) -> Bool {
+  opaque
+  reads_as(name, set.depth) and stem(name, set.depth.kind()) == name
 }
 
 fn stems_at_one_depth(sets: [FileSet], width: Size) -> List<Text> {

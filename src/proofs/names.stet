@@ -28,9 +28,107 @@ pub proof fn a_name_has_one_reading(
   claim a.prefix == b.prefix and depth_a == depth_b
   claim if mark_a.size == mark_b.size { mark_a == mark_b and a.suffix == b.suffix }
 
+  // An interval's new name has no single depth in it.
+  prove depth_a.kind() == depth_b.kind()
+  prove a.prefix.size == b.prefix.size
+
   a_number_spells_one_depth(
     name[a.prefix.size..name.skip(a.prefix.size, number_bytes)],
     depth_a.top(),
     depth_b.top(),
   )
+
+  // Without this step, an interval's base takes a long search.
+  if depth_a is :interval(_) and base_of_interval_at(name, a.prefix.size) is some(base) {
+    a_number_spells_one_depth(
+      name[base..name.skip(base, number_bytes)],
+      depth_a.base(),
+      depth_b.base(),
+    )
+  }
+}
+
+proof fn an_extension_changes_no_reading(bare: Str, ending: Str, name: Str, kind: Kind) {
+  require name.bytes == bare.bytes + ending.bytes, ending.size == 0 or ending[0] == '.'
+  require parse_as(bare, kind) is not none,
+    parse_as(name, kind) is not none,
+    stem(bare, kind) == bare
+  claim stem(name, kind) == bare
+  claim parse_as(name, kind)?.measured == parse_as(bare, kind)?.measured
+  claim if kind is :interval and has_no_depth(bare) { has_no_depth(name) }
+
+  match kind {
+    :single => an_extension_keeps_a_depth(bare, ending, name)
+    :interval => an_extension_keeps_an_interval(bare, ending, name)
+  }
+}
+
+proof fn an_extension_keeps_a_depth(bare: Str, ending: Str, name: Str) {
+  require name.bytes == bare.bytes + ending.bytes, ending.size == 0 or ending[0] == '.'
+  require parse_single(bare) is not none,
+    parse_single(name) is not none,
+    stem(bare, :single) == bare
+  claim stem(name, :single) == bare
+  claim parse_single(name)?.measured == parse_single(bare)?.measured
+
+  if find_only_depth(bare) is some(start) {
+    prove name.skip(start, number_bytes) == bare.skip(start, number_bytes)
+    prove has_depth_at(name, start)
+    prove find_only_depth(name) == start
+  }
+}
+
+proof fn an_extension_keeps_an_interval(bare: Str, ending: Str, name: Str) {
+  require name.bytes == bare.bytes + ending.bytes, ending.size == 0 or ending[0] == '.'
+  require parse_interval(bare) is not none,
+    parse_interval(name) is not none,
+    stem(bare, :interval) == bare
+  claim stem(name, :interval) == bare
+  claim parse_interval(name)?.measured == parse_interval(bare)?.measured
+  claim if has_no_depth(bare) { has_no_depth(name) }
+
+  if find_interval(bare) is some((top, base)) {
+    spec unit = bare.skip(base, number_bytes)
+    spec top_end = bare.skip(top, number_bytes)
+    prove 0 <= top <= top_end < base <= unit < bare.size and bare[unit] == 'm'
+    prove every start in 0..=unit {
+      name.skip(start, number_bytes) == bare.skip(start, number_bytes)
+    } by {
+      a_number_ends_within(bare, ending, start, unit)
+    }
+
+    an_interval_stays_first(bare, ending, top, base)
+    prove find_interval(name) == (top, base)
+    prove name.bytes[top..top_end] == bare.bytes[top..top_end]
+    prove name.bytes[base..unit] == bare.bytes[base..unit]
+    prove has_no_depth(name.bytes[unit + 1..])
+    prove every start in 0..=unit { has_depth_at(name, start) == has_depth_at(bare, start) }
+    prove every start in unit + 1..name.size { not has_depth_at(name, start) } by {
+      prove not has_depth_at(name.bytes[unit + 1..], start - unit - 1)
+    }
+  }
+}
+
+proof fn a_number_ends_within(bare: [u8], ending: [u8], start: Int, stop: Int) {
+  require 0 <= start <= stop < bare.size, bare[stop] is 'm' | '_' | ' '
+  claim (bare + ending).skip(start, number_bytes) == bare.skip(start, number_bytes)
+    and bare.skip(start, number_bytes) <= stop
+}
+
+proof fn an_interval_stays_first(bare: [u8], ending: [u8], top: Int, base: Int) {
+  require has_first_interval_at(bare, top, base), ending.size == 0 or ending[0] == '.'
+  claim has_first_interval_at(bare + ending, top, base)
+
+  spec name = bare + ending
+  spec unit = bare.skip(base, number_bytes)
+  prove every start in 0..=unit {
+    name.skip(start, number_bytes) == bare.skip(start, number_bytes)
+      and bare.skip(start, number_bytes) <= unit
+  } by {
+    a_number_ends_within(bare, ending, start, unit)
+  }
+
+  prove every start in 0..=top {
+    base_of_interval_at(name, start) == base_of_interval_at(bare, start)
+  }
 }
