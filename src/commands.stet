@@ -20,6 +20,8 @@ pub fn add(path: Path, accepts_doubtful: Bool) {
   as_named = new_pictures(register, survey)
   additions = joining.additions(register.pictures, as_named)
   added = additions.map(addition => addition.picture)
+
+  // So the names that `refuse_doubtful` sees are those that get recorded.
   prove every picture in added {
     any file in as_named { names.parse(picture.place.name) == file.label }
   }

@@ -153,8 +153,6 @@ fn find_interval(name: [u8]) -> (Int, Int)? {
   claim if result is some((top, base)) { has_first_interval_at(name, top, base) }
 
   for start in 0..name.size {
-    invariant every earlier in 0..start { base_of_interval_at(name, earlier) is none }
-
     if find_base(name, start) is some(base) { return (start, base) }
   }
 
@@ -182,8 +180,6 @@ fn has_a_depth(text: [u8]) -> Bool {
   claim result == not has_no_depth(text)
 
   for start in 0..text.size {
-    invariant every earlier in 0..start { not has_depth_at(text, earlier) }
-
     if is_depth_at(text, start) { return true }
   }
 

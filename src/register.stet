@@ -2,7 +2,7 @@
 part register_v1
 
 import json { Json }
-import ./correction { Correction, samples_keep_their_order }
+import ./correction { Correction }
 import ./depth { Depth }
 import ./layers { LayerName, Layers }
 import ./names { Label, LabelV1, is_passed_over, reads_as }
@@ -148,8 +148,6 @@ pub fn Register.following_moves(self, found: [Picture]) -> Register {
   namesakes = by_name(@pictures.filter(picture => gone.has(picture.place.name)))
   var pictures = copy @pictures
   for at, picture in @pictures {
-    invariant every i in at..pictures.size { pictures[i] == @pictures[i] }
-
     name = picture.place.name
     if gone.get(name) is some([lost])
         and lost.place == picture.place
@@ -324,6 +322,7 @@ proof fn filing_keeps_order(pictures: [Picture], correction: Correction, layers:
   require every picture in pictures { is_filed_by(picture, correction, layers) }
   claim keeps_order(pictures)
 
+  // Tops and bases are corrected alike, so one fact covers both.
   prove every upper: Depth {
     every lower: Depth {
       if upper <= lower
@@ -332,8 +331,6 @@ proof fn filing_keeps_order(pictures: [Picture], correction: Correction, layers:
         a <= b
       }
     }
-  } by {
-    if upper <= lower { samples_keep_their_order(correction, upper, lower) }
   }
 }
 

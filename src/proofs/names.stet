@@ -1,4 +1,5 @@
-// Why a new name has just one depth, and can only be taken apart in one way.
+// Why a new name has just one depth, and can only be taken apart in one way, whatever its
+// extension.
 part of names
 
 proof fn parts_make_a_name(prefix: [u8], number: [u8], depth: Int, suffix: [u8]) {
@@ -73,7 +74,6 @@ proof fn an_extension_keeps_a_depth(bare: Str, ending: Str, name: Str) {
 
   if find_only_depth(bare) is some(start) {
     prove name.skip(start, number_bytes) == bare.skip(start, number_bytes)
-    prove has_depth_at(name, start)
     prove find_only_depth(name) == start
   }
 }
@@ -93,8 +93,6 @@ proof fn an_extension_keeps_an_interval(bare: Str, ending: Str, name: Str) {
     prove 0 <= top <= top_end < base <= unit < bare.size and bare[unit] == 'm'
     prove every start in 0..=unit {
       name.skip(start, number_bytes) == bare.skip(start, number_bytes)
-    } by {
-      a_number_ends_within(bare, ending, start, unit)
     }
 
     an_interval_stays_first(bare, ending, top, base)
@@ -102,33 +100,11 @@ proof fn an_extension_keeps_an_interval(bare: Str, ending: Str, name: Str) {
     prove name.bytes[top..top_end] == bare.bytes[top..top_end]
     prove name.bytes[base..unit] == bare.bytes[base..unit]
     prove has_no_depth(name.bytes[unit + 1..])
-    prove every start in 0..=unit { has_depth_at(name, start) == has_depth_at(bare, start) }
-    prove every start in unit + 1..name.size { not has_depth_at(name, start) } by {
-      prove not has_depth_at(name.bytes[unit + 1..], start - unit - 1)
-    }
+    prove every start in unit + 1..name.size { not has_depth_at(name, start) }
   }
-}
-
-proof fn a_number_ends_within(bare: [u8], ending: [u8], start: Int, stop: Int) {
-  require 0 <= start <= stop < bare.size, bare[stop] is 'm' | '_' | ' '
-  claim (bare + ending).skip(start, number_bytes) == bare.skip(start, number_bytes)
-    and bare.skip(start, number_bytes) <= stop
 }
 
 proof fn an_interval_stays_first(bare: [u8], ending: [u8], top: Int, base: Int) {
   require has_first_interval_at(bare, top, base), ending.size == 0 or ending[0] == '.'
   claim has_first_interval_at(bare + ending, top, base)
-
-  spec name = bare + ending
-  spec unit = bare.skip(base, number_bytes)
-  prove every start in 0..=unit {
-    name.skip(start, number_bytes) == bare.skip(start, number_bytes)
-      and bare.skip(start, number_bytes) <= unit
-  } by {
-    a_number_ends_within(bare, ending, start, unit)
-  }
-
-  prove every start in 0..=top {
-    base_of_interval_at(name, start) == base_of_interval_at(bare, start)
-  }
 }
