@@ -79,13 +79,24 @@ def a_large_well_survives_a_kill():
     count = 50_000
 
     def shifted(meters):
-        return {f"L{(i + meters) // 1000}/{i + meters:05}.000m.jpg": str(i) for i in range(count)}
+        cores = {f"L{(i + meters) // 1000}/{i + meters:05}.000m.jpg": str(i) for i in range(count)}
+        cuttings = {
+            f"L{(i + meters) // 1000}/{i + meters - 9:05}.000-{i + meters:05}.000m.jpg": f"to {i}"
+            for i in range(9, count, 10)
+        }
+        return cores | cuttings
 
     for path, text in shifted(0).items():
         write(f"large/{path}", text)
     write("pairs", "old,new\n" + "".join(f"{i},{i + 1}\n" for i in range(count)))
     write("layers", "layer,top\n" + "".join(f"L{i},{i * 1000}\n" for i in range(51)))
     refile("add", "large")
+
+    tops = range(1000, count + 1, 1000)
+    crossing = {top: f"{top - 10}.000-{top - 1}.000,{top - 9}.000-{top}.000" for top in tops}
+    assert refile("preview", "large", "pairs", "layers", "--boundaries").splitlines()[1:] == [
+        f"{crossing[top]},L{top // 1000},{top}.000" for top in tops
+    ]
 
     command = [PROGRAM, "apply", "large", "pairs", "layers"]
     with subprocess.Popen(command, stdout=subprocess.PIPE) as run:
@@ -98,7 +109,7 @@ def a_large_well_survives_a_kill():
     assert contents("large") == shifted(1)
     assert set(printed.splitlines()) == {"measured,depth,old layer,new layer,pictures"} | {
         f"{i * 1000 - 1}.000,{i * 1000}.000,L{i - 1},L{i},1" for i in range(1, 51)
-    }
+    } | {f"{crossing[top]},L{top // 1000 - 1},L{top // 1000},1" for top in tops}
 
 
 odd_files_are_kept_as_they_are()
