@@ -29,8 +29,8 @@ The pictures are now Chalk/1202.000m.jpg, Marl/1214.000m.jpg and Marl/1226.500m_
 
 | Command | What it does |
 |-|-|
-| `add WELL` | Records new pictures. Their names have to give original measurements. With `--as-read`, it records doubtful names too. |
-| `preview WELL PAIRS LAYERS` | Shows what `apply` would list, or with `--renames` every rename. |
+| `add WELL` | Records new pictures. Their names have to give original measurements, unless they join a set. With `--as-read`, it records doubtful names too. |
+| `preview WELL PAIRS LAYERS` | Shows what `apply` would list, or with `--renames` every rename, or with `--boundaries` the boundaries that cuttings would cross. |
 | `apply WELL PAIRS LAYERS` | Refiles the pictures, and lists the samples that changed layers. |
 | `list WELL` | Lists each recorded picture with its measured and its corrected depth. |
 | `forget WELL` | Drops the records of pictures that you've deleted. |
@@ -46,20 +46,38 @@ written.
   A sample on a boundary belongs to the layer below it.
 - **A picture** is any file in a layer's folder with one depth in its name, at the start or after an
   underscore or a space, as in A7_1234.5m_x40.tif. The rest of the name is kept. Other files, such as
-  1230m-1240m.jpg, are left alone and named on standard error, as are links and deeper folders.
+  1230m_1240m.jpg, are left alone and named on standard error, as are links and deeper folders.
+- **Cuttings** have an interval in place of the depth: 1200-1210m, 1200m-1210m, "1200 to 1210m" or
+  "1200m to 1210m". A new file is left alone if its top is deeper than its base, or it has a further
+  number of meters. Each end is corrected from its own measurement, and every spelling becomes
+  1202.000-1214.000m, even if the ends become equal. The sample is filed by its base. Its top may lie
+  above the first layer, but not above the surface. A picture that an older version recorded at a
+  single depth stays so, whatever its name.
+- **A sample** is the files with one measured depth, or with one measured top and base. Every list
+  runs by measured base and then by top, with a single depth after the intervals that end there.
+- **`--boundaries`** prints `measured,depth,layer,top`. An interval has a row for each layer's top
+  that's deeper than its corrected top and no deeper than its corrected base, shallowest first. It
+  can't be given with `--renames`.
 - **A doubtful name** has a number just before its depth, which may be part of it. That's when only
   spaces, underscores and hyphens lie between the depth and an earlier run of digits, and that run
   begins the name or follows a space, underscore, hyphen, dot or comma. So 1210_5m.jpg and
-  "Åsgard 2 1210m.jpg" are doubtful, and A7_1210m.jpg isn't. If any new name is, `add` records nothing,
-  and shows the depth that each would get. Rename those that are misread, and run
-  `add WELL --as-read` for the rest. Other spellings can still be misread: A1210_5m.jpg is recorded
-  at 5 m with no warning.
+  "Åsgard 2 1210m.jpg" are doubtful, and A7_1210m.jpg isn't. An interval is doubtful if such a number
+  comes before its top, or if it's longer than 30 m, as "slide 3-1210m.jpg" is. If any new name is
+  doubtful, `add` records nothing, and shows how it read each. Rename those that are misread, and run
+  `add WELL --as-read` for the rest. Other spellings can still be misread with no warning:
+  A1210_5m.jpg is recorded at 5 m, and IMG_1195-1210m.jpg passes for an interval.
 - **Samples that land on one depth** are marked from the top: 1202.000m~1.jpg, 1202.000m~2.jpg.
+  Intervals are marked among themselves, when both ends agree: 1202.000-1214.000m~1.jpg.
 - **A picture and its notes stay together.** A name's stem is all of it before the first dot after
-  the depth's `m`. Files that share a measurement, a folder and exactly one stem when a correction
-  begins are a set, such as 1210m.jpg, 1210m.xmp and 1210m.jpg.xmp, and get one mark. Sets whose new
-  stems would clash, even by case alone, get different marks, whatever their extensions. Within a
-  sample, they're numbered in the order that `list` gives their first files.
+  the `m` of its depth or its base. Files that share a measurement, a folder and exactly one stem
+  when a correction begins are a set, such as 1210m.jpg, 1210m.xmp and 1210m.jpg.xmp, and get one
+  mark. Sets whose new stems would clash, even by case alone, get different marks, whatever their
+  extensions. Within a sample, they're numbered in the order that `list` gives their first files.
+- **Later notes join their picture's set.** If a new file has exactly the folder and stem of a
+  recorded one, `add` gives it that one's measurement and corrected depth, and says so on standard
+  error. So 1214.000m.xmp, beside a 1214.000m.jpg that was measured at 1210 m, is recorded at 1210 m.
+  If several match, the first in `list` counts. A new sample with that very stem would join too, so
+  it needs a 0 before its depth: 01214.000m.tif.
 - **The measurements** are kept in the well's refile-register.json, so keep that with the pictures.
   You can move a picture to another folder, or rename a folder, but don't rename a picture by hand.
   A picture is known by its name, never by its contents, so run `forget` before you reuse a deleted
@@ -81,15 +99,23 @@ nothing about a run that panics or runs out of memory.
   shifts with the nearest.
 - **Layers.** A list of layers is accepted just when it isn't empty, its tops differ, no name has two
   spellings, and none is lost+found. The other rules for a layer's name are only tested.
-- **New places** are worked out whenever every picture's corrected depth is in a layer. Each picture
-  keeps its measurement, and gets its corrected depth and the layer at that depth. Earlier
-  corrections make no difference to that depth, and a deeper measurement never gets a shallower one.
-  The refusals that depend on the disk, such as for a missing picture, are only tested.
+- **New places** are worked out whenever every picture's corrected depth or base is in a layer, and no
+  top is above the surface. Each picture keeps its measurement, and gets its corrected depth and the
+  layer at that depth. Each end of an interval gets the depth that a single sample measured there
+  would, and its layer is that of its base. Earlier corrections make no difference to those depths,
+  and a deeper measurement never gets a shallower one. The refusals that depend on the disk, such as
+  for a missing picture, are only tested.
 - **Names.** No two pictures get the same place. No new stem or layer is one that the next run passes
-  over, and each stem reads back as its corrected depth. That stems differ by more than case, that
-  they sort from the top, and that the folders are really searched is only tested.
+  over. An interval's stem reads back as both corrected ends, and any other stem, read as a single
+  depth, gives the corrected one. That stems differ by more than case, that single depths sort from
+  the top, and that the folders are really searched is only tested.
 - **Sets.** Two files are one set after a correction just if they were before it, and each keeps its
-  extension. Where a stem ends, and the order of the marks, is only tested.
+  extension. A file that's newly recorded has the measurement and corrected depth of the first
+  recorded one with its folder and stem, if there is one. Where a stem ends, what `add` says of a file
+  that joins, and the order of the marks, is only tested.
+- **Boundaries.** The layers that are found for an interval are just those whose top is deeper than
+  its own and no deeper than its base, shallowest first. That `--boundaries` prints them, once for each
+  sample, is only tested.
 - **Moves.** A plan moves just the pictures whose place changes, each once, from its old place to its
   new one. That the disk ends up as planned, even after a crash, is only tested.
 - **Measurements.** Whenever the register is saved, it either keeps every measurement, or keeps the
@@ -121,5 +147,5 @@ reads as a picture once it has a file's extension.
 Reading the tables, the original names and the register's JSON is only tested too. The tests compare
 with a simple model, on names of many shapes, with pictures added, deleted and moved between
 corrections. They try kills, power cuts, failing disks and other programs at work in the well.
-Read-only folders, NFS and disks that ignore case are only simulated. A script tries 50,000 pictures
+Read-only folders, NFS and disks that ignore case are only simulated. A script tries 55,000 pictures
 on a real disk.
