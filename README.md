@@ -81,7 +81,8 @@ written.
 - **The measurements** are kept in the well's refile-register.json, so keep that with the pictures.
   You can move a picture to another folder, or rename a folder, but don't rename a picture by hand.
   A picture is known by its name, never by its contents, so run `forget` before you reuse a deleted
-  picture's name.
+  picture's name. An older version's register still opens, but once this version has saved it, the
+  older one can't read it.
 - **Links** in a well are never followed. If a missing picture's folder or file is now a symbolic
   link, even a broken one, `add`, `preview`, `apply` and `forget` are refused until you put the real
   one back. But a picture that's taken out of the well with no link left behind looks deleted, and
