@@ -1,10 +1,11 @@
 # Notes
 
 ## Open questions
-- **Should notes join a picture whose name would now be left alone?** An older version may have
-  filed "1200 to 1195.000m.jpg" at a single depth. A new "1200 to 1195.000m.xmp" has its folder and
-  stem, but also a top that's deeper than its base. For now it's left alone, as is one with a further
-  number of meters, so it keeps its name when the picture is renamed.
+- **Where should `add --corrected` put a file if several samples are at its depth?** The ticket speaks
+  of one, but a correction can land two on one depth, and a late sample can be added at another's
+  corrected depth. A wrong guess would stay for good, so for now `add` is refused, unless the file
+  joins a set. That goes for a marked name too, such as 1215.000m~2_crop.jpg: should the mark decide?
+  Meanwhile, name such a file by its measurement, and add it without `--corrected`.
 
 ## Rules that must always hold
 1. No picture is ever lost or overwritten: not when its new name is still held by another, not when
@@ -24,12 +25,19 @@
 12. Every interval is filed in the layer of its corrected base, under a name that reads back as both
     corrected ends.
 13. A file that joins a set has that set's measurement.
+14. A picture added with `--corrected` gets the same depth and layer as the rest of its sample in
+    every later correction.
+15. `add --corrected` changes no measurement that's already recorded.
 
 ## Other rules
 - A pair's old depth is the original measurement, so each table of pairs replaces the one before it.
 - A sample above the first pair or below the last is shifted by as much as the nearest pair is.
-- A new picture needs `add`, which confirms that its name holds the original measurement. Until
-  then, corrections are refused.
+- A new picture needs `add`, which confirms that its name holds the original measurement, or with
+  `--corrected` a recorded sample's corrected depth. Until then, corrections are refused.
+- `--corrected` goes for every new file in the well, so the two kinds of name are added in turn.
+- A picture that was added at its measurement since the last correction is still at that depth for
+  `--corrected`, as it is in `list`. So a sample may be found at two depths.
+- A mark in the name of a file that joins a sample, and not a set, is one of its own words, and stays.
 - A picture is known by its name, never by its contents. So one that takes a deleted picture's name
   before `forget` is run, in any folder, gets that picture's measurement.
 - `forget` keeps no copy of the records that it drops. It only prints their measurements.
@@ -55,8 +63,9 @@
   version recorded it so. Only that number changes, and a file that joins it is treated alike.
 - A new name that's written as an interval is never read as a single depth. If an end isn't a depth,
   as in "1200.0005 to 1210m.jpg", the file is left alone.
-- A file that joins a set is doubtful by its own name, and not by the measurement that it takes. But
-  it's by that measurement that its name counts as taken or not.
+- A new file whose name is left alone joins no set or sample, even if it has a recorded file's stem.
+- A file that joins a set or a sample is doubtful by its own name, and not by the measurement that it
+  takes. But it's by that measurement that its name counts as taken or not.
 - A picture that's saved again under its current name keeps its recorded measurement.
 - A picture that was moved by hand counts as missing if another of its name has moved too, or has a
   different measurement.
