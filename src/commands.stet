@@ -2,7 +2,7 @@
 import io
 import sockets
 import ./correction { Correction }
-import ./joining
+import ./joining { Addition, Naming }
 import ./layers { Layers }
 import ./moves { Plan }
 import ./names { is_passed_over, is_unclear }
@@ -13,12 +13,13 @@ import ./survey { Survey }
 import ./tables { BadTable }
 import ./well { Refusal, Well }
 
-pub fn add(path: Path, accepts_doubtful: Bool) {
+pub fn add(path: Path, naming: Naming, accepts_doubtful: Bool) {
   well = open_and_recover(path)
   (survey, register) = look_at(well)
   refuse_missing(register, survey)
   as_named = new_pictures(register, survey)
-  additions = joining.additions(register.pictures, as_named)
+  additions = joining.additions(register.pictures, as_named, naming)
+  if naming is :corrected { refuse_strays(additions) }
   added = additions.map(addition => addition.picture)
 
   // So the names that `refuse_doubtful` sees are those that get recorded.
@@ -33,7 +34,7 @@ pub fn add(path: Path, accepts_doubtful: Bool) {
   if not accepts_doubtful { refuse_doubtful(as_named) }
   well.save(extended)
   for addition in additions {
-    if addition.joins_a_set { remark_on("joins a set", addition.picture) }
+    if addition.found is :set | :sample { remark_on("joins a {addition.found}", addition.picture) }
   }
 
   report.remark("recorded the measured depth of {count(added)}")
@@ -241,6 +242,26 @@ fn refuse_unknown(register: Register, survey: Survey) {
   }
 }
 
+// Of several samples at one depth, none is guessed at, since a wrong measurement would stay for
+// good.
+fn refuse_strays(additions: [Addition]) {
+  claim succeeds == every addition in additions { addition.found is :set | :sample }
+
+  strays = additions.filter(addition => addition.found is :nothing | :several_samples)
+  if strays.is_empty() { return }
+  for stray in strays {
+    remark_on_reading(
+      if stray.found is :nothing { "no sample" } else { "several samples" },
+      stray.picture,
+    )
+  }
+
+  fail Refusal {
+    message: "can't tell the sample of {count(strays)}: rename any that's misnamed, or take it out,"
+      + " and add it later under its measured depth, without `--corrected`",
+  }
+}
+
 fn refuse_clashes(register: Register, added: [Picture]) {
   claim succeeds == every picture in added { not register.clashes_with(picture) }
 
@@ -258,10 +279,7 @@ fn refuse_doubtful(added: [Picture]) {
 
   doubtful = added.filter(picture => picture.label.is_doubtful())
   if doubtful.is_empty() { return }
-  for picture in doubtful {
-    report.remark("doubtful: {picture.place.path()}, read as {picture.label.measured.meters()} m")
-  }
-
+  for picture in doubtful { remark_on_reading("doubtful", picture) }
   fail Refusal {
     message: "can't be sure of the depth of {count(doubtful)}:"
       + " rename any that's misread, or if all are right, run `refile add WELL --as-read`",
@@ -276,4 +294,8 @@ fn remark_on(news: Str, picture: Picture) {
   report.remark("{news}: {picture.place.path()}, measured at {picture.label.measured.meters()} m")
 }
 
-fn count(pictures: [Picture]) -> Text { pictures.size.with_noun("picture", "pictures") }
+fn remark_on_reading(news: Str, file: Picture) {
+  report.remark("{news}: {file.place.path()}, read as {file.label.measured.meters()} m")
+}
+
+fn count<T>(pictures: [T]) -> Text { pictures.size.with_noun("picture", "pictures") }

@@ -1,25 +1,40 @@
-// Lets a new file join a recorded set, as notes do when they're saved beside a corrected picture.
+// Lets a new file join a recorded set, as notes do when they're saved beside a corrected picture,
+// or a recorded sample, as a crop does that's named at the corrected depth.
 import ./names { stem_as_read }
 import ./register { Picture, Place }
+import ./span { Span }
 
-// A new file as it's to be recorded.
-pub data Addition { picture: Picture, joins_a_set: Bool }
+// Which depths the new files' names give.
+pub type Naming = measured | corrected
 
-// A file joins the first recorded one that has its folder and stem.
-pub fn additions(recorded: [Picture], files: [Picture]) -> List<Addition> {
+// What a new file was found to belong to.
+pub type Found = set | sample | nothing | several_samples
+
+// A new file, with the measurement of any one set or sample that it belongs to.
+pub data Addition { picture: Picture, found: Found }
+
+// A file joins the first recorded one that has its folder and stem. Failing that, one that's named
+// at a corrected depth joins the sample there.
+pub fn additions(recorded: [Picture], files: [Picture], naming: Naming) -> List<Addition> {
   claim result.size == files.size and every i, addition in result {
     addition.picture.place == files[i].place
       and has_its_sets_measurement(addition.picture, recorded)
-      and addition.joins_a_set
+      and (addition.found is :set)
         == (any member in recorded { lie_together(member.place, files[i].place) })
-      and (addition.joins_a_set or addition.picture == files[i])
+      and (addition.found is :set | :sample or addition.picture == files[i])
+      and (naming is :corrected or addition.found is :set | :nothing)
   }
 
   firsts = first_positions(recorded)
-  files.map(file => match firsts.get(folder_and_stem(file.place)) {
-    some(at) => Addition { picture: joined(file, recorded[at]), joins_a_set: true }
-    none => Addition { picture: file, joins_a_set: false }
-  })
+  samples = if naming is :corrected { samples_by_depth(recorded) } else { Map<Span, Samples>() }
+  files.map(
+    file => match (firsts.get(folder_and_stem(file.place)), samples.get(file.label.measured)) {
+      (some(at), _) => Addition { picture: joined(file, recorded[at]), found: :set }
+      (none, some(:one(at))) => Addition { picture: joined(file, recorded[at]), found: :sample }
+      (none, some(:several)) => Addition { picture: file, found: :several_samples }
+      (none, none) => Addition { picture: file, found: :nothing }
+    }
+  )
 }
 
 // Whether a file has the measurement and the corrected depth of the first recorded one with its
@@ -59,6 +74,22 @@ fn first_positions(recorded: [Picture]) -> Map<(Str, Str), Int> {
 }
 
 fn folder_and_stem(place: Place) -> (Str, Str) { (place.layer, stem_as_read(place.name)) }
+
+// The samples at one corrected depth. If there's just one, this has the position of a picture of
+// it.
+type Samples = one(Int) | several
+
+fn samples_by_depth(recorded: [Picture]) -> Map<Span, Samples> {
+  var samples = Map<Span, Samples>()
+  for at, picture in recorded {
+    if samples.get_or_insert(picture.depth, :one(at)) is :one(first)
+        and recorded[first].label.measured != picture.label.measured {
+      samples[picture.depth] = :several
+    }
+  }
+
+  samples
+}
 
 fn joined(file: Picture, member: Picture) -> Picture {
   // The kinds differ if an older version recorded an interval's name at a single depth. The file's

@@ -3,7 +3,7 @@
 import cli
 import io
 import ./commands { Listing, Revision }
-import ./joining { has_its_sets_measurement }
+import ./joining { Naming, has_its_sets_measurement }
 import ./moves
 import ./names
 import ./register { Register, has_one_measurement_per_name, has_place, have_same_labels }
@@ -81,7 +81,12 @@ type Command =
   | recover(well: cli.File)
 
 data Add {
-  as_read: Bool,  // also record doubtful names, such as 2_1210m.jpg or an interval of over 30 m
+  as_read: Bool,    // also record doubtful names, such as 2_1210m.jpg or an interval of over 30 m
+  corrected: Bool,  // the new names give corrected depths: add each file to the sample that's there
+}
+
+fn Add.naming(self) -> Naming {
+  if @corrected { :corrected } else { :measured }
 }
 
 data Preview {
@@ -110,7 +115,7 @@ fn run(command: Command) {
   }
 
   match command {
-    :add(well, options) => commands.add(well.path(), options.as_read)
+    :add(well, options) => commands.add(well.path(), options.naming(), options.as_read)
     :forget(well) => commands.forget(well.path())
     :list(well) => commands.list(well.path())
     :preview(well, pairs, layers, options) =>

@@ -488,6 +488,123 @@ test "sets go by where the files are when a correction begins" with scenarios {
   })
 }
 
+const add_corrected = "add w --corrected"
+
+// The samples are at 1202 m in Chalk, and at 1202-1214 m, 1214 m and 1226 m in Marl.
+fn with_corrected_well(scene: fn()) {
+  scenarios.run(main, autostart: false, () => {
+    save_files(["Chalk/1200m.jpg", "Chalk/1200-1210m_DC.jpg", "Chalk/1210m.jpg", "Marl/1220m.jpg"])
+    write_file("pairs", "old,new\n1200,1202\n1220,1226\n")
+    write_file("later", "old,new\n1200,1201\n1220,1222\n")
+    write_file("layers", "layer,top\nChalk,1100\nMarl,1213\n")
+    expect run_command("add w").exit_code == 0
+    expect run_command(apply).stdout.lines()[1..]
+      == ["1200.000-1210.000,1202.000-1214.000,Chalk,Marl,1", "1210.000,1214.000,Chalk,Marl,1"]
+    scene()
+  })
+}
+
+fn save_files(paths: [Str]) {
+  for path in paths { write_file("w/{path}", path) }
+}
+
+test "files that are named at the corrected depth join their samples, and are refiled with them"
+    with scenarios {
+  with_corrected_well(() => {
+    save_files([
+      "Marl/1214.000m_crop.jpg",
+      "Marl/1214.000m_crop.xmp",
+      "Marl/1202 to 1214m_x40.tif",
+      "Marl/slide 2 1202m.jpg",
+      "Marl/1226.000m.xmp",
+    ])
+    doubted = run_unchanging(add_corrected)
+    expect doubted.exit_code == 1 and doubted.stdout == "" and doubted.stderr.contains("--as-read")
+
+    before = files()
+    added = run_command("add w --corrected --as-read")
+    expect added.exit_code == 0 and added.stdout == "" and files() == before
+    expect added.stderr.lines() == [
+      "refile: joins a sample: Marl/1202 to 1214m_x40.tif, measured at 1200.000-1210.000 m",
+      "refile: joins a sample: Marl/1214.000m_crop.jpg, measured at 1210.000 m",
+      "refile: joins a sample: Marl/1214.000m_crop.xmp, measured at 1210.000 m",
+      "refile: joins a set: Marl/1226.000m.xmp, measured at 1220.000 m",
+      "refile: joins a sample: Marl/slide 2 1202m.jpg, measured at 1200.000 m",
+      "refile: recorded the measured depth of 5 pictures",
+    ]
+    expect list_rows() == [
+      "1200.000,1202.000,Chalk/1202.000m.jpg",
+      "1200.000,1202.000,Marl/slide 2 1202m.jpg",
+      "1200.000-1210.000,1202.000-1214.000,Marl/1202.000-1214.000m_DC.jpg",
+      "1200.000-1210.000,1202.000-1214.000,Marl/1202 to 1214m_x40.tif",
+      "1210.000,1214.000,Marl/1214.000m.jpg",
+      "1210.000,1214.000,Marl/1214.000m_crop.jpg",
+      "1210.000,1214.000,Marl/1214.000m_crop.xmp",
+      "1220.000,1226.000,Marl/1226.000m.jpg",
+      "1220.000,1226.000,Marl/1226.000m.xmp",
+    ]
+    expect run_command("apply w later layers").stdout.lines() == [
+      "measured,depth,old layer,new layer,pictures",
+      "1200.000,1201.000,Marl,Chalk,1",
+      "1200.000-1210.000,1201.000-1211.500,Marl,Chalk,2",
+      "1210.000,1211.500,Marl,Chalk,3",
+    ]
+
+    save_files(["Chalk/1211.500m_x100.jpg", "Chalk/1210m_x100.jpg"])
+    expect run_unchanging(add_corrected) == stray("no sample", "Chalk/1210m_x100.jpg", "1210.000")
+    expect list_rows() == [
+      "1200.000,1201.000,Chalk/1201.000m.jpg",
+      "1200.000,1201.000,Chalk/slide 2 1201.000m.jpg",
+      "1200.000-1210.000,1201.000-1211.500,Chalk/1201.000-1211.500m_DC.jpg",
+      "1200.000-1210.000,1201.000-1211.500,Chalk/1201.000-1211.500m_x40.tif",
+      "1210.000,1211.500,Chalk/1211.500m.jpg",
+      "1210.000,1211.500,Chalk/1211.500m_crop.jpg",
+      "1210.000,1211.500,Chalk/1211.500m_crop.xmp",
+      "1220.000,1222.000,Marl/1222.000m.jpg",
+      "1220.000,1222.000,Marl/1222.000m.xmp",
+    ]
+  })
+}
+
+fn stray(reason: Str, path: Str, depth: Str) -> CommandResult {
+  refusal(
+    "{reason}: {path}, read as {depth} m\nrefile: can't tell the sample of 1 picture: rename any"
+      + " that's misnamed, or take it out, and add it later under its measured depth, without"
+      + " `--corrected`"
+  )
+}
+
+test "a corrected depth has to be a sample's, in kind and at both ends" with scenarios {
+  with_corrected_well(() => {
+    (name, depth) = each(
+      ("1214.001m.jpg", "1214.001"),
+      ("1214-1214m.jpg", "1214.000-1214.000"),
+      ("1203-1214m.jpg", "1203.000-1214.000"),
+      ("1202-1213m.jpg", "1202.000-1213.000"),
+      ("1200-1210m.jpg", "1200.000-1210.000"),
+      ("2 1220m.jpg", "1220.000"),
+    )
+    save_files(["Marl/{name}"])
+    expect run_unchanging(each(add_corrected, "add w --as-read --corrected"))
+      == stray("no sample", "Marl/{name}", depth)
+  })
+}
+
+test "of several samples at a file's depth, none is guessed at, but its set still counts"
+    with scenarios {
+  with_corrected_well(() => {
+    write_file("pairs", "old,new\n1200,1202\n1210,1215\n1220,1215\n")
+    expect run_command(apply).exit_code == 0
+    save_files(["Marl/1215.000m~2.xmp"])
+    expect run_command(add_corrected).exit_code == 0
+    expect list_rows().has("1220.000,1215.000,Marl/1215.000m~2.xmp")
+
+    crop = each("Marl/1215m_crop.jpg", "Marl/1215.000m~2_crop.jpg", "Chalk/1215.000m~2.jpg")
+    save_files([crop])
+    expect run_unchanging(add_corrected) == stray("several samples", crop, "1215.000")
+  })
+}
+
 fn with_cuttings(scene: fn()) {
   scenarios.run(main, autostart: false, () => {
     paths = [

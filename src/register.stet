@@ -14,7 +14,7 @@ pub data Place { layer: LayerName, name: Text }
 pub fn Place.path(self) -> Text { "{@layer}/{@name}" }
 
 pub data Picture {
-  // from the name that it was added under, with the measurement of any set that it joined
+  // from the name that it was added under, with the measurement of any set or sample that it joined
   label: Label,
   depth: Span,
   place: Place,
