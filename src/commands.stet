@@ -31,7 +31,7 @@ pub fn add(path: Path, naming: Naming, accepts_doubtful: Bool) {
 
   // Two new files of one name can clash too, if just one of them joins a set.
   refuse_clashes(extended, added)
-  if not accepts_doubtful { refuse_doubtful(as_named) }
+  if not accepts_doubtful { refuse_doubtful(as_named, naming) }
   well.save(extended)
   for addition in additions {
     if addition.found is :set | :sample { remark_on("joins a {addition.found}", addition.picture) }
@@ -238,7 +238,8 @@ fn refuse_unknown(register: Register, survey: Survey) {
   for picture in unknown { report.remark("new: {picture.place.path()}") }
   fail Refusal {
     message: "no measurement is recorded for {count(unknown)}:"
-      + " if the names give original measurements, run `refile add`",
+      + " if the names give original measurements, run `refile add`,"
+      + " or if they give corrected depths, `refile add WELL --corrected`",
   }
 }
 
@@ -274,15 +275,18 @@ fn refuse_clashes(register: Register, added: [Picture]) {
   }
 }
 
-fn refuse_doubtful(added: [Picture]) {
+fn refuse_doubtful(added: [Picture], naming: Naming) {
   claim succeeds == every picture in added { not picture.label.may_be_misread() }
 
   doubtful = added.filter(picture => picture.label.is_doubtful())
   if doubtful.is_empty() { return }
   for picture in doubtful { remark_on_reading("doubtful", picture) }
+
+  // Without `--corrected`, the advice would have corrected depths recorded as measurements.
+  options = if naming is :corrected { "--corrected --as-read" } else { "--as-read" }
   fail Refusal {
     message: "can't be sure of the depth of {count(doubtful)}:"
-      + " rename any that's misread, or if all are right, run `refile add WELL --as-read`",
+      + " rename any that's misread, or if all are right, run `refile add WELL {options}`",
   }
 }
 

@@ -605,6 +605,17 @@ test "of several samples at a file's depth, none is guessed at, but its set stil
   })
 }
 
+test "the advice about a doubtful name keeps --corrected" with scenarios {
+  with_corrected_well(() => {
+    save_files(["Marl/2 1214m.jpg"])
+    expect run_unchanging(add_corrected) == refusal(
+      "doubtful: Marl/2 1214m.jpg, read as 1214.000 m\nrefile: can't be sure of the depth of"
+        + " 1 picture: rename any that's misread, or if all are right, run"
+        + " `refile add WELL --corrected --as-read`"
+    )
+  })
+}
+
 fn with_cuttings(scene: fn()) {
   scenarios.run(main, autostart: false, () => {
     paths = [
@@ -790,7 +801,8 @@ test "a late picture is only refiled once it has been added" with scenarios {
     write_file("w/Chalk/9m.jpg", "nine")
     expect run_unchanging(apply) == refusal(
       "new: Chalk/9m.jpg\nrefile: no measurement is recorded for 1 picture:"
-        + " if the names give original measurements, run `refile add`"
+        + " if the names give original measurements, run `refile add`,"
+        + " or if they give corrected depths, `refile add WELL --corrected`"
     )
     expect run_command("add w").exit_code == 0 and run_command(apply).exit_code == 0
     expect files() == ["Chalk/0010.000m.jpg nine"] + as_corrected
