@@ -616,6 +616,96 @@ test "the advice about a doubtful name keeps --corrected" with scenarios {
   })
 }
 
+test "a picture that hasn't been corrected yet counts at the depth that `list` gives it"
+    with scenarios {
+  with_corrected_well(() => {
+    save_files(["Chalk/1210m_late.jpg", "Marl/1226m_late.jpg"])
+    expect run_command("add w").exit_code == 0
+    save_files(["Chalk/1210m_a.jpg", "Chalk/1214m_b.jpg"])
+    expect run_command(add_corrected).exit_code == 0
+    expect list_rows().filter(row => row.starts_with("1210.000,")) == [
+      "1210.000,1214.000,Marl/1214.000m.jpg",
+      "1210.000,1210.000,Chalk/1210m_late.jpg",
+      "1210.000,1210.000,Chalk/1210m_a.jpg",
+      "1210.000,1214.000,Chalk/1214m_b.jpg",
+    ]
+
+    save_files(["Marl/1226m_crop.jpg"])
+    expect run_unchanging(add_corrected)
+      == stray("several samples", "Marl/1226m_crop.jpg", "1226.000")
+  })
+}
+
+test "a copy of a corrected picture can join its sample from another folder" with scenarios {
+  with_corrected_well(() => {
+    save_files(["Chalk/1214.000m.jpg"])
+    expect run_unchanging("add w").stderr.contains("name taken")
+    expect run_command(add_corrected).exit_code == 0
+    expect run_command("apply w later layers").exit_code == 0
+    expect files().filter(file => file.starts_with("Chalk/1211"))
+      == ["Chalk/1211.500m~1.jpg Chalk/1210m.jpg", "Chalk/1211.500m~2.jpg Chalk/1214.000m.jpg"]
+  })
+}
+
+test "a file that joined a sample keeps its measurement when the others are forgotten"
+    with scenarios {
+  with_corrected_well(() => {
+    save_files(["Marl/1214m_crop.jpg"])
+    expect run_command(add_corrected).exit_code == 0
+    remove_file("w/Marl/1214.000m.jpg")
+    expect run_command("forget w").exit_code == 0
+    expect run_command("apply w later layers").exit_code == 0
+    expect files().has("Chalk/1211.500m_crop.jpg Marl/1214m_crop.jpg")
+  })
+}
+
+test "--corrected lifts no other refusal" with scenarios {
+  with_corrected_well(() => {
+    save_files(["Marl/1214m_crop.jpg"])
+    reason = each("name taken", "missing", "now a link")
+    match reason {
+      "name taken" => {
+        // The two join sets of different samples.
+        move_by_hand("Marl/1214m_crop.jpg", "Chalk/1214.000m.tif")
+        expect run_command("add w").exit_code == 0
+        save_files(["Chalk/1214.000m.xmp", "Marl/1214.000m.xmp"])
+      }
+      "missing" => remove_file("w/Marl/1226.000m.jpg")
+      else => replace_with_link("Chalk", "../elsewhere")
+    }
+
+    outcome = run_unchanging(each(add_corrected, "add w --corrected --as-read"))
+    expect outcome.exit_code == 1 and outcome.stderr.contains(reason)
+  })
+}
+
+test "--corrected records nothing in a well that has no register" with scenarios {
+  scenarios.run(main, autostart: false, () => {
+    save_files(["Chalk/10m.jpg", "Chalk/10m_crop.jpg", "Marl/12m.jpg"])
+    outcome = run_unchanging(add_corrected)
+    expect outcome.exit_code == 1 and outcome.stderr.count("no sample") == 3
+  })
+}
+
+test "a file whose name is left alone joins nothing, even with a recorded stem" with scenarios {
+  scenarios.run(main, autostart: false, () => {
+    write_file("w/refile-register.json", old_register.replace("1214", "1195"))
+    save_files(["Shale/1200 to 1195.000m.jpg", "Shale/1200 to 1195.000m.xmp"])
+    expect run_command(each("add w", add_corrected)).stderr.lines() == [
+      "refile: left alone: Shale/1200 to 1195.000m.xmp",
+      "refile: recorded the measured depth of 0 pictures",
+    ]
+    expect list_rows() == ["1210.000,1195.000,Shale/1200 to 1195.000m.jpg"]
+  })
+}
+
+test "--corrected and another command at once act as if one ran after the other" with scenarios {
+  with_corrected_well(() => {
+    save_files(["Marl/1214m_crop.jpg"])
+    check_concurrent(add_corrected, each("apply w later layers", "add w", add_corrected))
+  })
+}
+
 fn with_cuttings(scene: fn()) {
   scenarios.run(main, autostart: false, () => {
     paths = [
