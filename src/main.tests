@@ -1582,10 +1582,14 @@ data Shot {
   companion: Suffix,  // gives the extension of a second file, unless that's the picture's own
 }
 
+// A file that's named at a corrected depth. That's a recorded picture's, or else the shot's own.
+data Crop { of: u8?, shot: Shot, is_in_upper: Bool }
+
 data Round {
   deleted: u8?,
   added: Shot?,
   annotated: u8?,
+  cropped: Crop?,
   dragged: u8?,
   pairs: List<(Shallow, Shallow)>,
   boundary: Shallow,
@@ -1658,47 +1662,67 @@ fn model_stem(firsts: [Filed], first: Filed) -> Text {
   "{first.prefix.text}{first.depth.written("0000")}m{mark}{first.tail}"
 }
 
+fn Shot.ends(self) -> Ends {
+  Ends { top: @length.map(length => max(@base - length, 0)), base: @base }
+}
+
+fn Shot.file(self, id: Int, ends: Ends, layer: Str) -> Filed {
+  written = ends.written(if @is_padded { "0000" } else { "0" }, @spelling.joint)
+  Filed {
+    id,
+    prefix: @prefix,
+    tail: @suffix.tail,
+    measured: ends,
+    depth: ends,
+    layer,
+    stem: "{@prefix.text}{written}m{@suffix.tail}",
+    extension: @suffix.extension,
+  }
+}
+
 fn shoot(edit model: List<Filed>, number: Int, shot: Shot, layer: Str) {
-  ends = Ends { top: shot.length.map(length => max(shot.base - length, 0)), base: shot.base }
-  written = ends.written(if shot.is_padded { "0000" } else { "0" }, shot.spelling.joint)
   for i, extension in [shot.suffix.extension, shot.companion.extension].sorted() {
-    save_new(edit model, Filed {
-      id: 3 * number + i,
-      prefix: shot.prefix,
-      tail: shot.suffix.tail,
-      measured: ends,
-      depth: ends,
-      layer,
-      stem: "{shot.prefix.text}{written}m{shot.suffix.tail}",
-      extension,
-    })
+    save_new(edit model, Filed { ..shot.file(4 * number + i, shot.ends(), layer), extension })
   }
 }
 
 fn annotate(edit model: List<Filed>, number: Int, at: Int) {
   picture = model[at]
   tail = picture.stem.cut_last('m').1 else panic("a stem has a depth")
-  save_new(edit model, Filed { ..picture, id: 3 * number + 2, tail, extension: ".txt" })
+  save_new(edit model, Filed { ..picture, id: 4 * number + 2, tail, extension: ".txt" })
 }
 
-fn save_new(edit model: List<Filed>, take file: Filed) {
+fn save_crop(edit model: List<Filed>, number: Int, crop: Crop) {
+  ends = if crop.of is some(choice) { model[choice % model.size].depth } else { crop.shot.ends() }
+  file = crop.shot.file(4 * number + 3, ends, if crop.is_in_upper { "L0" } else { "L1" })
+  save_new(edit model, file, is_corrected: true)
+}
+
+fn save_new(edit model: List<Filed>, take file: Filed, is_corrected: Bool = false) {
   if is_taken(file.path()) { return }
+  add = if is_corrected { add_corrected } else { "add w" }
+  var is_stray = false
   members = model.filter(other => other.layer == file.layer and other.stem == file.stem)
   if members.min_by(other => (other.measured.order(), other.id)) is some(member) {
     file.measured = member.measured
     file.depth = member.depth
+  } else if is_corrected {
+    there = model.filter(other => other.depth == file.depth).map(other => other.measured)
+    if Set.of(there).size == 1 { file.measured = there[0] } else { is_stray = true }
   }
 
   write_file("w/{file.path()}", "{file.id}")
-  if model.any(other => other.name() == file.name() and other.measured != file.measured) {
-    expect run_unchanging("add w").exit_code == 1
+  if is_stray
+      or model.any(other => other.name() == file.name() and other.measured != file.measured) {
+    outcome = run_unchanging(add)
+    expect outcome.exit_code == 1 and outcome.stderr.contains(file.path())
     remove_file("w/{file.path()}")
     return
   }
 
   if file.prefix is :number {
-    expect run_unchanging("add w").exit_code == 1
-    expect run_command("add w --as-read").exit_code == 0
+    expect run_unchanging(add).exit_code == 1
+    expect run_command("{add} --as-read").exit_code == 0
   }
 
   model.push(file)
@@ -1779,6 +1803,11 @@ fn compare_with_model(shots: [Shot], rounds: [Round], ignores_case: Bool) {
         expect run_command("add w").exit_code == 0
       }
 
+      if round.cropped is some(crop) {
+        save_crop(edit model, shots.size + number, crop)
+        expect run_command(add_corrected).exit_code == 0
+      }
+
       if round.dragged is some(choice) { drag(edit model, choice % model.size, "L1") }
       correct(edit model, round)
       expect files() == model.map(picture => "{picture.path()} {picture.id}").sorted()
@@ -1811,6 +1840,7 @@ test "names of every shape survive on one depth, and come apart again" (shots: [
     deleted: none,
     added: none,
     annotated: none,
+    cropped: none,
     dragged: none,
     pairs: [(0, 5), (20, 5)],
     boundary: 9,
