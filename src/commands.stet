@@ -2,7 +2,7 @@
 import io
 import sockets
 import ./correction { Correction }
-import ./joining { Addition, Naming }
+import ./joining { Addition, Naming, is_with_its_sample }
 import ./layers { Layers }
 import ./moves { Plan }
 import ./names { is_passed_over, is_unclear }
@@ -27,7 +27,19 @@ pub fn add(path: Path, naming: Naming, accepts_doubtful: Bool) {
     any file in as_named { names.parse(picture.place.name) == file.label }
   }
 
+  prove every file in as_named { names.parse(file.place.name) == file.label }
+  prove if naming is :corrected {
+    every picture in added { is_with_its_sample(picture, register.pictures) }
+  }
+
+  prove if naming is :corrected {
+    every picture in added {
+      any member in register.pictures { member.label.measured == picture.label.measured }
+    }
+  }
+
   extended = register.with_added(added)
+  prove every picture in register.pictures { extended.pictures.has(picture) }
 
   // Two new files of one name can clash too, if just one of them joins a set.
   refuse_clashes(extended, added)

@@ -1,6 +1,6 @@
 // Lets a new file join a recorded set, as notes do when they're saved beside a corrected picture,
 // or a recorded sample, as a crop does that's named at the corrected depth.
-import ./names { stem_as_read }
+import ./names { parse, stem_as_read }
 import ./register { Picture, Place }
 import ./span { Span }
 
@@ -25,6 +25,28 @@ pub fn additions(recorded: [Picture], files: [Picture], naming: Naming) -> List<
       and (naming is :corrected or addition.found is :set | :nothing)
   }
 
+  // A file that joins no set finds a sample just if there's exactly one at the depth in its name.
+  claim every i, addition in result {
+    if naming is :corrected and addition.found is not :set {
+      (addition.found is :sample) == any member in recorded {
+        is_only_sample_at(files[i].label.measured, member.label.measured, recorded)
+      }
+    }
+  }
+
+  claim every addition in result {
+    if addition.found is :set | :sample {
+      any member in recorded { member.label.measured == addition.picture.label.measured }
+    }
+  }
+
+  claim every i, addition in result {
+    if addition.found is :sample {
+      addition.picture.depth == files[i].label.measured
+        and is_only_sample_at(addition.picture.depth, addition.picture.label.measured, recorded)
+    }
+  }
+
   firsts = first_positions(recorded)
   samples = if naming is :corrected { samples_by_depth(recorded) } else { Map<Span, Samples>() }
   files.map(
@@ -45,6 +67,21 @@ pub spec fn has_its_sets_measurement(file: Picture, recorded: [Picture]) -> Bool
         and every earlier in 0..at { not lie_together(recorded[earlier].place, file.place) } {
       file.label.measured == member.label.measured and file.depth == member.depth
     }
+  }
+}
+
+// Whether a file has a recorded set to join, or else has the depth in its name as its corrected
+// one, and the measurement of the sample that's there.
+pub spec fn is_with_its_sample(file: Picture, recorded: [Picture]) -> Bool {
+  (any member in recorded { lie_together(member.place, file.place) })
+    or (parse(file.place.name) is some(label)
+      and file.depth == label.measured
+      and is_only_sample_at(file.depth, file.label.measured, recorded))
+}
+
+spec fn is_only_sample_at(depth: Span, measured: Span, recorded: [Picture]) -> Bool {
+  (any member in recorded { member.depth == depth }) and every member in recorded {
+    if member.depth == depth { member.label.measured == measured }
   }
 }
 
@@ -75,13 +112,18 @@ fn first_positions(recorded: [Picture]) -> Map<(Str, Str), Int> {
 
 fn folder_and_stem(place: Place) -> (Str, Str) { (place.layer, stem_as_read(place.name)) }
 
-// The samples at one corrected depth. If there's just one, this has the position of a picture of
-// it.
+// The samples at one corrected depth. A single one is given by the position of its first picture.
 type Samples = one(Int) | several
 
 fn samples_by_depth(recorded: [Picture]) -> Map<Span, Samples> {
+  claim every picture in recorded { result.has(picture.depth) }
+  claim every depth, there in result { are_samples_at(there, depth, recorded, recorded.size) }
+
   var samples = Map<Span, Samples>()
   for at, picture in recorded {
+    invariant every i in 0..at { samples.has(recorded[i].depth) }
+    invariant every depth, there in samples { are_samples_at(there, depth, recorded, at) }
+
     if samples.get_or_insert(picture.depth, :one(at)) is :one(first)
         and recorded[first].label.measured != picture.label.measured {
       samples[picture.depth] = :several
@@ -89,6 +131,20 @@ fn samples_by_depth(recorded: [Picture]) -> Map<Span, Samples> {
   }
 
   samples
+}
+
+// Whether these are the samples that the first `count` pictures have at `depth`.
+spec fn are_samples_at(samples: Samples, depth: Span, recorded: [Picture], count: Int) -> Bool {
+  match samples {
+    :one(first) => 0 <= first < count and recorded[first].depth == depth and every i in 0..count {
+      if recorded[i].depth == depth { recorded[i].label.measured == recorded[first].label.measured }
+    }
+    :several => any i in 0..count {
+      recorded[i].depth == depth and any j in 0..count {
+        recorded[j].depth == depth and recorded[i].label.measured != recorded[j].label.measured
+      }
+    }
+  }
 }
 
 fn joined(file: Picture, member: Picture) -> Picture {

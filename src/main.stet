@@ -3,7 +3,7 @@
 import cli
 import io
 import ./commands { Listing, Revision }
-import ./joining { Naming, has_its_sets_measurement }
+import ./joining { Naming, has_its_sets_measurement, is_with_its_sample }
 import ./moves
 import ./names
 import ./register { Register, has_one_measurement_per_name, has_place, have_same_labels }
@@ -112,6 +112,33 @@ fn run(command: Command) {
                 known.pictures.has(picture)
               }
             })
+  }
+
+  // With `--corrected`, whatever is newly recorded goes with a recorded set or sample.
+  claim before Well.save(_, now) {
+    if command is :add(_, options) and options.corrected {
+      last Well.load returned was
+        and last Register.following_moves(was, _) returned known
+        and every picture in now.pictures {
+          known.pictures.has(picture) or is_with_its_sample(picture, known.pictures)
+        }
+    }
+  }
+
+  // So it makes up no measurement, and takes no corrected depth for one.
+  claim before Well.save(_, now) {
+    if command is :add(_, options) and options.corrected {
+      last Well.load returned was and every picture in now.pictures {
+        any other in was.pictures { other.label.measured == picture.label.measured }
+      }
+    }
+  }
+
+  // `add` changes no measurement that's recorded, even of a picture that was moved by hand.
+  claim before Well.save(_, now) {
+    if command is :add(_, _) {
+      last Well.load returned was and every picture in was.pictures { now.shares(picture, was) }
+    }
   }
 
   match command {

@@ -368,6 +368,21 @@ pub proof fn corrections_never_pile_up(
   }
 }
 
+// However its pictures were added, and wherever they are, a correction gives a sample one depth and
+// one layer. They keep their measurements, so the same goes for every later one.
+pub proof fn a_sample_stays_together(register: Register, correction: Correction, layers: Layers) {
+  claim if register.refiled(correction, layers) returns after {
+    every i, a in register.pictures {
+      every j, b in register.pictures {
+        if a.label.measured == b.label.measured {
+          after.pictures[i].depth == after.pictures[j].depth
+            and after.pictures[i].place.layer == after.pictures[j].place.layer
+        }
+      }
+    }
+  }
+}
+
 // Whatever became of the lists before it, a correction lists every picture that it takes to another
 // folder, and every one that was still waiting to be listed.
 pub proof fn no_change_of_layer_goes_unlisted(
