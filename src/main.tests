@@ -1834,8 +1834,10 @@ test "after any series of corrections, the well is as a simple model says" (
   compare_with_model(shots, rounds, ignores_case)
 }
 
-test "names of every shape survive on one depth, and come apart again" (shots: [Shot; 10])
-    with scenarios {
+test "names of every shape survive on one depth, and come apart again" (
+  shots: [Shot; 10],
+  crop: Crop,
+) with scenarios {
   flat = Round {
     deleted: none,
     added: none,
@@ -1848,7 +1850,7 @@ test "names of every shape survive on one depth, and come apart again" (shots: [
   }
 
   crowded = shots.map(shot => Shot { ..shot, base: shot.base % 3 })
-  compare_with_model(crowded, [flat, Round { ..flat, pairs: [(0, 0)] }], true)
+  compare_with_model(crowded, [flat, Round { ..flat, cropped: crop, pairs: [(0, 0)] }], true)
 }
 
 test "on a disk that ignores case, a name can be taken over in another spelling" with scenarios {
