@@ -111,6 +111,17 @@ def a_large_well_survives_a_kill():
         f"{i * 1000 - 1}.000,{i * 1000}.000,L{i - 1},L{i},1" for i in range(1, 51)
     } | {f"{crossing[top]},L{top // 1000 - 1},L{top // 1000},1" for top in tops}
 
+    def crops(meters):
+        cropped = {path: text for path, text in shifted(meters).items() if text.endswith("9")}
+        return {path.replace(".jpg", "_crop.jpg"): text for path, text in cropped.items()}
+
+    for path, text in crops(1).items():
+        write(f"large/{path}", text)
+    refile("add", "large", "--corrected")
+    write("pairs", "old,new\n0,2\n")
+    refile("apply", "large", "pairs", "layers")
+    assert contents("large") == shifted(2) | crops(2)
+
 
 odd_files_are_kept_as_they_are()
 a_link_keeps_its_pictures_records()
