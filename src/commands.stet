@@ -27,6 +27,7 @@ pub fn add(path: Path, naming: Naming, accepts_doubtful: Bool) {
     any file in as_named { names.parse(picture.place.name) == file.label }
   }
 
+  // These carry what's known of each addition over to the claims of main's `run`.
   prove every file in as_named { names.parse(file.place.name) == file.label }
   prove if naming is :corrected {
     every picture in added { is_with_its_sample(picture, register.pictures) }
