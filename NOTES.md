@@ -34,7 +34,6 @@
 - A sample above the first pair or below the last is shifted by as much as the nearest pair is.
 - A new picture needs `add`, which confirms that its name holds the original measurement, or with
   `--corrected` a recorded sample's corrected depth. Until then, corrections are refused.
-- `--corrected` goes for every new file in the well, so the two kinds of name are added in turn.
 - A picture that was added at its measurement since the last correction is still at that depth for
   `--corrected`, as it is in `list`. So a sample may be found at two depths.
 - A mark in the name of a file that joins a sample, and not a set, is one of its own words, and stays.

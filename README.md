@@ -29,7 +29,7 @@ The pictures are now Chalk/1202.000m.jpg, Marl/1214.000m.jpg and Marl/1226.500m_
 
 | Command | What it does |
 |-|-|
-| `add WELL` | Records new pictures. Their names have to give original measurements, unless they join a set. With `--as-read`, it records doubtful names too. |
+| `add WELL` | Records new pictures. Their names have to give original measurements, unless they join a set. With `--corrected`, they give the corrected depths of recorded samples instead. With `--as-read`, it records doubtful names too. |
 | `preview WELL PAIRS LAYERS` | Shows what `apply` would list, or with `--renames` every rename, or with `--boundaries` the boundaries that cuttings would cross. |
 | `apply WELL PAIRS LAYERS` | Refiles the pictures, and lists the samples that changed layers. |
 | `list WELL` | Lists each recorded picture with its measured and its corrected depth. |
@@ -78,6 +78,14 @@ written.
   error. So 1214.000m.xmp, beside a 1214.000m.jpg that was measured at 1210 m, is recorded at 1210 m.
   If several match, the first in `list` counts. A new sample with that very stem would join too, so
   it needs a 0 before its depth: 01214.000m.tif.
+- **Pictures that are named at the corrected depth,** such as a crop of 1214.000m.jpg that's saved
+  as 1214.000m_crop.jpg, need `add WELL --corrected`. Each new file that joins no set then joins the
+  sample that has its depth in the `depth` column of `list`, whichever layer's folder it's in. It
+  takes that sample's measurement, which standard error gives, and keeps its own words. 1214m is
+  1214.000m, but an interval needs an interval with both its ends, and a single depth a single one.
+  If any file has no sample at its depth, or several, `add` names it and records nothing. A mark such
+  as ~2 doesn't choose among them. `--corrected` goes for all the new files, so add those that are
+  named by their measurements at another time.
 - **The measurements** are kept in the well's refile-register.json, so keep that with the pictures.
   You can move a picture to another folder, or rename a folder, but don't rename a picture by hand.
   A picture is known by its name, never by its contents, so run `forget` before you reuse a deleted
@@ -114,6 +122,12 @@ nothing about a run that panics or runs out of memory.
   extension. A file that's newly recorded has the measurement and corrected depth of the first
   recorded one with its folder and stem, if there is one. Where a stem ends, what `add` says of a file
   that joins, and the order of the marks, is only tested.
+- **`--corrected`.** A file that joins no set is matched just if exactly one recorded sample is at the
+  depth in its name. If it's recorded, it has that depth and that sample's measurement. No new
+  measurement is recorded, and with or without the option, `add` changes none that's there. Every
+  correction gives all the pictures of one measurement the same depth and layer. That the file keeps
+  its own words and comes last in its sample, what `add` prints, and that it records either all the
+  files or none, is only tested.
 - **Boundaries.** The layers that are found for an interval are just those whose top is deeper than
   its own and no deeper than its base, shallowest first. That `--boundaries` prints them, once for each
   sample, is only tested.
@@ -146,7 +160,7 @@ one that's read has only prefixes and suffixes that a picture's name could have,
 reads as a picture once it has a file's extension.
 
 Reading the tables, the original names and the register's JSON is only tested too. The tests compare
-with a simple model, on names of many shapes, with pictures added, deleted and moved between
-corrections. They try kills, power cuts, failing disks and other programs at work in the well.
-Read-only folders, NFS and disks that ignore case are only simulated. A script tries 55,000 pictures
-on a real disk.
+with a simple model, on names of many shapes, with pictures added, cropped, deleted and moved
+between corrections. They try kills, power cuts, failing disks and other programs at work in the
+well. Read-only folders, NFS and disks that ignore case are only simulated. A script tries 65,000
+pictures on a real disk.
