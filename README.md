@@ -101,66 +101,65 @@ written.
 
 ## What's proved, and what isn't
 
-Proved, for every input. The proofs begin once the tables and the register have been read, and say
-nothing about a run that panics or runs out of memory.
-- **Pairs.** A list of pairs is accepted just when it isn't empty and keeps the order. Each pair is
-  met exactly, a depth between two is the nearest millimeter on their line, and a depth beyond them
-  shifts with the nearest.
-- **Layers.** A list of layers is accepted just when it isn't empty, its tops differ, no name has two
-  spellings, and none is lost+found. The other rules for a layer's name are only tested.
-- **New places** are worked out whenever every picture's corrected depth or base is in a layer, and no
-  top is above the surface. Each picture keeps its measurement, and gets its corrected depth and the
-  layer at that depth. Each end of an interval gets the depth that a single sample measured there
-  would, and its layer is that of its base. Earlier corrections make no difference to those depths,
-  and a deeper measurement never gets a shallower one. The refusals that depend on the disk, such as
-  for a missing picture, are only tested.
-- **Names.** No two pictures get the same place. No new stem or layer is one that the next run passes
-  over. An interval's stem reads back as both corrected ends, and any other stem, read as a single
-  depth, gives the corrected one. That stems differ by more than case, that single depths sort from
-  the top, and that the folders are really searched is only tested.
-- **Sets.** Two files are one set after a correction just if they were before it, and each keeps its
-  extension. A file that's newly recorded has the measurement and corrected depth of the first
-  recorded one with its folder and stem, if there is one. Where a stem ends, what `add` says of a file
-  that joins, and the order of the marks, is only tested.
-- **`--corrected`.** A file that joins no set is matched just if exactly one recorded sample is at the
-  depth in its name. If it's recorded, it has that depth and that sample's measurement. No new
-  measurement is recorded, and with or without the option, `add` changes none that's there. Every
-  correction gives all the pictures of one measurement the same depth and layer. That the file keeps
-  its own words and comes last in its sample, what `add` prints, and that it records either all the
-  files or none, is only tested.
-- **Boundaries.** The layers that are found for an interval are just those whose top is deeper than
-  its own and no deeper than its base, shallowest first. That `--boundaries` prints them, once for each
-  sample, is only tested.
-- **Moves.** A plan moves just the pictures whose place changes, each once, from its old place to its
-  new one. That the disk ends up as planned, even after a crash, is only tested.
-- **Measurements.** Whenever the register is saved, it either keeps every measurement, or keeps the
-  whole record of each picture that was found in its place. A move by hand is only followed to a file
-  of the same name, and only if all recorded pictures of that name have one measurement. No command
-  gives one name a second measurement, unless the register already has such a name. That a move is
-  followed at all, and that `add` records every new picture, is only tested.
-- **Links.** No command drops the record of a picture whose folder or file was seen to be a link.
-  Seeing the links is only tested, as is the refusal that keeps the other records too.
+The rules below are proved for every input, except in a run that panics or runs out of memory. They
+share three gaps:
+- **Reading and printing are only tested.** That covers the tables, the depth in a new file's name,
+  where a stem ends, the register's file, searching the folders, and the text of lists and messages.
+- **Carrying out a correction is only tested.** Its plan is proved. That the files, the saved register
+  and the printed list then match that plan, even after a crash, is tested.
+- **The proofs trust the register.** If it's lost, or a picture is forgotten and then comes back, a
+  plain `add` takes the corrected depth for a measurement, and corrections do pile up.
+
+The rules:
+- **Pairs** are accepted just when there's at least one and they keep the order. Each is met exactly.
+  A depth between two is the nearest millimeter on their line, and one beyond them shifts with the
+  nearest pair.
+- **Layers** are accepted just when there's at least one, their tops differ, no name has two spellings,
+  and none is lost+found. The other rules for a layer's name are only tested.
+- **Depths.** Each picture gets the corrected depth of its measurement, whatever corrections came
+  before, and the layer at that depth. A deeper measurement never gets a shallower depth. Each end of
+  an interval is corrected as a single depth would be, and its base gives the layer. All the pictures
+  of a sample get the same depth and layer. This can be worked out just when every depth or base lands
+  in a layer, and no top is above the surface.
+- **Names.** No two pictures get the same name. A new stem reads back as its corrected depth, or as both
+  ends of its interval, and neither it nor its folder is hidden. A file keeps its extension. That it
+  keeps its other words, that stems differ by more than case, and how names and marks sort, is only
+  tested.
+- **Sets.** A correction never splits a set or joins two. A newly recorded file that has the folder and
+  stem of a recorded one gets its measurement and corrected depth, or the first one's if there are
+  several.
+- **`--corrected`** finds a sample for a file outside a set just if exactly one is at the depth in its
+  name. If the file is recorded, it has that depth and that sample's measurement. The option never makes
+  up a measurement. That the file comes last in its sample is only tested.
+- **Measurements.** `add` changes no measurement that's recorded, with or without `--corrected`. No
+  command loses the measurement of a picture that's found in its recorded place, or whose folder or file
+  is seen to be a link. None gives one name two measurements, unless the register already has such a
+  name. That `add` records either every new picture or none is only tested.
+- **A move by hand** is only followed to a file of the same name, and only if all recorded pictures of
+  that name have one measurement. That a move is followed at all is only tested, and `forget` drops the
+  measurement of a picture whose move isn't. REVIEWS.md has a case.
 - **Doubtful names** are told by the rule above, and none is newly recorded without `--as-read`.
-  What the refusal prints, and that it holds back the other new pictures too, is only tested.
-- **The list** has every sample that a correction takes to another layer, or that was still waiting
-  to be listed, with its number of pictures. If none was waiting, it has no others. `apply` tries to
-  print it as soon as the pictures have moved, and changes are only marked as reported once their
-  list is printed. That a waiting list is kept from run to run, and that `recover` prints it, is only
-  tested, as are its order and its CSV.
-- **Refusals.** `preview` only locks and reads. Apart from recovering an interrupted run, `apply`
-  changes nothing until its plan has passed its checks. That those find what would stop it halfway
-  is only tested.
-- **Files.** The only file that's written is the register, and every rename of a picture is of the
-  kind that refuses to replace. A file's name is only removed after a check that its place holds the
-  same file, though that check is only tested. Recovery syncs the well's folder before it moves any
-  picture.
+- **Boundaries.** An interval is found to cross just the layers' tops that are deeper than its own top
+  and no deeper than its base, shallowest first.
+- **Moves.** A plan moves just the pictures whose place changes, each once, from its old place to its
+  new one.
+- **The list** that's worked out has every sample that changes layers, or was still waiting to be
+  listed. If none was waiting, it has no others. A row counts the pictures that went from its old layer
+  to its new one, which may not be all of the sample's. `apply` tries to print a list as soon as the
+  pictures have moved, and changes only count as listed once it's printed. That a waiting list is kept
+  from run to run, and that `recover` prints it, is only tested.
+- **Refusals.** `preview` changes nothing. Apart from recovering an interrupted run, `apply` changes
+  nothing until its checks have passed. That the checks find each problem in the well, such as a missing
+  picture, a link or a file in the way, is only tested.
+- **Files.** The only file that's written is the register, and a picture is never renamed over another
+  file. Recovery flushes the well's folder to the disk before it moves a picture. A file's name is only
+  removed after a check that the same file is in its place, though that check is only tested.
 
-Checked on every run: a register is in order of measurement and has no two pictures in one place,
-one that's read has only prefixes and suffixes that a picture's name could have, and a new stem still
-reads as a picture once it has a file's extension.
+Checked on every run: the register is in order of measurement, it has no two pictures in one place, and
+the words that it keeps for each picture could be part of a name. A new name still reads as a picture's
+once it has its extension.
 
-Reading the tables, the original names and the register's JSON is only tested too. The tests compare
-with a simple model, on names of many shapes, with pictures added, cropped, deleted and moved
-between corrections. They try kills, power cuts, failing disks and other programs at work in the
-well. Read-only folders, NFS and disks that ignore case are only simulated. A script tries 65,000
-pictures on a real disk.
+The tests compare with a simple model, on names of many shapes, with pictures added, cropped, deleted
+and moved between corrections. They try kills, power cuts, failing disks and other programs at work in
+the well. Power cuts, read-only folders, NFS and disks that ignore case are only simulated. A script
+tries 65,000 pictures on a real disk.
