@@ -1114,6 +1114,46 @@ test "one of two pictures with the same name and measurement can be moved by han
   })
 }
 
+// README.md's example, before its `apply`, which takes 1210 m to Marl/1214.000m.jpg.
+fn with_example(scene: fn()) {
+  scenarios.run(main, autostart: false, () => {
+    save_files(["Chalk/1200m.jpg", "Chalk/1210m.jpg", "Marl/1220.5m_x40.jpg"])
+    write_file("pairs", "old,new\n1200,1202\n1220,1226\n")
+    write_file("layers", "layer,top\nChalk,1100\nMarl,1213\n")
+    expect run_command("add w").exit_code == 0
+    scene()
+  })
+}
+
+fn with_applied_example(scene: fn()) {
+  with_example(() => {
+    expect run_command(apply).exit_code == 0
+    scene()
+  })
+}
+
+test "a picture whose folder was renamed keeps its measurement, though a copy came or went"
+    with scenarios {
+  with_applied_example(() => {
+    save_files(["Best/1214.000m.jpg"])
+    expect run_command(add_corrected).exit_code == 0
+    remove_file("w/Best/1214.000m.jpg")
+    rename_folder("Marl", "Marlstone")
+    save_files(["Talk/1226.500m_x40.jpg"])
+    expect run_command("forget w").stderr.lines()
+      == ["refile: missing: Best/1214.000m.jpg, measured at 1210.000 m", "refile: forgot 1 picture"]
+    expect list_rows() == [
+      "1200.000,1202.000,Chalk/1202.000m.jpg",
+      "1210.000,1214.000,Marlstone/1214.000m.jpg",
+      "1220.500,1226.500,Marlstone/1226.500m_x40.jpg",
+    ]
+
+    expect run_unchanging(apply).stderr.starts_with("refile: new: Talk/1226.500m_x40.jpg\n")
+    expect run_command(add_corrected).exit_code == 0 and run_command(apply).exit_code == 0
+    expect files().has("Marl/1214.000m.jpg Chalk/1210m.jpg")
+  })
+}
+
 test "a new name that something else holds is refused before anything moves" with scenarios {
   with_well(() => {
     (file, obstacle) = each(("Shale", "Shale"), ("Shale/0013.000m.jpg/x", "Shale/0013.000m.jpg"))
