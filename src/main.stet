@@ -6,7 +6,9 @@ import ./commands { Listing, Revision }
 import ./joining { Naming, has_its_sets_measurement, is_with_its_sample }
 import ./moves
 import ./names
-import ./register { Register, has_one_measurement_per_name, has_place, have_same_labels }
+import ./register {
+  Register, are_twins, has_name, has_one_measurement_per_name, has_place, have_same_labels,
+}
 import ./report
 import ./survey { Survey }
 import ./well { Refusal, Well, register_file }
@@ -33,6 +35,17 @@ claim before Well.save(_, now) {
     and (have_same_labels(was, now)
       or last Survey.of returned survey and every picture in was.pictures {
         if has_place(survey.pictures, picture.place) { now.pictures.has(picture) }
+      })
+}
+
+// If a name has one measurement, that's kept while any file of the name is in a layer's folder.
+claim before Well.save(_, now) {
+  last Well.load returned was
+    and (have_same_labels(was, now)
+      or last Survey.of returned survey and every picture in was.pictures {
+        if not was.clashes_with(picture) and has_name(survey.pictures, picture.place.name) {
+          any kept in now.pictures { are_twins(kept, picture) }
+        }
       })
 }
 

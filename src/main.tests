@@ -1154,6 +1154,50 @@ test "a picture whose folder was renamed keeps its measurement, though a copy ca
   })
 }
 
+// These are in byte order, which isn't that of their paths, or a dictionary's.
+const folders: List<Text> = ["Best", "Marl", "Marl 2", "Marlstone", "best"]
+
+type Folder = Int where 0 <= it <= 4
+
+test "wherever the files of one name end up, each takes a record while there's one left" (
+  recorded: [Folder; 4],
+  is_there: [Bool; 5],
+) with scenarios {
+  with_well(() => {
+    var records = List<Folder>()
+    for at in recorded {
+      if records.has(at) { continue }
+      records.push(at)
+      save_files(["{folders[at]}/5m.jpg"])
+      expect run_command("add w").exit_code == 0
+    }
+
+    var unrecorded = List<Int>()
+    for at, folder in folders {
+      if records.has(at) and not is_there[at] { remove_file("w/{folder}/5m.jpg") }
+      if is_there[at] and not records.has(at) {
+        save_files(["{folder}/5m.jpg"])
+        unrecorded.push(at)
+      }
+    }
+
+    var kept = List<Int>()
+    for at in records {
+      if is_there[at] {
+        kept.push(at)
+      } else if not unrecorded.is_empty() {
+        kept.push(unrecorded.remove(0))
+      }
+    }
+
+    expect run_command("forget w").exit_code == 0
+    expect list_rows().filter(row => row.starts_with("5."))
+      == kept.map(at => "5.000,5.000,{folders[at]}/5m.jpg")
+    expect run_command("add w").stderr
+      .ends_with("depth of {unrecorded.size.with_noun("picture", "pictures")}\n")
+  })
+}
+
 test "a new name that something else holds is refused before anything moves" with scenarios {
   with_well(() => {
     (file, obstacle) = each(("Shale", "Shale"), ("Shale/0013.000m.jpg/x", "Shale/0013.000m.jpg"))

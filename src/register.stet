@@ -62,6 +62,14 @@ pub spec fn has_place(pictures: [Picture], place: Place) -> Bool {
   any picture in pictures { picture.place == place }
 }
 
+pub spec fn has_name(pictures: [Picture], name: Str) -> Bool {
+  any picture in pictures { picture.place.name == name }
+}
+
+pub spec fn are_twins(a: Picture, b: Picture) -> Bool {
+  a.place.name == b.place.name and a.label.measured == b.label.measured
+}
+
 pub spec fn has_one_measurement_per_name(pictures: [Picture]) -> Bool {
   every a in pictures {
     every b in pictures {
