@@ -28,6 +28,8 @@
 14. A picture added with `--corrected` gets the same depth and layer as the rest of its sample in
     every later correction.
 15. `add --corrected` changes no measurement that's already recorded.
+16. If a name has one measurement, and a file of that name is in a layer's folder, `forget` keeps
+    that measurement.
 
 ## Other rules
 - A pair's old depth is the original measurement, so each table of pairs replaces the one before it.
@@ -66,8 +68,9 @@
 - A file that joins a set or a sample is doubtful by its own name, and not by the measurement that it
   takes. But it's by that measurement that its name counts as taken or not.
 - A picture that's saved again under its current name keeps its recorded measurement.
-- A picture that was moved by hand counts as missing if another of its name has moved too, or has a
-  different measurement.
+- Recorded pictures of one name that have gone are matched, in `list` order, with the unrecorded files
+  of that name, in the byte order of their folders' names. Records left over are missing, and files
+  left over are new. If the name has several measurements, none is matched.
 - `add` is refused while a picture is missing, since the new one may be that one under another name.
 - `add` is refused if a new picture has the very name of one with another measurement, recorded or
   new, since the two couldn't be told apart once moved. If an older version recorded such a pair,

@@ -136,8 +136,8 @@ The rules:
   is seen to be a link. None gives one name two measurements, unless the register already has such a
   name. That `add` records either every new picture or none is only tested.
 - **A move by hand** is only followed to a file of the same name, and only if all recorded pictures of
-  that name have one measurement. That a move is followed at all is only tested, and `forget` drops the
-  measurement of a picture whose move isn't. REVIEWS.md has a case.
+  that name have one measurement. No command drops that measurement while a file of the name is found
+  in a layer's folder. Which record goes with which of several such files is only tested.
 - **Doubtful names** are told by the rule above, and none is newly recorded without `--as-read`.
 - **Boundaries.** An interval is found to cross just the layers' tops that are deeper than its own top
   and no deeper than its base, shallowest first.

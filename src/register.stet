@@ -2,6 +2,7 @@
 part register_v1
 
 import json { Json }
+import system
 import ./correction { Correction }
 import ./depth { Depth }
 import ./layers { LayerName, Layers }
@@ -131,10 +132,8 @@ pub fn Register.without(self, removed: [Picture]) -> Register {
   Register { pictures: absent_from(removed, @pictures) }
 }
 
-// Follows pictures that were dragged to another folder, or whose folder was renamed. A picture is
-// recognized by its name, if just one with that name has gone and just one has appeared. That
-// isn't enough if a namesake has another measurement, since it may be the one that has appeared,
-// with the picture that has gone in its place.
+// Follows pictures that were dragged to another folder, or whose folder was renamed. Each one that
+// has gone takes the next unrecorded file of its name, while there's one left.
 pub fn Register.following_moves(self, found: [Picture]) -> Register {
   claim result.pictures.map(picture => picture.label) == @pictures.map(picture => picture.label)
   claim every i, picture in result.pictures {
@@ -144,6 +143,12 @@ pub fn Register.following_moves(self, found: [Picture]) -> Register {
   claim every picture in @pictures { result.shares(picture, self) }
   claim if has_one_measurement_per_name(@pictures) { has_one_measurement_per_name(result.pictures) }
 
+  claim every picture in @pictures {
+    if not @clashes_with(picture) and has_name(found, picture.place.name) {
+      any kept in result.pictures { are_twins(kept, picture) and has_place(found, kept.place) }
+    }
+  }
+
   // A change that's waiting to be listed stays so, unless the user has put the picture back.
   claim every i, was in @pictures {
     if was.reported_layer != was.place.layer {
@@ -151,16 +156,27 @@ pub fn Register.following_moves(self, found: [Picture]) -> Register {
     }
   }
 
-  gone = by_name(absent_from(found, @pictures))
-  appeared = by_name(absent_from(@pictures, found))
-  namesakes = by_name(@pictures.filter(picture => gone.has(picture.place.name)))
-  var pictures = copy @pictures
+  present = Set.of(found.map(file => file.place))
+  candidates = @candidates(found)
+  var pictures = copy @pictures, taken = Map<Text, Int>()
   for at, picture in @pictures {
+    invariant every name, _ in taken {
+      any i in 0..at {
+        @pictures[i].place.name == name and has_place(found, pictures[i].place)
+      }
+    }
+
+    invariant every i in 0..at {
+      if candidates.get(@pictures[i].place.name) is some(files) and files.size > 0 {
+        has_place(found, pictures[i].place) or taken.has(@pictures[i].place.name)
+      }
+    }
+
     name = picture.place.name
-    if gone.get(name) is some([lost])
-        and lost.place == picture.place
-        and appeared.get(name) is some([moved])
-        and namesakes[name].all(other => other.label.measured == picture.label.measured) {
+    if not present.has(picture.place)
+        and candidates.get(name) is some(files)
+        and files.get(taken.get(name) else 0) is some(moved) {
+      taken.increment(name)
       pictures[at].place = moved.place
       if picture.reported_layer == picture.place.layer {
         pictures[at].reported_layer = moved.place.layer
@@ -170,7 +186,77 @@ pub fn Register.following_moves(self, found: [Picture]) -> Register {
     }
   }
 
+  prove every i, was in @pictures { are_twins(pictures[i], was) }
+  prove every i, was in @pictures {
+    if has_place(found, was.place) { pictures[i].place == was.place }
+  }
+
+  prove every was in @pictures {
+    if not @clashes_with(was) and has_name(found, was.place.name) {
+      any i in 0..pictures.size {
+        @pictures[i].place.name == was.place.name and has_place(found, pictures[i].place)
+      }
+    }
+  }
+
   Register { pictures }
+}
+
+// The unrecorded files of each name, in the byte order of their folders. A name with
+// several measurements has none: its file may be a namesake, whose place the lost picture has
+// taken.
+fn Register.candidates(self, found: [Picture]) -> Map<Text, List<Picture>> {
+  claim every name, files in result {
+    every file in files {
+      file.place.name == name and found.has(file) and not has_place(@pictures, file.place)
+    }
+  }
+
+  claim every picture in @pictures {
+    if result.get(picture.place.name) is some(files) and files.size > 0 {
+      not @clashes_with(picture)
+    }
+  }
+
+  claim every picture in @pictures {
+    every file in found {
+      if file.place.name == picture.place.name and not @clashes_with(picture) {
+        has_place(@pictures, file.place)
+          or (result.get(picture.place.name) is some(files) and files.size > 0)
+      }
+    }
+  }
+
+  ambiguous = @ambiguous_names()
+  files = absent_from(@pictures, found).filter(file => not ambiguous.has(file.place.name))
+  in_order = files.sorted_by(file => system.raw_name_bytes(file.place.layer))
+  prove every file in in_order { not ambiguous.has(file.place.name) }
+  by_name(in_order)
+}
+
+// The names that are recorded with several measurements.
+fn Register.ambiguous_names(self) -> Set<Str> {
+  claim every picture in @pictures { result.has(picture.place.name) == @clashes_with(picture) }
+
+  var measurements = Map<Str, Span>(), ambiguous = Set<Str>()
+  for at, picture in @pictures {
+    invariant every name, measured in measurements {
+      any seen in @pictures { seen.place.name == name and seen.label.measured == measured }
+    }
+
+    invariant every seen in @pictures[..at] {
+      ambiguous.has(seen.place.name) or measurements.get(seen.place.name) == seen.label.measured
+    }
+
+    invariant every other in @pictures {
+      if ambiguous.has(other.place.name) { @clashes_with(other) }
+    }
+
+    (name, measured) = (picture.place.name[..], picture.label.measured)
+    if measurements.get_or_insert(name, measured) != measured { ambiguous.add(name) }
+  }
+
+  ambiguous
 }
 
 // Whichever recorded picture has turned up in the new place, it has this one's measurement.
