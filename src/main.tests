@@ -1008,6 +1008,26 @@ test "whatever has become a link, and wherever it leads, the advice is to put it
   })
 }
 
+test "a picture keeps its measurement if it was moved before it became a link" with scenarios {
+  with_applied_example(() => {
+    path = each("Marlstone", "Chalk/1214.000m.jpg")
+    if path == "Marlstone" {
+      rename_folder("Marl", path)
+    } else {
+      move_by_hand("Marl/1214.000m.jpg", path)
+    }
+
+    replace_with_link(path, each("../elsewhere", "nowhere"))
+    for command in ["forget w", "add w", "preview w pairs layers", apply] {
+      expect_link_refusal(command, path)
+    }
+
+    put_back(path)
+    expect run_command(apply).exit_code == 0
+    expect files().has("Marl/1214.000m.jpg Chalk/1210m.jpg")
+  })
+}
+
 test "a link counts even if it's a lost+found that an older version filed pictures in"
     with scenarios {
   with_well(() => {
