@@ -1028,6 +1028,39 @@ test "a picture keeps its measurement if it was moved before it became a link" w
   })
 }
 
+type Tidying = drag(picture: u8, to: Folder) | rename(picture: u8, to: Folder) | add
+
+fn path_of(choice: u8) -> Text { files()[choice % 3].cut_last(' ').0 }
+
+test "however the well was tidied, what's behind a link has its measurement when it's back" (
+  steps: [Tidying; 3],
+  linked: u8,
+  is_whole_folder: Bool,
+) with scenarios {
+  with_well(() => {
+    expect run_command(apply).exit_code == 0
+    for step in steps {
+      match step {
+        :drag(picture, to) => {
+          path = "{folders[to]}/{path_of(picture).cut('/').1 else panic("it's in a folder")}"
+          if not is_taken(path) { move_by_hand(path_of(picture), path) }
+        }
+        :rename(picture, to) => if not is_taken(folders[to]) {
+          rename_folder(path_of(picture).cut('/').0, folders[to])
+        }
+        :add => expect run_command("add w").exit_code == 0
+      }
+    }
+
+    path: Text = if is_whole_folder { path_of(linked).cut('/').0 } else { path_of(linked) }
+    replace_with_link(path, "../elsewhere")
+    forgot = run_command("forget w")
+    put_back(path)
+    expect run_command("add w").exit_code == 0 and run_command(apply).exit_code == 0
+    expect files() == as_corrected and forgot.exit_code == 1
+  })
+}
+
 test "a link counts even if it's a lost+found that an older version filed pictures in"
     with scenarios {
   with_well(() => {
