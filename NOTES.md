@@ -17,7 +17,8 @@
 5. Every picture ends up in the folder of the layer that its corrected depth is in.
 6. I'm told of every sample that changed layers, and of no other.
 7. A correction that's refused, or only tried out, changes nothing.
-8. `forget` never drops the record of a picture whose folder or file has become a link.
+8. `forget` never drops the record of a picture whose folder or file has become a link, even if it
+   was moved or renamed first.
 9. A doubtful name is never newly recorded unless I say so.
 10. A correction never splits a set or joins two.
 11. Each end of an interval gets exactly the depth that a single sample measured there would get,

@@ -91,10 +91,11 @@ written.
   A picture is known by its name, never by its contents, so run `forget` before you reuse a deleted
   picture's name. An older version's register still opens, but once this version has saved it, the
   older one can't read it.
-- **Links** in a well are never followed. If a missing picture's folder or file is now a symbolic
-  link, even a broken one, `add`, `preview`, `apply` and `forget` are refused until you put the real
-  one back. But a picture that's taken out of the well with no link left behind looks deleted, and
-  `forget` drops its measurement.
+- **Links** in a well are never followed. While a picture is missing, `add`, `preview`, `apply` and
+  `forget` are refused if a symbolic link that isn't hidden, even a broken one, lies directly in the
+  well, or has that picture's name in any layer's folder. Put the real folder or file back, or take out
+  a link that's unrelated. But a picture that's taken out of the well with no link left behind looks
+  deleted, and `forget` drops its measurement.
 - **Pictures are renamed, never copied,** by way of the well's .refile-holding folder. Ctrl-C is
   ignored while they're in there. After a kill or a power cut, run `apply` again. `recover` also
   puts them back in their layers, but on the old scale if the correction hadn't yet taken effect.
@@ -132,8 +133,8 @@ The rules:
   name. If the file is recorded, it has that depth and that sample's measurement. The option never makes
   up a measurement. That the file comes last in its sample is only tested.
 - **Measurements.** `add` changes no measurement that's recorded, with or without `--corrected`. No
-  command loses the measurement of a picture that's found in its recorded place, or whose folder or file
-  is seen to be a link. None gives one name two measurements, unless the register already has such a
+  command loses the measurement of a picture that's found in its recorded place, or while a link is seen
+  directly in the well or under that picture's name. None gives one name two measurements, unless the register already has such a
   name. That `add` records either every new picture or none is only tested.
 - **A move by hand** is only followed to a file of the same name, and only if all recorded pictures of
   that name have one measurement. No command drops that measurement while a file of the name is found

@@ -7,7 +7,7 @@ import ./layers { Layers }
 import ./moves { Plan }
 import ./names { is_passed_over, is_unclear }
 import ./obstacles
-import ./register { Picture, Register, absent_from, is_filed_by }
+import ./register { Picture, Register, absent_from, has_place, is_filed_by }
 import ./report
 import ./survey { Survey }
 import ./tables { BadTable }
@@ -211,12 +211,19 @@ fn look_at(well: Well) -> (Survey, Register) {
 
 // A picture behind a link looks deleted, though it may still exist.
 fn refuse_links(register: Register, survey: Survey) {
-  claim succeeds == every picture in register.pictures { not survey.is_behind_link(picture.place) }
+  claim succeeds == every picture in register.pictures {
+    has_place(survey.pictures, picture.place) or not survey.may_be_behind_link(picture)
+  }
 
-  links = register.pictures.filter_map(picture => survey.link_over(picture.place))
+  missing = absent_from(survey.pictures, register.pictures)
+  links = survey.links_over(missing)
   if links.is_empty() { return }
-  for link in Set.of(links) { report.remark("now a link: {link}") }
-  fail Refusal { message: "links aren't followed: put the real folder or file back" }
+  remark_on_missing(missing)
+  for link in links { report.remark("now a link: {link.path()}") }
+  fail Refusal {
+    message: "links aren't followed: put the real folder or file back,"
+      + " or take out a link that's unrelated",
+  }
 }
 
 // The survey can't leave out unclear names, since an older version may have recorded some, and they

@@ -49,12 +49,12 @@ claim before Well.save(_, now) {
       })
 }
 
-// A picture whose folder or file has become a link never loses its record.
+// A picture that may be behind a link never loses its record, wherever it was moved before.
 claim before Well.save(_, now) {
   last Well.load returned was
     and (have_same_labels(was, now)
       or last Survey.of returned survey and every picture in was.pictures {
-        if survey.is_behind_link(picture.place) { now.shares(picture, was) }
+        if survey.may_be_behind_link(picture) { now.shares(picture, was) }
       })
 }
 

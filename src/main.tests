@@ -985,7 +985,8 @@ fn expect_link_refusal(command: Str, link: Str) {
   expect outcome.exit_code == 1 and not outcome.stderr.contains("forget")
   expect outcome.stderr.count("now a link") == 1
   expect outcome.stderr.ends_with(
-    "refile: now a link: {link}\nrefile: links aren't followed: put the real folder or file back\n"
+    "refile: now a link: {link}\nrefile: links aren't followed: put the real folder or file back,"
+      + " or take out a link that's unrelated\n"
   )
 }
 
@@ -1071,16 +1072,36 @@ test "a link counts even if it's a lost+found that an older version filed pictur
   })
 }
 
+fn make_link(path: Str) {
+  main_host().run_function(() => file_details.make_symlink("Clay", in_well(path)))
+}
+
 test "a link that hides no picture doesn't stop `forget`" with scenarios {
   with_well(() => {
     rename_folder("Marl", "Clay")
-    link = each("Marl", "Sand", "Chalk/0012.000m.jpg", "Clay/0010.000m.jpg")
-    main_host().run_function(() => file_details.make_symlink("Clay", in_well(link)))
+    make_folder("w/Clay/deeper")
+    make_link(each(".Marl", "Chalk/0012.000m.jpg", "Clay/Chalk", "Clay/deeper/0010.000m.jpg"))
     remove_file("w/Chalk/0010.000m.jpg")
     expect run_unchanging(apply).stderr.ends_with("or run `refile forget`\n")
     expect run_command("forget w").exit_code == 0
     expect run_command("list w").stdout.lines()[1..]
       == ["11.000,11.000,Chalk/0011.000m.jpg", "12.000,12.000,Clay/0012.000m.jpg"]
+  })
+}
+
+test "a link that could hide a picture only has to be taken out while one is missing"
+    with scenarios {
+  with_well(() => {
+    rename_folder("Marl", "Clay")
+    link = each("Marl", "Sand", "pairs.csv", "lost+found", "Clay/0010.000m.jpg")
+    make_link(link)
+    expect run_command(each("forget w", "add w", "preview w pairs layers")).exit_code == 0
+
+    remove_file("w/Chalk/0010.000m.jpg")
+    expect_link_refusal("forget w", link)
+    expect run_unchanging(apply).stderr.contains("missing: Chalk/0010.000m.jpg")
+    main_host().run_function(() => io.remove(in_well(link)))
+    expect run_command("forget w").stderr.ends_with("forgot 1 picture\n")
   })
 }
 

@@ -78,7 +78,9 @@ spec fn word_ends_at(name: [u8], at: Int) -> Bool {
 
 // Whether a file or folder of this name goes unseen when the well is looked at. A well at the top
 // of a disk has a lost+found, which only root can read.
-pub fn is_passed_over(name: Str) -> Bool { name.starts_with(".") or name == "lost+found" }
+pub fn is_passed_over(name: Str) -> Bool { is_hidden(name) or name == "lost+found" }
+
+pub fn is_hidden(name: Str) -> Bool { name.starts_with(".") }
 
 const number_bytes = ascii_set("0123456789.")
 

@@ -135,7 +135,7 @@ pub fn Register.without(self, removed: [Picture]) -> Register {
 // Follows pictures that were dragged to another folder, or whose folder was renamed. Each one that
 // has gone takes the next unrecorded file of its name, while there's one left.
 pub fn Register.following_moves(self, found: [Picture]) -> Register {
-  claim result.pictures.map(picture => picture.label) == @pictures.map(picture => picture.label)
+  claim have_same_labels(self, result)
   claim every i, picture in result.pictures {
     picture == @pictures[i] or @has_moved(@pictures[i], picture, found)
   }

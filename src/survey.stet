@@ -8,7 +8,14 @@ pub data Survey {
   folders: Set<Text> = Set(),
   pictures: List<Picture> = [],  // each at the depth that its name gives
   left_alone: List<Text> = [],   // paths that a user might expect to be refiled
-  links: Set<Text> = Set(),      // the paths of symbolic links, which are never followed
+  links: List<Link> = [],        // the symbolic links that aren't hidden, which are never followed
+}
+
+// A link that lies directly in the well has no layer.
+pub data Link { layer: LayerName?, name: Text }
+
+pub fn Link.path(self) -> Text {
+  if @layer is some(layer) { "{layer}/{@name}" } else { @name }
 }
 
 pub fn Survey.of(well: io.Folder) -> Survey {
@@ -16,7 +23,7 @@ pub fn Survey.of(well: io.Folder) -> Survey {
   claim if succeeds { are_as_named(result.pictures) }
 
   var survey = Survey {}
-  for entry in survey.read_folder(well, "") {
+  for entry in survey.read_folder(well, none) {
     if entry.stat.kind is :folder and LayerName.of(entry.name) is some(layer) {
       survey.add_layer(well, layer)
     } else if entry.stat.kind is not :file or names.parse(entry.name) is not none {
@@ -45,13 +52,13 @@ spec fn are_as_named(pictures: [Picture]) -> Bool {
   every picture in pictures { names.parse(picture.place.name) == picture.label }
 }
 
-// Returns a folder's visible entries, and notes all its links. An older version may have filed
-// pictures in lost+found, so a link of that name counts too.
-fn Survey.read_folder(edit self, well: io.Folder, folder: Str) -> List<io.Entry> {
-  var entries = well.list(folder)
+// Returns the visible entries of the well or of a layer's folder, and notes its links. An older
+// version may have filed pictures in lost+found, so a link of that name counts too.
+fn Survey.read_folder(edit self, well: io.Folder, layer: LayerName?) -> List<io.Entry> {
+  var entries = well.list(layer else "")
   for entry in entries {
-    if entry.stat.kind is :link {
-      @links.add(if folder.is_empty() { entry.name } else { "{folder}/{entry.name}" })
+    if entry.stat.kind is :link and not names.is_hidden(entry.name) {
+      @links.push(Link { layer, name: entry.name })
     }
   }
 
@@ -59,13 +66,15 @@ fn Survey.read_folder(edit self, well: io.Folder, folder: Str) -> List<io.Entry>
   entries
 }
 
-// Returns the path of the place's folder or file, if that's a link.
-pub fn Survey.link_over(self, place: Place) -> Text? {
-  if @links.has(place.layer) { return place.layer }
-  path = place.path()
-  if @links.has(path) { path } else { none }
+// A picture may have been moved, or its folder renamed, before either became a link.
+pub fn Survey.links_over(self, missing: [Picture]) -> List<Link> {
+  claim result.is_empty() == every picture in missing { not @may_be_behind_link(picture) }
+
+  if missing.is_empty() { return [] }
+  their_names = Set.of(missing.map(picture => picture.place.name))
+  @links.filter(link => link.layer is none or their_names.has(link.name))
 }
 
-pub spec fn Survey.is_behind_link(self, place: Place) -> Bool {
-  @links.has(place.layer) or @links.has(place.path())
+pub spec fn Survey.may_be_behind_link(self, picture: Picture) -> Bool {
+  any link in @links { link.layer is none or link.name == picture.place.name }
 }
