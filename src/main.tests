@@ -193,6 +193,28 @@ test "1210_5m isn't recorded at 5 m without a word" with scenarios {
   })
 }
 
+test "other spellings of an interval, and a decimal comma, are doubtful" with scenarios {
+  with_well(() => {
+    doubtful = [
+      ("1200 To 1210m.jpg", 1210),
+      ("1200 – 1210m.jpg", 1210),
+      ("1200 — 1210m.jpg", 1210),
+      ("1200_to_1210m.jpg", 1210),
+      ("1210, 5m.jpg", 5),
+    ]
+    for (name, _) in doubtful { save_files(["Chalk/{name}"]) }
+    save_files(["Chalk/1200 to 1210m.jpg", "Chalk/A7_to_1210m.jpg", "Chalk/slide 2 top 1210m.jpg"])
+    outcome = run_unchanging("add w")
+    expect outcome.exit_code == 1 and outcome.stderr.contains("depth of 5 pictures")
+    for (name, depth) in doubtful {
+      expect outcome.stderr.contains("doubtful: Chalk/{name}, read as {depth}.000 m\n")
+    }
+
+    expect run_command("add w --as-read").exit_code == 0
+    expect list_rows().has("1210.000,1210.000,Chalk/1200_to_1210m.jpg")
+  })
+}
+
 test "doubtful names are only recorded with --as-read, and aren't asked about again"
     with scenarios {
   scenarios.run(main, autostart: false, () => {
