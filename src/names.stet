@@ -316,16 +316,26 @@ fn Label.follows_a_number(self) -> Bool {
   gap_bytes.has(prefix[before]) or prefix[before] is '.' | ','
 }
 
-// Whether only spaces, underscores and hyphens lie between the depth and a run of digits that
-// begins the name or follows one of those signs, a dot or a comma.
+// Whether only a gap lies between the depth and a run of digits that begins the name or follows a
+// space, an underscore, a hyphen, a dot or a comma.
 spec fn ends_with_a_number(prefix: [u8]) -> Bool {
   opaque
   any start in 0..prefix.size {
     (start == 0 or prefix[start - 1] is ' ' | '_' | '-' | '.' | ',')
       and any end in start + 1..=prefix.size {
-        (every at in start..end { prefix[at].is_digit() })
-          and every at in end..prefix.size { prefix[at] is ' ' | '_' | '-' }
+        (every at in start..end { prefix[at].is_digit() }) and is_gap(prefix[end..])
       }
+  }
+}
+
+// Whether there's nothing but spaces, underscores, hyphens, commas, dashes and "to" in any case.
+spec fn is_gap(text: [u8]) -> Bool {
+  match text {
+    [] => true
+    [' ' | '_' | '-' | ',', ..] => is_gap(text[1..])
+    ['t' | 'T', 'o' | 'O', ..] => is_gap(text[2..])
+    [0xe2, 0x80, 0x93 | 0x94, ..] => is_gap(text[3..])  // an en dash or an em dash
+    else => false
   }
 }
 

@@ -62,6 +62,18 @@ test "a name is doubtful if a number of its own comes just before the depth" {
   for name in clear { expect parse(name)?.is_doubtful() == false }
 }
 
+test "two numbers are doubtful whatever mix of signs and \"to\" joins them, but not other words" {
+  joints = ["", " ", "_", "-", ",", "–", "—", "to", "To", "tO", "TO"]
+  others = ["t", "o", "ot", "top", "and", ".", "+", "−", "…"]
+  for first in joints {
+    for second in joints[..] + others {
+      for gap in ["{first}{second}_", "{second}{first} "] {
+        expect parse("1200{gap}1210m.jpg")?.is_doubtful() == (joints.has(second) and gap != " to ")
+      }
+    }
+  }
+}
+
 test "a stem ends at the first dot after the depth" {
   start = each("1m", "1.5m~2", "m.A_1.5m_x40", "1.5mm 2.5m ")
   expect stem(start + each("", ".", ".jpg", ".jpg.xmp", ".5x.tif"), :single) == start
