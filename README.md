@@ -59,13 +59,15 @@ written.
   that's deeper than its corrected top and no deeper than its corrected base, shallowest first. It
   can't be given with `--renames`.
 - **A doubtful name** has a number just before its depth, which may be part of it. That's when only
-  spaces, underscores and hyphens lie between the depth and an earlier run of digits, and that run
-  begins the name or follows a space, underscore, hyphen, dot or comma. So 1210_5m.jpg and
-  "Åsgard 2 1210m.jpg" are doubtful, and A7_1210m.jpg isn't. An interval is doubtful if such a number
-  comes before its top, or if it's longer than 30 m, as "slide 3-1210m.jpg" is. If any new name is
-  doubtful, `add` records nothing, and shows how it read each. Rename those that are misread, and run
-  `add WELL --as-read` for the rest. Other spellings can still be misread with no warning:
-  A1210_5m.jpg is recorded at 5 m, and IMG_1195-1210m.jpg passes for an interval.
+  spaces, underscores, hyphens, commas, en dashes, em dashes and `to` in any case lie between the depth
+  and an earlier run of digits, and that run begins the name or follows a space, underscore, hyphen,
+  dot or comma. So 1210_5m.jpg, 1200_to_1210m.jpg and "Åsgard 2 1210m.jpg" are doubtful, and
+  A7_1210m.jpg isn't. An interval is doubtful if such a number comes before its top, or if it's longer
+  than 30 m, as "slide 3-1210m.jpg" is. If any new name is doubtful, `add` records nothing, and shows
+  how it read each. Rename those that are misread, and run `add WELL --as-read` for the rest. Other
+  words between the numbers still pass with no warning, so "1200 bis 1210m.jpg" is recorded at 1210 m.
+  Other spellings can be misread too: A1210_5m.jpg is recorded at 5 m, and IMG_1195-1210m.jpg passes
+  for an interval.
 - **Samples that land on one depth** are marked from the top: 1202.000m~1.jpg, 1202.000m~2.jpg.
   Intervals are marked among themselves, when both ends agree: 1202.000-1214.000m~1.jpg.
 - **A picture and its notes stay together.** A name's stem is all of it before the first dot after

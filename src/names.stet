@@ -302,18 +302,32 @@ pub spec fn Label.may_be_misread(self) -> Bool {
     or (@measured is :interval(interval) and interval.base - interval.top > 30_000)
 }
 
-const gap_bytes = ascii_set(" _-")
-
 // Whether a number comes just before the depth. It may be part of it, as in "1210_5m.jpg", or not,
 // as in "Åsgard 2 1210m.jpg".
 fn Label.follows_a_number(self) -> Bool {
   claim result == ends_with_a_number(@prefix)
 
   prefix = @prefix.bytes
-  last = prefix.find_last_where(byte => not gap_bytes.has(byte)) else return false
-  if not prefix[last].is_digit() { return false }
+  last = prefix.find_last_where(byte => byte.is_digit()) else return false
+  if not only_joins(prefix[last + 1..]) { return false }
   before = prefix[..last].find_last_where(byte => not byte.is_digit()) else return true
-  gap_bytes.has(prefix[before]) or prefix[before] is '.' | ','
+  prefix[before] is ' ' | '_' | '-' | '.' | ','
+}
+
+const joints: List<Text> = [" ", "_", "-", ",", "–", "—", "to", "To", "tO", "TO"]
+
+fn only_joins(text: [u8]) -> Bool {
+  claim result == is_gap(text)
+
+  var rest = text
+  while not rest.is_empty() {
+    invariant is_gap(rest) == is_gap(text)
+
+    joint = joints.first_where(candidate => rest.starts_with(candidate)) else return false
+    rest = rest[joint.size..]
+  }
+
+  true
 }
 
 // Whether only a gap lies between the depth and a run of digits that begins the name or follows a
@@ -330,6 +344,10 @@ spec fn ends_with_a_number(prefix: [u8]) -> Bool {
 
 // Whether there's nothing but spaces, underscores, hyphens, commas, dashes and "to" in any case.
 spec fn is_gap(text: [u8]) -> Bool {
+  claim if result {
+    every byte in text { not byte.is_digit() }
+  }
+
   match text {
     [] => true
     [' ' | '_' | '-' | ',', ..] => is_gap(text[1..])
