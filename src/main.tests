@@ -1294,6 +1294,31 @@ test "wherever the files of one name end up, each takes a record while there's o
   })
 }
 
+// The samples from 1210 m and 1211 m are at Marl/1215.000m~1.jpg and Marl/1215.000m~2.jpg.
+fn with_tied_samples(scene: fn()) {
+  with_example(() => {
+    save_files(["Chalk/1211m.jpg"])
+    write_file("pairs", "old,new\n1200,1202\n1210,1215\n1211,1215\n")
+    expect run_command("add w").exit_code == 0 and run_command(apply).exit_code == 0
+    scene()
+  })
+}
+
+test "a file that joined a marked set is named as the set was, once the others are forgotten"
+    with scenarios {
+  with_tied_samples(() => {
+    save_files(["Marl/1215.000m~2.tif"])
+    expect run_command(each("add w", add_corrected)).exit_code == 0
+    remove_file("w/Marl/1215.000m~2.jpg")
+    expect run_command("forget w").exit_code == 0 and run_command(apply).exit_code == 0
+    expect list_rows().has("1211.000,1215.000,Marl/1215.000m~2.tif")
+
+    write_file("pairs", "old,new\n1200,1204\n")
+    expect run_command(apply).exit_code == 0
+    expect list_rows().has("1211.000,1215.000,Marl/1215.000m.tif")
+  })
+}
+
 test "a new name that something else holds is refused before anything moves" with scenarios {
   with_well(() => {
     (file, obstacle) = each(("Shale", "Shale"), ("Shale/0013.000m.jpg/x", "Shale/0013.000m.jpg"))
