@@ -18,7 +18,7 @@ pub data Addition { picture: Picture, found: Found }
 pub fn additions(recorded: [Picture], files: [Picture], naming: Naming) -> List<Addition> {
   claim result.size == files.size and every i, addition in result {
     addition.picture.place == files[i].place
-      and has_its_sets_measurement(addition.picture, recorded)
+      and takes_after_its_set(addition.picture, recorded)
       and (addition.found is :set)
         == (any member in recorded { lie_together(member.place, files[i].place) })
       and (addition.found is :set | :sample or addition.picture == files[i])
@@ -59,13 +59,13 @@ pub fn additions(recorded: [Picture], files: [Picture], naming: Naming) -> List<
   )
 }
 
-// Whether a file has the measurement and the corrected depth of the first recorded one with its
-// folder and stem, if there is one.
-pub spec fn has_its_sets_measurement(file: Picture, recorded: [Picture]) -> Bool {
+// Whether a file has the label and the corrected depth of the first recorded one with its folder
+// and stem, if there is one. Its new stems then never depend on which of the two is left.
+pub spec fn takes_after_its_set(file: Picture, recorded: [Picture]) -> Bool {
   every at, member in recorded {
     if lie_together(member.place, file.place)
         and every earlier in 0..at { not lie_together(recorded[earlier].place, file.place) } {
-      file.label.measured == member.label.measured and file.depth == member.depth
+      file.label == member.label and file.depth == member.depth
     }
   }
 }

@@ -3,7 +3,7 @@
 import cli
 import io
 import ./commands { Listing, Revision }
-import ./joining { Naming, has_its_sets_measurement, is_with_its_sample }
+import ./joining { Naming, takes_after_its_set, is_with_its_sample }
 import ./moves
 import ./names
 import ./register {
@@ -66,12 +66,13 @@ claim before Well.save(_, now) {
       or not has_one_measurement_per_name(was.pictures))
 }
 
-// A file that's newly recorded beside one with its stem has that one's measurement.
+// A file that's newly recorded beside one with its stem has that one's measurement, and its
+// words for new names.
 claim before Well.save(_, now) {
   last Well.load returned was
     and (have_same_labels(was, now)
       or last Register.following_moves(was, _) returned known and every picture in now.pictures {
-        known.pictures.has(picture) or has_its_sets_measurement(picture, known.pictures)
+        known.pictures.has(picture) or takes_after_its_set(picture, known.pictures)
       })
 }
 

@@ -1821,7 +1821,7 @@ fn model_depth(pairs: [(Shallow, Shallow)], measured: Int) -> Int {
 data Filed {
   id: Int,
   prefix: Prefix,
-  tail: Text,  // what followed the depth in its original stem
+  tail: Text,  // what followed the depth in its original stem, or in that of the set that it joined
   measured: Ends,
   depth: Ends,
   layer: Text,
@@ -1892,9 +1892,7 @@ fn shoot(edit model: List<Filed>, number: Int, shot: Shot, layer: Str) {
 }
 
 fn annotate(edit model: List<Filed>, number: Int, at: Int) {
-  picture = model[at]
-  tail = picture.stem.cut_last('m').1 else panic("a stem has a depth")
-  save_new(edit model, Filed { ..picture, id: 4 * number + 2, tail, extension: ".txt" })
+  save_new(edit model, Filed { ..model[at], id: 4 * number + 2, extension: ".txt" })
 }
 
 fn save_crop(edit model: List<Filed>, number: Int, crop: Crop) {
@@ -1909,8 +1907,7 @@ fn save_new(edit model: List<Filed>, take file: Filed, is_corrected: Bool = fals
   var is_stray = false
   members = model.filter(other => other.layer == file.layer and other.stem == file.stem)
   if members.min_by(other => (other.measured.order(), other.id)) is some(member) {
-    file.measured = member.measured
-    file.depth = member.depth
+    file = Filed { ..member, id: file.id, extension: file.extension }
   } else if is_corrected {
     there = model.filter(other => other.depth == file.depth).map(other => other.measured)
     if Set.of(there).size == 1 { file.measured = there[0] } else { is_stray = true }
@@ -2039,23 +2036,34 @@ test "after any series of corrections, the well is as a simple model says" (
   compare_with_model(shots, rounds, ignores_case)
 }
 
+// This round brings every sample to one depth.
+const flat = Round {
+  deleted: none,
+  added: none,
+  annotated: none,
+  cropped: none,
+  dragged: none,
+  pairs: [(0, 5), (20, 5)],
+  boundary: 9,
+  swaps_layers: false,
+}
+
 test "names of every shape survive on one depth, and come apart again" (
   shots: [Shot; 10],
   crop: Crop,
 ) with scenarios {
-  flat = Round {
-    deleted: none,
-    added: none,
-    annotated: none,
-    cropped: none,
-    dragged: none,
-    pairs: [(0, 5), (20, 5)],
-    boundary: 9,
-    swaps_layers: false,
-  }
-
   crowded = shots.map(shot => Shot { ..shot, base: shot.base % 3 })
   compare_with_model(crowded, [flat, Round { ..flat, cropped: crop, pairs: [(0, 0)] }], true)
+}
+
+test "notes that outlive their picture are named as it would be, whatever its mark" (
+  shots: [Shot; 6],
+  choice: u8,
+) with scenarios {
+  alone = shots.map(shot => Shot { ..shot, base: shot.base % 3, companion: shot.suffix })
+  at = choice % 6
+  rounds = [flat, Round { ..flat, annotated: at }, Round { ..flat, deleted: at }]
+  compare_with_model(alone, rounds, false)
 }
 
 test "on a disk that ignores case, a name can be taken over in another spelling" with scenarios {
