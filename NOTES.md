@@ -25,7 +25,8 @@
     whatever corrections came before.
 12. Every interval is filed in the layer of its corrected base, under a name that reads back as both
     corrected ends.
-13. A file that joins a set has that set's measurement.
+13. A file that joins a set has that set's measurement, and is named as that set would be, even once
+    the set's other files are forgotten.
 14. A picture added with `--corrected` gets the same depth and layer as the rest of its sample in
     every later correction.
 15. `add --corrected` changes no measurement that's already recorded.
@@ -51,8 +52,9 @@
 - A layer's name may appear at several tops. Two layers at one top are refused, as are names that
   differ only in case, begin with a dot, contain a slash or a control character, or are lost+found.
 - Depths in names are padded to four digits before the point, or more if the deepest needs them.
-- A set's new stem comes from the original name of its first file in `list`. So a file that joins a
-  marked picture's set doesn't keep that mark as part of its name while the picture is there.
+- A set's new stem comes from the original name of its first file in `list`. A file that joins a set
+  takes that name over. One that joined under an older version may still show an old mark once it's
+  the first, and so will the rest of its set.
 - A layer gets a folder when it has a picture. An empty folder that isn't a listed layer is removed.
   If it can't be, `apply` says so, and still succeeds.
 - Hidden files and lost+found are passed over in silence. But recovery stops at any file in

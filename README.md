@@ -78,8 +78,9 @@ written.
 - **Later notes join their picture's set.** If a new file has exactly the folder and stem of a
   recorded one, `add` gives it that one's measurement and corrected depth, and says so on standard
   error. So 1214.000m.xmp, beside a 1214.000m.jpg that was measured at 1210 m, is recorded at 1210 m.
-  If several match, the first in `list` counts. A new sample with that very stem would join too, so
-  it needs a 0 before its depth: 01214.000m.tif.
+  If several match, the first in `list` counts. The file is named as its set is from then on, even
+  once the others are forgotten, so it keeps no old mark. A new sample with that very stem would join
+  too, so it needs a 0 before its depth: 01214.000m.tif.
 - **Pictures that are named at the corrected depth,** such as a crop of 1214.000m.jpg that's saved
   as 1214.000m_crop.jpg, need `add WELL --corrected`. Each new file that joins no set then joins the
   sample that has its depth in the `depth` column of `list`, whichever layer's folder it's in. It
@@ -129,8 +130,8 @@ The rules:
   keeps its other words, that stems differ by more than case, and how names and marks sort, is only
   tested.
 - **Sets.** A correction never splits a set or joins two. A newly recorded file that has the folder and
-  stem of a recorded one gets its measurement and corrected depth, or the first one's if there are
-  several.
+  stem of a recorded one gets its measurement, its corrected depth and the words that its new stems
+  are made from, or the first one's if there are several.
 - **`--corrected`** finds a sample for a file outside a set just if exactly one is at the depth in its
   name. If the file is recorded, it has that depth and that sample's measurement. The option never makes
   up a measurement. That the file comes last in its sample is only tested.

@@ -51,8 +51,8 @@ pub fn additions(recorded: [Picture], files: [Picture], naming: Naming) -> List<
   samples = if naming is :corrected { samples_by_depth(recorded) } else { Map<Span, Samples>() }
   files.map(
     file => match (firsts.get(folder_and_stem(file.place)), samples.get(file.label.measured)) {
-      (some(at), _) => Addition { picture: joined(file, recorded[at]), found: :set }
-      (none, some(:one(at))) => Addition { picture: joined(file, recorded[at]), found: :sample }
+      (some(at), _) => Addition { picture: in_set(file, recorded[at]), found: :set }
+      (none, some(:one(at))) => Addition { picture: in_sample(file, recorded[at]), found: :sample }
       (none, some(:several)) => Addition { picture: file, found: :several_samples }
       (none, none) => Addition { picture: file, found: :nothing }
     }
@@ -147,14 +147,11 @@ spec fn are_samples_at(samples: Samples, depth: Span, recorded: [Picture], count
   }
 }
 
-fn joined(file: Picture, member: Picture) -> Picture {
-  // The kinds differ if an older version recorded an interval's name at a single depth. The file's
-  // name then has to be taken apart where that one's was.
-  label = if file.kind() == member.kind() {
-    file.label.measured_at(member.label.measured)
-  } else {
-    member.label
-  }
+// The file's own name may have a mark from the last correction, so it takes the set's label.
+fn in_set(file: Picture, member: Picture) -> Picture {
+  Picture { ..file, label: member.label, depth: member.depth }
+}
 
-  Picture { ..file, label, depth: member.depth }
+fn in_sample(file: Picture, member: Picture) -> Picture {
+  Picture { ..file, label: file.label.measured_at(member.label.measured), depth: member.depth }
 }

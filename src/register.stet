@@ -15,7 +15,8 @@ pub data Place { layer: LayerName, name: Text }
 pub fn Place.path(self) -> Text { "{@layer}/{@name}" }
 
 pub data Picture {
-  // from the name that it was added under, with the measurement of any set or sample that it joined
+  // The label of the set that it joined, whose extension isn't used. Otherwise it's from the name
+  // that it was added under, with the measurement of any sample that it joined.
   label: Label,
   depth: Span,
   place: Place,

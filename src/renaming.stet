@@ -10,8 +10,8 @@ import ./names {
 import ./register { Picture, are_one_set }
 import ./span { Span }
 
-// A set is named by its first file's label. The others' labels may differ, since a file that was
-// added beside a marked picture has that mark in its own.
+// A set is named by its first file's label. The others' labels may differ, since an older version
+// kept the mark of a file that was added beside a marked picture.
 type FileSet { label: Label, depth: Span }
   claim not @label.suffix.has('.')  // The extension is left off.
   claim @depth.kind() == @label.measured.kind()
