@@ -1319,6 +1319,36 @@ test "a file that joined a marked set is named as the set was, once the others a
   })
 }
 
+fn marked_stray(path: Str, depth: Str) -> CommandResult {
+  refusal(
+    "marked: {path}, read as {depth} m\nrefile: can't tell the sample of 1 picture: rename any"
+      + " that's misnamed, or take it out, and add it later under its measured depth, without its"
+      + " mark and without `--corrected`"
+  )
+}
+
+test "--corrected refuses a marked crop where one sample has both marks" with scenarios {
+  with_example(() => {
+    save_files(["Marl/1210m.jpg"])
+    expect run_command("add w").exit_code == 0 and run_command(apply).exit_code == 0
+    save_files(["Marl/1214.000m_crop.jpg", "Marl/1214.000m~2_crop.jpg"])
+    expect run_unchanging(each(add_corrected, "add w --corrected --as-read"))
+      == marked_stray("Marl/1214.000m~2_crop.jpg", "1214.000")
+  })
+}
+
+test "a marked crop doesn't join another sample once its own is forgotten" with scenarios {
+  with_tied_samples(() => {
+    move_by_hand("Marl/1215.000m~2.jpg", "Marl/1215.000m~2_crop.jpg")
+    expect run_command("forget w").exit_code == 0
+    expect run_unchanging(add_corrected) == marked_stray("Marl/1215.000m~2_crop.jpg", "1215.000")
+
+    move_by_hand("Marl/1215.000m~2_crop.jpg", "Marl/1211m_crop.jpg")
+    expect run_command("add w").exit_code == 0 and run_command(apply).exit_code == 0
+    expect list_rows().has("1211.000,1215.000,Marl/1215.000m~2_crop.jpg")
+  })
+}
+
 test "a new name that something else holds is refused before anything moves" with scenarios {
   with_well(() => {
     (file, obstacle) = each(("Shale", "Shale"), ("Shale/0013.000m.jpg/x", "Shale/0013.000m.jpg"))
