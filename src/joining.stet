@@ -1,6 +1,6 @@
 // Lets a new file join a recorded set, as notes do when they're saved beside a corrected picture,
 // or a recorded sample, as a crop does that's named at the corrected depth.
-import ./names { parse, stem_as_read }
+import ./names { parse, starts_with_mark, stem_as_read }
 import ./register { Picture, Place }
 import ./span { Span }
 
@@ -70,11 +70,13 @@ pub spec fn takes_after_its_set(file: Picture, recorded: [Picture]) -> Bool {
   }
 }
 
-// Whether a file has a recorded set to join, or else has the depth in its name as its corrected
-// one, and the measurement of the sample that's there.
+// Whether a file has a recorded set to join, or else has no mark, the depth in its name as its
+// corrected one, and the measurement of the sample that's there.
 pub spec fn is_with_its_sample(file: Picture, recorded: [Picture]) -> Bool {
   (any member in recorded { lie_together(member.place, file.place) })
     or (parse(file.place.name) is some(label)
+      and not starts_with_mark(label.suffix)
+      and not starts_with_mark(file.label.suffix)
       and file.depth == label.measured
       and is_only_sample_at(file.depth, file.label.measured, recorded))
 }

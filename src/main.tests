@@ -627,6 +627,23 @@ test "of several samples at a file's depth, none is guessed at, but its set stil
   })
 }
 
+test "whatever follows a crop's depth, just a ~ and a digit are taken for a mark" with scenarios {
+  with_corrected_well(() => {
+    depth = each("1214m", "A_1214.000m", "1202 to 1214m")
+    marked = ["~0", "~2.jpg", "~10_crop.jpg", "~2x.tif", "~1~2.jpg"]
+    unmarked = ["~", "~.jpg", "~x2.jpg", "~~2.jpg", "_crop~2.jpg", " ~2.jpg", ".jpg~2"]
+    for rest in marked[..] + unmarked { save_files(["Chalk/{depth}{rest}"]) }
+    outcome = run_unchanging(add_corrected)
+    expect outcome.exit_code == 1 and outcome.stderr.count("marked: ") == marked.size
+    for rest in marked {
+      expect outcome.stderr.contains("marked: Chalk/{depth}{rest},")
+      remove_file("w/Chalk/{depth}{rest}")
+    }
+
+    expect run_command(add_corrected).stderr.count("joins a sample") == unmarked.size
+  })
+}
+
 test "the advice about a doubtful name keeps --corrected" with scenarios {
   with_corrected_well(() => {
     save_files(["Marl/2 1214m.jpg"])
@@ -1940,7 +1957,8 @@ fn save_new(edit model: List<Filed>, take file: Filed, is_corrected: Bool = fals
     file = Filed { ..member, id: file.id, extension: file.extension }
   } else if is_corrected {
     there = model.filter(other => other.depth == file.depth).map(other => other.measured)
-    if Set.of(there).size == 1 { file.measured = there[0] } else { is_stray = true }
+    is_stray = Set.of(there).size != 1 or file.tail.starts_with("~")
+    if not is_stray { file.measured = there[0] }
   }
 
   write_file("w/{file.path()}", "{file.id}")

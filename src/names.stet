@@ -384,6 +384,10 @@ pub spec fn is_mark(mark: [u8]) -> Bool {
   }
 }
 
+pub spec fn starts_with_mark(suffix: [u8]) -> Bool {
+  any end in 2..=suffix.size { is_mark(suffix[..end]) }
+}
+
 // Whether this is the name of a visible file, with just `depth` between `prefix` and `suffix`.
 pub spec fn consists_of(name: [u8], prefix: [u8], depth: Span, suffix: [u8]) -> Bool {
   match depth {
