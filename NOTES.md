@@ -1,11 +1,10 @@
 # Notes
 
 ## Open questions
-- **Where should `add --corrected` put a file if several samples are at its depth?** The ticket speaks
-  of one, but a correction can land two on one depth, and a late sample can be added at another's
-  corrected depth. A wrong guess would stay for good, so for now `add` is refused, unless the file
-  joins a set. That goes for a marked name too, such as 1215.000m~2_crop.jpg: should the mark decide?
-  Meanwhile, name such a file by its measurement, and add it without `--corrected`.
+- **Should a set keep its number when its first file is forgotten?** A file that joins a set comes last
+  in its sample, and a sample's sets are numbered in the order of their first files in `list`. So if one
+  sample has ~1.jpg and ~2.jpg, and ~1.tif is added and then ~1.jpg forgotten, the next correction gives
+  ~2.tif and ~1.jpg. I took "named as that set would be" to leave that numbering as it is.
 
 ## Rules that must always hold
 1. No picture is ever lost or overwritten: not when its new name is still held by another, not when
@@ -32,6 +31,7 @@
 15. `add --corrected` changes no measurement that's already recorded.
 16. If a name has one measurement, and a file of that name is in a layer's folder, `forget` keeps
     that measurement.
+17. A file that newly joins a set or a sample never keeps an old mark.
 
 ## Other rules
 - A pair's old depth is the original measurement, so each table of pairs replaces the one before it.
@@ -40,7 +40,8 @@
   `--corrected` a recorded sample's corrected depth. Until then, corrections are refused.
 - A picture that was added at its measurement since the last correction is still at that depth for
   `--corrected`, as it is in `list`. So a sample may be found at two depths.
-- A mark in the name of a file that joins a sample, and not a set, is one of its own words, and stays.
+- A mark in the name of a file that's added at its measurement, and joins no set, is one of its own
+  words, and stays.
 - A picture is known by its name, never by its contents. So one that takes a deleted picture's name
   before `forget` is run, in any folder, gets that picture's measurement.
 - `forget` keeps no copy of the records that it drops. It only prints their measurements.

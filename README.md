@@ -86,9 +86,10 @@ written.
   sample that has its depth in the `depth` column of `list`, whichever layer's folder it's in. It
   takes that sample's measurement, which standard error gives, and keeps its own words. 1214m is
   1214.000m, but an interval needs an interval with both its ends, and a single depth a single one.
-  If any file has no sample at its depth, or several, `add` names it and records nothing. A mark such
-  as ~2 doesn't choose among them. `--corrected` goes for all the new files, so add those that are
-  named by their measurements at another time.
+  If any file has no sample at its depth, or several, `add` names it and records nothing. So it does if a
+  file that joins no set has `~` and a digit straight after its depth's `m`, since a mark never chooses
+  a sample. Name that file by its measurement, without the mark. `--corrected` goes for all the new
+  files, so add those that are named by their measurements at another time.
 - **The measurements** are kept in the well's refile-register.json, so keep that with the pictures.
   You can move a picture to another folder, or rename a folder, but don't rename a picture by hand.
   A picture is known by its name, never by its contents, so run `forget` before you reuse a deleted
@@ -132,9 +133,10 @@ The rules:
 - **Sets.** A correction never splits a set or joins two. A newly recorded file that has the folder and
   stem of a recorded one gets its measurement, its corrected depth and the words that its new stems
   are made from, or the first one's if there are several.
-- **`--corrected`** finds a sample for a file outside a set just if exactly one is at the depth in its
-  name. If the file is recorded, it has that depth and that sample's measurement. The option never makes
-  up a measurement. That the file comes last in its sample is only tested.
+- **`--corrected`** finds a sample for a file outside a set just if it has no mark, and exactly one is
+  at the depth in its name. If the file is recorded, it has no mark, and has that depth and that sample's
+  measurement. The option never makes up a measurement. That the file comes last in its sample is only
+  tested.
 - **Measurements.** `add` changes no measurement that's recorded, with or without `--corrected`. No
   command loses the measurement of a picture that's found in its recorded place, or while a link is seen
   directly in the well or under that picture's name. None gives one name two measurements, unless the register already has such a

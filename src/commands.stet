@@ -268,12 +268,21 @@ fn refuse_unknown(register: Register, survey: Survey) {
 fn refuse_strays(additions: [Addition]) {
   claim succeeds == every addition in additions { addition.found is :set | :sample }
 
-  strays = additions.filter(addition => addition.found is :nothing | :several_samples)
+  strays = additions.filter(addition => addition.found is not :set | :sample)
   if strays.is_empty() { return }
   for stray in strays {
-    remark_on_reading(
-      if stray.found is :nothing { "no sample" } else { "several samples" },
-      stray.picture,
+    reason = match stray.found {
+      :mark => "marked"
+      :several_samples => "several samples"
+      else => "no sample"
+    }
+
+    remark_on_reading(reason, stray.picture)
+  }
+
+  if strays.any(stray => stray.found is :mark) {
+    report.remark(
+      "a mark never chooses a sample: name the file by its measurement, without the mark"
     )
   }
 

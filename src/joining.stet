@@ -7,14 +7,15 @@ import ./span { Span }
 // Which depths the new files' names give.
 pub type Naming = measured | corrected
 
-// What a new file was found to belong to.
-pub type Found = set | sample | nothing | several_samples
+// What a new file was found to belong to, or why that can't be told.
+pub type Found = set | sample | nothing | several_samples | mark
 
 // A new file, with the measurement of any one set or sample that it belongs to.
 pub data Addition { picture: Picture, found: Found }
 
 // A file joins the first recorded one that has its folder and stem. Failing that, one that's named
-// at a corrected depth joins the sample there.
+// at a corrected depth joins the sample there, unless it has a mark. That may be of a sample that's
+// no longer there, and would stay in its name.
 pub fn additions(recorded: [Picture], files: [Picture], naming: Naming) -> List<Addition> {
   claim result.size == files.size and every i, addition in result {
     addition.picture.place == files[i].place
@@ -25,12 +26,14 @@ pub fn additions(recorded: [Picture], files: [Picture], naming: Naming) -> List<
       and (naming is :corrected or addition.found is :set | :nothing)
   }
 
-  // A file that joins no set finds a sample just if there's exactly one at the depth in its name.
+  // A file that joins no set finds a sample just if it has no mark, and there's exactly one at the
+  // depth in its name.
   claim every i, addition in result {
     if naming is :corrected and addition.found is not :set {
-      (addition.found is :sample) == any member in recorded {
-        is_only_sample_at(files[i].label.measured, member.label.measured, recorded)
-      }
+      (addition.found is :sample)
+        == (not starts_with_mark(files[i].label.suffix) and any member in recorded {
+          is_only_sample_at(files[i].label.measured, member.label.measured, recorded)
+        })
     }
   }
 
@@ -43,6 +46,7 @@ pub fn additions(recorded: [Picture], files: [Picture], naming: Naming) -> List<
   claim every i, addition in result {
     if addition.found is :sample {
       addition.picture.depth == files[i].label.measured
+        and addition.picture.label.suffix == files[i].label.suffix
         and is_only_sample_at(addition.picture.depth, addition.picture.label.measured, recorded)
     }
   }
@@ -52,6 +56,10 @@ pub fn additions(recorded: [Picture], files: [Picture], naming: Naming) -> List<
   files.map(
     file => match (firsts.get(folder_and_stem(file.place)), samples.get(file.label.measured)) {
       (some(at), _) => Addition { picture: in_set(file, recorded[at]), found: :set }
+      (none, _) if naming is :corrected and file.label.is_marked() => Addition {
+        picture: file,
+        found: :mark,
+      }
       (none, some(:one(at))) => Addition { picture: in_sample(file, recorded[at]), found: :sample }
       (none, some(:several)) => Addition { picture: file, found: :several_samples }
       (none, none) => Addition { picture: file, found: :nothing }

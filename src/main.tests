@@ -588,11 +588,17 @@ test "files that are named at the corrected depth join their samples, and are re
   })
 }
 
+const stray_advice = "refile: can't tell the sample of 1 picture: rename any that's misnamed, or"
+  + " take it out, and add it later under its measured depth, without `--corrected`"
+
 fn stray(reason: Str, path: Str, depth: Str) -> CommandResult {
+  refusal("{reason}: {path}, read as {depth} m\n{stray_advice}")
+}
+
+fn marked_stray(path: Str, depth: Str) -> CommandResult {
   refusal(
-    "{reason}: {path}, read as {depth} m\nrefile: can't tell the sample of 1 picture: rename any"
-      + " that's misnamed, or take it out, and add it later under its measured depth, without"
-      + " `--corrected`"
+    "marked: {path}, read as {depth} m\nrefile: a mark never chooses a sample:"
+      + " name the file by its measurement, without the mark\n{stray_advice}"
   )
 }
 
@@ -623,7 +629,12 @@ test "of several samples at a file's depth, none is guessed at, but its set stil
 
     crop = each("Marl/1215m_crop.jpg", "Marl/1215.000m~2_crop.jpg", "Chalk/1215.000m~2.jpg")
     save_files([crop])
-    expect run_unchanging(add_corrected) == stray("several samples", crop, "1215.000")
+    expect run_unchanging(add_corrected)
+      == if crop.has('~') {
+        marked_stray(crop, "1215.000")
+      } else {
+        stray("several samples", crop, "1215.000")
+      }
   })
 }
 
@@ -1334,14 +1345,6 @@ test "a file that joined a marked set is named as the set was, once the others a
     expect run_command(apply).exit_code == 0
     expect list_rows().has("1211.000,1215.000,Marl/1215.000m.tif")
   })
-}
-
-fn marked_stray(path: Str, depth: Str) -> CommandResult {
-  refusal(
-    "marked: {path}, read as {depth} m\nrefile: can't tell the sample of 1 picture: rename any"
-      + " that's misnamed, or take it out, and add it later under its measured depth, without its"
-      + " mark and without `--corrected`"
-  )
 }
 
 test "--corrected refuses a marked crop where one sample has both marks" with scenarios {

@@ -384,6 +384,12 @@ pub spec fn is_mark(mark: [u8]) -> Bool {
   }
 }
 
+pub fn Label.is_marked(self) -> Bool {
+  claim result == starts_with_mark(@suffix)
+
+  @suffix.starts_with("~") and @suffix.get(1) is some(next) and next.is_digit()
+}
+
 pub spec fn starts_with_mark(suffix: [u8]) -> Bool {
   any end in 2..=suffix.size { is_mark(suffix[..end]) }
 }
