@@ -1369,6 +1369,20 @@ test "a marked crop doesn't join another sample once its own is forgotten" with 
   })
 }
 
+// Takes the example's sample from 1210 m to `layer`, and leaves the others in theirs.
+fn take_to(layer: Str, trouble: Trouble) -> Text {
+  write_file("layers", "layer,top\nChalk,1100\n{layer},1213\nMarl,1220\n")
+  run_with_trouble(apply, trouble).stdout()
+}
+
+test "after two lists that couldn't be printed, the old layer is the one last listed"
+    with scenarios {
+  with_example(() => {
+    for layer in ["Marl", "Chalk"] { _ = take_to(layer, :closed_output) }
+    expect take_to("Sand", :nothing) == "{no_changes}1210.000,1214.000,Chalk,Sand,1\n"
+  })
+}
+
 test "a new name that something else holds is refused before anything moves" with scenarios {
   with_well(() => {
     (file, obstacle) = each(("Shale", "Shale"), ("Shale/0013.000m.jpg/x", "Shale/0013.000m.jpg"))
