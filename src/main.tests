@@ -1383,6 +1383,45 @@ test "after two lists that couldn't be printed, the old layer is the one last li
   })
 }
 
+table Rock | layer: Str {
+  chalk    | "Chalk"
+  marl     | "Marl"
+  sand     | "Sand"
+}
+
+type Errand = correct(Rock) | correct_unlisted(Rock) | forget | recover
+
+test "whichever lists were lost, a sample has one row, from the layer last listed or on its way back" (
+  errands: [Errand; 6],
+) with scenarios {
+  with_example(() => {
+    var listed = Rock.chalk, now = Rock.chalk, left: Rock? = none
+    for errand in errands[..] + [Errand.recover] {
+      if errand is :correct(rock) | :correct_unlisted(rock) and rock != now {
+        left = now
+        now = rock
+      }
+
+      printed = match errand {
+        :correct(rock) => take_to(rock.layer, :nothing)
+        :correct_unlisted(rock) => take_to(rock.layer, :closed_output)
+        else => run_with_trouble("{errand} w", :nothing).stdout()
+      }
+
+      if errand is not :correct(_) | :recover { continue }
+      expect printed.trim_prefix(no_changes)
+        == if left is some(last) {
+          "1210.000,1214.000,{(if now == listed { last } else { listed }).layer},{now.layer},1\n"
+        } else {
+          ""
+        }
+
+      listed = now
+      left = none
+    }
+  })
+}
+
 test "a new name that something else holds is refused before anything moves" with scenarios {
   with_well(() => {
     (file, obstacle) = each(("Shale", "Shale"), ("Shale/0013.000m.jpg/x", "Shale/0013.000m.jpg"))
