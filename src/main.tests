@@ -1383,6 +1383,16 @@ test "after two lists that couldn't be printed, the old layer is the one last li
   })
 }
 
+test "a way back that waits to be listed isn't lost when its folder is renamed" with scenarios {
+  with_example(() => {
+    for layer in ["Marl", "Chalk"] { _ = take_to(layer, :closed_output) }
+    rename_folder("Chalk", "Clay")
+    (layer, from) = each(("Clay", "Marl"), ("Sand", "Clay"))
+    write_file("layers", "layer,top\nClay,1100\n{layer},1213\nMarl,1220\n")
+    expect run_command(apply).stdout == "{no_changes}1210.000,1214.000,{from},{layer},1\n"
+  })
+}
+
 table Rock | layer: Str {
   chalk    | "Chalk"
   marl     | "Marl"

@@ -23,6 +23,14 @@ pub data Picture {
   // The layer that it's to be listed as coming from. This lags behind `place` until the change has
   // been printed, so that an interrupted run can't lose the news.
   reported_layer: LayerName,
+  // Whether it has left the layer last listed and come back, so that it's the way back that waits.
+  is_back: Bool = false,
+}
+
+pub Picture is Json { omits_defaults = true }
+
+fn Picture.last_listed_layer(self) -> LayerName {
+  if @is_back { @place.layer } else { @reported_layer }
 }
 
 pub fn Picture.kind(self) -> Kind { @label.measured.kind() }
@@ -334,10 +342,15 @@ pub fn Register.as_reported(self) -> Register {
       and picture.depth == @pictures[i].depth
       and picture.place == @pictures[i].place
       and picture.reported_layer == picture.place.layer
+      and not picture.is_back
   }
 
   Register {
-    pictures: @pictures.map(picture => Picture { ..picture, reported_layer: picture.place.layer }),
+    pictures: @pictures.map(picture => Picture {
+      ..picture,
+      reported_layer: picture.place.layer,
+      is_back: false,
+    }),
   }
 }
 
@@ -357,7 +370,7 @@ pub fn Register.refiled(self, correction: Correction, layers: Layers) -> Registe
   claim if succeeds {
     result.pictures.size == @pictures.size and every i, picture in result.pictures {
       picture.label == @pictures[i].label
-        and picture.reported_layer == @pictures[i].old_layer(picture.place.layer)
+        and has_its_old_layer(picture, @pictures[i])
         and is_filed_by(picture, correction, layers)
     }
   }
@@ -433,19 +446,36 @@ fn Picture.corrected(self, correction: Correction, layers: Layers) -> Picture {
   claim succeeds == lands_in_a_layer(self, correction, layers)
   claim if succeeds {
     result.label == @label
-      and result.reported_layer == @old_layer(result.place.layer)
+      and has_its_old_layer(result, self)
       and is_filed_by(result, correction, layers)
   }
 
   depth = correction.correct_span(@label.measured) else fail Unfileable.out_of_range(@place)
   layer = layers.name_at(depth.base()) else fail Unfileable.above_layers(@place, depth)
-  Picture { ..self, depth, place: Place { ..@place, layer }, reported_layer: @old_layer(layer) }
+  var picture = Picture { ..self, depth, place: Place { ..@place, layer } }
+  if layer != @place.layer {
+    // A run may have printed its list and then stopped, so going back is a change too.
+    listed = @last_listed_layer()
+    picture.is_back = layer == listed
+    picture.reported_layer = if picture.is_back { @place.layer } else { listed }
+  }
+
+  picture
 }
 
-// The layer that a move to `new_layer` is listed as coming from. A run may have printed its list
-// and then stopped, so going back to the layer that was last reported is a change too.
-fn Picture.old_layer(self, new_layer: LayerName) -> LayerName {
-  if new_layer == @reported_layer { @place.layer } else { @reported_layer }
+// Whether a corrected picture is listed as coming from the layer last listed, which no correction
+// changes. If it's in that layer, it's listed by the way that it came back, if it ever left.
+spec fn has_its_old_layer(now: Picture, was: Picture) -> Bool {
+  listed = was.last_listed_layer()
+  now.last_listed_layer() == listed
+    and now.reported_layer
+      == if now.place.layer != listed {
+        listed
+      } else if now.place.layer != was.place.layer {
+        was.place.layer
+      } else {
+        was.reported_layer
+      }
 }
 
 // After any earlier correction, a picture gets the depth that it would have got without it.
