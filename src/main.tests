@@ -1393,6 +1393,20 @@ test "a way back that waits to be listed isn't lost when its folder is renamed" 
   })
 }
 
+test "a file that's added beside a picture whose list is waiting shares its row" with scenarios {
+  with_example(() => {
+    _ = take_to("Marl", :closed_output)
+    (name, add) = each(
+      ("1214.000m.xmp", "add w"),
+      ("1214.000m_crop.jpg", add_corrected),
+      ("1210m_crop.jpg", "add w"),
+    )
+    save_files(["Marl/{name}"])
+    expect run_command(add).exit_code == 0
+    expect take_to("Sand", :nothing) == "{no_changes}1210.000,1214.000,Chalk,Sand,2\n"
+  })
+}
+
 table Rock | layer: Str {
   chalk    | "Chalk"
   marl     | "Marl"
