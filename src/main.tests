@@ -1413,13 +1413,19 @@ table Rock | layer: Str {
   sand     | "Sand"
 }
 
-type Errand = correct(Rock) | correct_unlisted(Rock) | forget | recover
+table Extra | stem: Str        | add: Str {
+  notes     | "1214.000m"      | "add w"
+  crop      | "1214.000m_crop" | "add w --corrected"
+  late      | "1210m_late"     | "add w"
+}
+
+type Errand = correct(Rock) | correct_unlisted(Rock) | add(Extra) | forget | recover
 
 test "whichever lists were lost, a sample has one row, from the layer last listed or on its way back" (
   errands: [Errand; 6],
 ) with scenarios {
-  with_example(() => {
-    var listed = Rock.chalk, now = Rock.chalk, left: Rock? = none
+  with_applied_example(() => {
+    var listed = Rock.marl, now = Rock.marl, left: Rock? = none, pictures = 1
     for errand in errands[..] + [Errand.recover] {
       if errand is :correct(rock) | :correct_unlisted(rock) and rock != now {
         left = now
@@ -1429,13 +1435,19 @@ test "whichever lists were lost, a sample has one row, from the layer last liste
       printed = match errand {
         :correct(rock) => take_to(rock.layer, :nothing)
         :correct_unlisted(rock) => take_to(rock.layer, :closed_output)
+        :add(extra) => {
+          save_files(["{now.layer}/{extra.stem}.{pictures}"])
+          pictures += 1
+          run_with_trouble(extra.add, :nothing).stdout()
+        }
         else => run_with_trouble("{errand} w", :nothing).stdout()
       }
 
       if errand is not :correct(_) | :recover { continue }
       expect printed.trim_prefix(no_changes)
         == if left is some(last) {
-          "1210.000,1214.000,{(if now == listed { last } else { listed }).layer},{now.layer},1\n"
+          from = if now == listed { last } else { listed }
+          "1210.000,1214.000,{from.layer},{now.layer},{pictures}\n"
         } else {
           ""
         }
