@@ -86,4 +86,6 @@
 - If the list of changed layers couldn't be printed, the next `apply` or `recover` prints it. Until
   then, `add` and `forget` say that it's waiting. If another correction comes first, a sample has
   one row, from the layer last listed. If it goes back to that layer, its way back is listed.
+- A file that's added meanwhile is counted in the row of its set, or else of its sample's first picture
+  in the same folder, whether it's named at the corrected depth or the measured one.
 - A second run on the same well waits for the first.

@@ -151,7 +151,9 @@ The rules:
   new one.
 - **The list** that's worked out has every sample that changes layers, or was still waiting to be
   listed. If none was waiting, it has no others. A row counts the pictures that went from its old layer
-  to its new one, which may not be all of the sample's. `apply` tries to print a list as soon as the
+  to its new one, which may not be all of the sample's. A correction keeps a picture's layer last listed
+  as its old layer, unless it goes back there, when its way back is listed. A new file is given the old
+  layer of one of its sample's pictures in the same folder, if there are any. `apply` tries to print a list as soon as the
   pictures have moved, and changes only count as listed once it's printed. That a waiting list is kept
   from run to run, and that `recover` prints it, is only tested.
 - **Refusals.** `preview` changes nothing. Apart from recovering an interrupted run, `apply` changes

@@ -22,9 +22,13 @@ pub fn additions(recorded: [Picture], files: [Picture], naming: Naming) -> List<
       and takes_after_its_set(addition.picture, recorded)
       and (addition.found is :set)
         == (any member in recorded { lie_together(member.place, files[i].place) })
-      and (addition.found is :set | :sample or addition.picture == files[i])
+      and (addition.found is :set | :sample
+        or (addition.picture.label == files[i].label and addition.picture.depth == files[i].depth))
       and (naming is :corrected or addition.found is :set | :nothing)
   }
+
+  // A change that's waiting to be listed goes for the new files beside a picture too.
+  claim every addition in result { shares_a_row(addition.picture, recorded) }
 
   // A file that joins no set finds a sample just if it has no mark, and there's exactly one at the
   // depth in its name.
@@ -51,20 +55,45 @@ pub fn additions(recorded: [Picture], files: [Picture], naming: Naming) -> List<
     }
   }
 
-  firsts = first_positions(recorded)
+  sets = first_positions(recorded.map(picture => folder_and_stem(picture.place)))
+  neighbors = first_positions(recorded.map(picture => folder_and_sample(picture)))
   samples = if naming is :corrected { samples_by_depth(recorded) } else { Map<Span, Samples>() }
-  files.map(
-    file => match (firsts.get(folder_and_stem(file.place)), samples.get(file.label.measured)) {
-      (some(at), _) => Addition { picture: in_set(file, recorded[at]), found: :set }
-      (none, _) if naming is :corrected and file.label.is_marked() => Addition {
+  files.map(file => {
+    if sets.get(folder_and_stem(file.place)) is some(at) {
+      // The file's own name may have a mark from the last correction, so it takes the set's label.
+      return Addition { picture: Picture { ..recorded[at], place: file.place }, found: :set }
+    }
+
+    var addition = match samples.get(file.label.measured) {
+      _ if naming is :corrected and file.label.is_marked() => Addition {
         picture: file,
         found: :mark,
       }
-      (none, some(:one(at))) => Addition { picture: in_sample(file, recorded[at]), found: :sample }
-      (none, some(:several)) => Addition { picture: file, found: :several_samples }
-      (none, none) => Addition { picture: file, found: :nothing }
+      some(:one(at)) => Addition { picture: in_sample(file, recorded[at]), found: :sample }
+      some(:several) => Addition { picture: file, found: :several_samples }
+      none => Addition { picture: file, found: :nothing }
     }
-  )
+
+    if neighbors.get(folder_and_sample(addition.picture)) is some(at) {
+      addition.picture.reported_layer = recorded[at].reported_layer
+      addition.picture.is_back = recorded[at].is_back
+    }
+
+    addition
+  })
+}
+
+// Whether a file is listed as one of its sample's pictures in its folder is, if there are any.
+spec fn shares_a_row(file: Picture, recorded: [Picture]) -> Bool {
+  (every member in recorded { not are_neighbors(member, file) }) or any member in recorded {
+    are_neighbors(member, file)
+      and member.reported_layer == file.reported_layer
+      and member.is_back == file.is_back
+  }
+}
+
+spec fn are_neighbors(a: Picture, b: Picture) -> Bool {
+  a.place.layer == b.place.layer and a.label.measured == b.label.measured
 }
 
 // Whether a file has the label and the corrected depth of the first recorded one with its folder
@@ -99,17 +128,11 @@ spec fn lie_together(a: Place, b: Place) -> Bool {
   a.layer == b.layer and stem_as_read(a.name) == stem_as_read(b.name)
 }
 
-fn first_positions(recorded: [Picture]) -> Map<(Str, Str), Int> {
-  claim every key, first in result {
-    0 <= first < recorded.size and folder_and_stem(recorded[first].place) == key
-  }
+fn first_positions<K: Key + Copy>(keys: [K]) -> Map<K, Int> {
+  claim every key, first in result { 0 <= first < keys.size and keys[first] == key }
+  claim every at, key in keys { result.get(key) is some(first) and first <= at }
 
-  claim every at, picture in recorded {
-    result.get(folder_and_stem(picture.place)) is some(first) and first <= at
-  }
-
-  var firsts = Map<(Str, Str), Int>()
-  keys = recorded.map(picture => folder_and_stem(picture.place))
+  var firsts = Map<K, Int>()
   for at, key in keys {
     invariant every seen, first in firsts { 0 <= first < at and keys[first] == seen }
     invariant every i in 0..at { firsts.get(keys[i]) is some(first) and first <= i }
@@ -121,6 +144,10 @@ fn first_positions(recorded: [Picture]) -> Map<(Str, Str), Int> {
 }
 
 fn folder_and_stem(place: Place) -> (Str, Str) { (place.layer, stem_as_read(place.name)) }
+
+fn folder_and_sample(picture: Picture) -> (Str, Span) {
+  (picture.place.layer, picture.label.measured)
+}
 
 // The samples at one corrected depth. A single one is given by the position of its first picture.
 type Samples = one(Int) | several
@@ -155,11 +182,6 @@ spec fn are_samples_at(samples: Samples, depth: Span, recorded: [Picture], count
       }
     }
   }
-}
-
-// The file's own name may have a mark from the last correction, so it takes the set's label.
-fn in_set(file: Picture, member: Picture) -> Picture {
-  Picture { ..file, label: member.label, depth: member.depth }
 }
 
 fn in_sample(file: Picture, member: Picture) -> Picture {

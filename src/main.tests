@@ -1407,6 +1407,19 @@ test "a file that's added beside a picture whose list is waiting shares its row"
   })
 }
 
+test "a new file only shares a waiting row from the same folder" with scenarios {
+  with_example(() => {
+    _ = take_to("Marl", :closed_output)
+    save_files(["Best/1214.000m_crop.jpg"])
+    expect run_command(add_corrected).exit_code == 0
+    save_files(["Best/1214.000m_x40.jpg", "Marl/1214.000m_x100.jpg"])
+    expect run_command(add_corrected).exit_code == 0
+    expect run_unchanging("preview w pairs layers").stdout.lines()[1..]
+      == ["1210.000,1214.000,Chalk,Marl,2", "1210.000,1214.000,Best,Marl,2"]
+    expect run_command("recover w").stdout == "{no_changes}1210.000,1214.000,Chalk,Marl,2\n"
+  })
+}
+
 table Rock | layer: Str {
   chalk    | "Chalk"
   marl     | "Marl"

@@ -292,44 +292,47 @@ fn by_name(pictures: [Picture]) -> Map<Text, List<Picture>> {
   pictures.group_by(picture => picture.place.name)
 }
 
-pub data LayerChange { measured: Span, depth: Span, from: LayerName, to: LayerName }
+pub data LayerChange { measured: Span, from: LayerName, to: LayerName }
 
-// The changes that the user hasn't been told of, from the top, each with its number of pictures.
-pub fn Register.layer_changes(self) -> Map<LayerChange, Int> {
+// The depth is the first picture's, since a later one may not have been corrected yet.
+pub data Tally { depth: Span, pictures: Int }
+
+// The changes that the user hasn't been told of, from the top.
+pub fn Register.layer_changes(self) -> Map<LayerChange, Tally> {
   claim every change: LayerChange {
     result.has(change) == any picture in @pictures { picture.underwent(change) }
   }
 
-  claim every change, count in result {
-    count == @pictures.count(picture => picture.underwent(change))
+  claim every change, tally in result {
+    tally.pictures == @pictures.count(picture => picture.underwent(change))
+      and any picture in @pictures { picture.underwent(change) and picture.depth == tally.depth }
   }
 
-  var counts = Map<LayerChange, Int>()
+  var tallies = Map<LayerChange, Tally>()
   for at, picture in @pictures {
     invariant every change: LayerChange {
-      (counts.get(change) else 0) == @pictures[..at].count(seen => seen.underwent(change))
+      (tallies.get(change)?.pictures else 0)
+        == @pictures[..at].count(seen => seen.underwent(change))
     }
 
-    invariant every _, count in counts { count > 0 }
+    invariant every change, tally in tallies {
+      tally.pictures > 0
+        and any seen in @pictures { seen.underwent(change) and seen.depth == tally.depth }
+    }
 
     (from, to) = (picture.reported_layer, picture.place.layer)
     if from != to {
-      counts.increment(LayerChange {
-        measured: picture.label.measured,
-        depth: picture.depth,
-        from,
-        to,
-      })
+      change = LayerChange { measured: picture.label.measured, from, to }
+      tallies.get_or_insert(change, Tally { depth: picture.depth, pictures: 0 }).pictures += 1
     }
   }
 
-  counts
+  tallies
 }
 
 spec fn Picture.underwent(self, change: LayerChange) -> Bool {
   change.from != change.to
     and change.measured == @label.measured
-    and change.depth == @depth
     and change.from == @reported_layer
     and change.to == @place.layer
 }
@@ -520,12 +523,13 @@ pub proof fn no_change_of_layer_goes_unlisted(
   claim if register.refiled(correction, layers) returns after {
     (was, now) = (register.pictures[at], after.pictures[at])
     if was.place.layer != now.place.layer or was.reported_layer != was.place.layer {
-      after.layer_changes().has(LayerChange {
+      change = LayerChange {
         measured: was.label.measured,
-        depth: now.depth,
         from: now.reported_layer,
         to: now.place.layer,
-      })
+      }
+
+      after.layer_changes().get(change)?.depth == now.depth
     }
   }
 }
@@ -542,7 +546,6 @@ pub proof fn just_the_changed_layers_are_listed(
     after.layer_changes().has(change) == any i, was in register.pictures {
       was.place.layer != after.pictures[i].place.layer
         and change.measured == was.label.measured
-        and change.depth == after.pictures[i].depth
         and change.from == was.place.layer
         and change.to == after.pictures[i].place.layer
     }

@@ -20,13 +20,13 @@ pub fn pictures(register: Register) -> Text {
 // A sample has one row, unless its pictures come from several folders.
 pub fn layer_changes(register: Register) -> Text {
   var table = new_table(["measured", "depth", "old layer", "new layer", "pictures"])
-  for change, count in register.layer_changes() {
+  for change, tally in register.layer_changes() {
     table.write_row([
       change.measured.meters(),
-      change.depth.meters(),
+      tally.depth.meters(),
       change.from,
       change.to,
-      "{count}",
+      "{tally.pictures}",
     ])
   }
 
