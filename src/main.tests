@@ -1563,6 +1563,26 @@ test "a refusal or a preview doesn't record a move by hand, or remove an empty f
   })
 }
 
+test "a layer that's named like the register is a fault in its table, even with no pictures"
+    with scenarios {
+  with_well(() => {
+    write_file("layers", "layer,top\nChalk,0\nrefile-register.json,{each(12, 99)}\n")
+    expect run_unchanging(each(apply, "preview w pairs layers"))
+      == refusal("layers: refile-register.json can't be a layer, since it's the register's name")
+  })
+}
+
+test "nobody is told to move the register, on a disk that takes a layer's name for it"
+    with scenarios {
+  with_well(() => {
+    main_host().edit_disk((edit disk) => { disk.ignores_case = true })
+    write_file("layers", "layer,top\nChalk,0\nRefile-Register.JSON,12\n")
+    expect run_unchanging(apply) == refusal(
+      "Refile-Register.JSON can't be a layer, since it's the register's name on this disk"
+    )
+  })
+}
+
 test "a layer that's no longer listed loses its folder, unless something is left in it"
     with scenarios {
   with_well(() => {
