@@ -3,6 +3,7 @@ import unicode
 import ./depth { Depth, meters }
 import ./names { is_passed_over }
 import ./span { Span }
+import ./well { register_file }
 
 // A layer's name is also its folder's.
 pub type LayerName = Text where is_layer_name(it)
@@ -13,7 +14,9 @@ pub type Layers { pub readonly all: List<Layer> }
   claim every j in 0..@all.size {
     every i in 0..j { @all[i].top < @all[j].top }
   }
-  claim every layer in @all { not is_passed_over(layer.name) }
+  claim every layer in @all {
+    not is_passed_over(layer.name) and layer.name != register_file
+  }
 
 pub type BadLayers = empty | reserved(Text) | same_top(Layer, Layer) | two_spellings(Text, Text)
 
