@@ -51,7 +51,8 @@
 - A correction is refused if it would put a picture above the surface or above the first layer. Only
   an interval's top may lie above the first layer.
 - A layer's name may appear at several tops. Two layers at one top are refused, as are names that
-  differ only in case, begin with a dot, contain a slash or a control character, or are lost+found.
+  differ only in case, begin with a dot, contain a slash or a control character, or are lost+found or
+  refile-register.json. Another spelling of that is refused if the disk takes it for the register.
 - Depths in names are padded to four digits before the point, or more if the deepest needs them.
 - A set's new stem comes from the original name of its first file in `list`. A file that joins a set
   takes that name over. One that joined under an older version may still show an old mark once it's

@@ -120,7 +120,7 @@ The rules:
   A depth between two is the nearest millimeter on their line, and one beyond them shifts with the
   nearest pair.
 - **Layers** are accepted just when there's at least one, their tops differ, no name has two spellings,
-  and none is lost+found. The other rules for a layer's name are only tested.
+  and none is lost+found or refile-register.json. The other rules for a layer's name are only tested.
 - **Depths.** Each picture gets the corrected depth of its measurement, whatever corrections came
   before, and the layer at that depth. A deeper measurement never gets a shallower depth. Each end of
   an interval is corrected as a single depth would be, and its base gives the layer. All the pictures

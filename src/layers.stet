@@ -18,12 +18,18 @@ pub type Layers { pub readonly all: List<Layer> }
     not is_passed_over(layer.name) and layer.name != register_file
   }
 
-pub type BadLayers = empty | reserved(Text) | same_top(Layer, Layer) | two_spellings(Text, Text)
+pub type BadLayers =
+  | empty
+  | reserved(Text)
+  | register
+  | same_top(Layer, Layer)
+  | two_spellings(Text, Text)
 
 pub fn BadLayers.message(self) -> Text {
   match self {
     :empty => "there are no layers"
     :reserved(name) => "{name} can't be a layer, since no pictures are looked for there"
+    :register => "{register_file} can't be a layer, since it's the register's name"
     :same_top(a, b) => "{a.name} and {b.name} both begin at {meters(a.top)} m"
     :two_spellings(a, b) => "{a} and {b} would be one folder on some disks"
   }
@@ -47,7 +53,10 @@ pub fn Layers.new(layers: [Layer]) -> Layers {
     == (layers.size > 0
       and layers.all_distinct(layer => layer.top)
       and has_one_spelling_each(layers)
-      and every layer in layers { layer.name != "lost+found" })
+      and every layer in layers {
+        layer.name != "lost+found" and layer.name != "refile-register.json"
+      })
+
   claim if succeeds { is_permutation(result.all, layers) }
 
   if layers.is_empty() { fail BadLayers.empty }
@@ -57,6 +66,7 @@ pub fn Layers.new(layers: [Layer]) -> Layers {
     fail BadLayers.reserved(layer.name)
   }
 
+  if layers.any(layer => layer.name == register_file) { fail BadLayers.register }
   check_spellings(layers)
   all = layers.sorted_by(layer => layer.top)
   for at in 1..all.size {

@@ -1553,7 +1553,7 @@ test "a refusal or a preview doesn't record a move by hand, or remove an empty f
       ("layers", "layer,top\nShale,12\n", 1, "above the first layer"),
       ("layers", "layer,top\nShale,0\nshale,12\n", 1, "would be one folder"),
       ("layers", "layer,top\nShale,0\nlost+found,12\n", 1, "lost+found can't be a layer"),
-      ("layers", "layer,top\nShale,0\nrefile-register.json,12\n", 1, "is in the way"),
+      ("layers", "layer,top\nShale,0\nrefile-register.json,12\n", 1, "can't be a layer"),
       ("layers", "layer,top\nShale,0\n{"x".repeat(256)},12\n", 3, "is invalid"),
       ("w/refile-register.json", "oops", 1, "is damaged"),
     )

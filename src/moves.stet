@@ -123,7 +123,7 @@ fn drop_second_name(folder: io.Folder, held: Str, placed: Str) {
   folder.remove(held)
 }
 
-fn is_same_file(folder: io.Folder, first: Str, second: Str) -> Bool {
+pub fn is_same_file(folder: io.Folder, first: Str, second: Str) -> Bool {
   folder.stat(first) is some(a) and folder.stat(second) is some(b) and a.is_same_file(b)
 }
 

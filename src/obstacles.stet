@@ -1,9 +1,9 @@
 // Finds what would stop a plan halfway, before any picture has moved.
 import system
 import unix { FileInfo }
-import ./moves { Move, in_the_way }
+import ./moves { Move, in_the_way, is_same_file }
 import ./survey { Survey }
-import ./well { Refusal, Well }
+import ./well { Refusal, Well, register_file }
 
 const max_name_bytes = 255  // Linux's NAME_MAX
 
@@ -28,6 +28,12 @@ pub fn check(well: Well, survey: Survey, moves: [Move]) {
 
 fn check_folder(well: Well, survey: Survey, layer: Str) {
   found = well.folder.stat(layer) else return
+  if is_same_file(well.folder, layer, register_file) {
+    fail Refusal {
+      message: "{layer} can't be a layer, since it's the register's name on this disk",
+    }
+  }
+
   if not survey.folders.has(layer) { fail in_the_way(well.folder, layer) }
   if well.folder.stat()?.device != found.device { fail well.folder.error(layer, :cross_device) }
   if FileInfo.check_access("{well.path}/{layer}", :write) is :failed(reason) {
