@@ -70,9 +70,23 @@ def a_link_keeps_its_pictures_records():
             os.remove(f"linked/{path}")
             os.rename("elsewhere", f"linked/{path}")
 
+    os.rename("linked/Marl", "elsewhere")
+    os.symlink(os.path.abspath("elsewhere"), "linked/Marlstone")
+    assert "now a link: Marlstone\n" in refusal("forget", "linked")
+    os.remove("linked/Marlstone")
+    os.rename("elsewhere", "linked/Marlstone")
+
     refile("add", "linked")
     refile("apply", "linked", "pairs", "layers")
     assert contents("linked") == {"Marl/1226.000m.jpg": "picture"}
+
+
+def folders_are_matched_by_their_bytes_even_if_they_are_not_utf8():
+    write("copied/A/1m.jpg", "picture")
+    refile("add", "copied")
+    os.rename("copied/A", os.fsdecode(b"copied/\x80"))
+    write("copied/Å/1m.jpg", "copy")
+    assert "new: Å/1m.jpg\n" in refusal("preview", "copied", "pairs", "layers")
 
 
 def a_large_well_survives_a_kill():
@@ -118,6 +132,10 @@ def a_large_well_survives_a_kill():
     for path, text in crops(1).items():
         write(f"large/{path}", text)
     refile("add", "large", "--corrected")
+    for layer in os.listdir("large"):
+        if os.path.isdir(f"large/{layer}"):
+            os.rename(f"large/{layer}", f"large/{layer} old")
+    refile("forget", "large")
     write("pairs", "old,new\n0,2\n")
     refile("apply", "large", "pairs", "layers")
     assert contents("large") == shifted(2) | crops(2)
@@ -125,4 +143,5 @@ def a_large_well_survives_a_kill():
 
 odd_files_are_kept_as_they_are()
 a_link_keeps_its_pictures_records()
+folders_are_matched_by_their_bytes_even_if_they_are_not_utf8()
 a_large_well_survives_a_kill()
