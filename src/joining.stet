@@ -84,7 +84,7 @@ pub fn additions(recorded: [Picture], files: [Picture], naming: Naming) -> List<
 }
 
 // Whether a file is listed as one of its sample's pictures in its folder is, if there are any.
-spec fn shares_a_row(file: Picture, recorded: [Picture]) -> Bool {
+pub spec fn shares_a_row(file: Picture, recorded: [Picture]) -> Bool {
   (every member in recorded { not are_neighbors(member, file) }) or any member in recorded {
     are_neighbors(member, file)
       and member.reported_layer == file.reported_layer

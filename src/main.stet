@@ -3,7 +3,7 @@
 import cli
 import io
 import ./commands { Listing, Revision }
-import ./joining { Naming, takes_after_its_set, is_with_its_sample }
+import ./joining { Naming, is_with_its_sample, shares_a_row, takes_after_its_set }
 import ./moves
 import ./names
 import ./register {
@@ -67,12 +67,14 @@ claim before Well.save(_, now) {
 }
 
 // A file that's newly recorded beside one with its stem has that one's measurement, and its
-// words for new names.
+// words for new names. Beside any picture of its sample, it makes no row of its own in a list.
 claim before Well.save(_, now) {
   last Well.load returned was
     and (have_same_labels(was, now)
       or last Register.following_moves(was, _) returned known and every picture in now.pictures {
-        known.pictures.has(picture) or takes_after_its_set(picture, known.pictures)
+        known.pictures.has(picture)
+          or (takes_after_its_set(picture, known.pictures)
+            and shares_a_row(picture, known.pictures))
       })
 }
 

@@ -211,9 +211,8 @@ pub fn Register.following_moves(self, found: [Picture]) -> Register {
   Register { pictures }
 }
 
-// The unrecorded files of each name, in the byte order of their folders. A name with
-// several measurements has none: its file may be a namesake, whose place the lost picture has
-// taken.
+// The unrecorded files of each name, in the byte order of their folders. A name with several
+// measurements has none: its file may be a namesake, whose place the lost picture has taken.
 fn Register.candidates(self, found: [Picture]) -> Map<Text, List<Picture>> {
   claim every name, files in result {
     every file in files {
