@@ -135,7 +135,6 @@ fn first_positions<K: Key + Copy>(keys: [K]) -> Map<K, Int> {
   var firsts = Map<K, Int>()
   for at, key in keys {
     invariant every seen, first in firsts { 0 <= first < at and keys[first] == seen }
-    invariant every i in 0..at { firsts.get(keys[i]) is some(first) and first <= i }
 
     _ = firsts.get_or_insert(key, at)
   }

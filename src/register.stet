@@ -195,6 +195,7 @@ pub fn Register.following_moves(self, found: [Picture]) -> Register {
     }
   }
 
+  // If a name has a file, either that was in a recorded place all along, or a picture has taken it.
   prove every i, was in @pictures { are_twins(pictures[i], was) }
   prove every i, was in @pictures {
     if has_place(found, was.place) { pictures[i].place == was.place }
