@@ -92,9 +92,10 @@ written.
   files, so add those that are named by their measurements at another time.
 - **The measurements** are kept in the well's refile-register.json, so keep that with the pictures.
   You can move a picture to another folder, or rename a folder, but don't rename a picture by hand.
+  If several of one name have gone, they're matched with its unrecorded files while there are any.
   A picture is known by its name, never by its contents, so run `forget` before you reuse a deleted
-  picture's name. An older version's register still opens, but once this version has saved it, the
-  older one can't read it.
+  picture's name. An older version's register still opens, but once this version has saved it, one
+  from before intervals can't read it.
 - **Links** in a well are never followed. While a picture is missing, `add`, `preview`, `apply` and
   `forget` are refused if a symbolic link that isn't hidden, even a broken one, lies directly in the
   well, or has that picture's name in any layer's folder. Put the real folder or file back, or take out
@@ -138,12 +139,13 @@ The rules:
   measurement. The option never makes up a measurement. That the file comes last in its sample is only
   tested.
 - **Measurements.** `add` changes no measurement that's recorded, with or without `--corrected`. No
-  command loses the measurement of a picture that's found in its recorded place, or while a link is seen
-  directly in the well or under that picture's name. None gives one name two measurements, unless the register already has such a
-  name. That `add` records either every new picture or none is only tested.
+  command loses the measurement of a picture that's found in its recorded place. Nor does any while a
+  link is seen directly in the well, or under that picture's name in a layer's folder. None gives one
+  name two measurements, unless the register already has such a name. That `add` records either every
+  new picture or none is only tested.
 - **A move by hand** is only followed to a file of the same name, and only if all recorded pictures of
   that name have one measurement. No command drops that measurement while a file of the name is found
-  in a layer's folder. Which record goes with which of several such files is only tested.
+  in a layer's folder. How several records are matched with several such files is only tested.
 - **Doubtful names** are told by the rule above, and none is newly recorded without `--as-read`.
 - **Boundaries.** An interval is found to cross just the layers' tops that are deeper than its own top
   and no deeper than its base, shallowest first.
@@ -151,9 +153,10 @@ The rules:
   new one.
 - **The list** that's worked out has every sample that changes layers, or was still waiting to be
   listed. If none was waiting, it has no others. A row counts the pictures that went from its old layer
-  to its new one, which may not be all of the sample's. A correction keeps a picture's layer last listed
-  as its old layer, unless it goes back there, when its way back is listed. A new file is given the old
-  layer of one of its sample's pictures in the same folder, if there are any. `apply` tries to print a list as soon as the
+  to its new one, which may not be all of the sample's. However many corrections go unlisted, a picture's
+  old layer is the one last listed, unless it's back there, when its way back is listed. A new file gets
+  the old layer of one of its sample's pictures in the same folder, if there are any. Which one is only
+  tested, as is the old layer after a move by hand. `apply` tries to print a list as soon as the
   pictures have moved, and changes only count as listed once it's printed. That a waiting list is kept
   from run to run, and that `recover` prints it, is only tested.
 - **Refusals.** `preview` changes nothing. Apart from recovering an interrupted run, `apply` changes

@@ -1,4 +1,5 @@
 # Reviews
+The three bugs below have since been fixed, as have the first review's cases 3 and 5 for the owner.
 
 ## 2027-01-08, of fe1c1a3
 One bug was found. No picture was ever lost or overwritten.
