@@ -1426,10 +1426,19 @@ table Rock | layer: Str {
   sand     | "Sand"
 }
 
-table Extra | stem: Str        | add: Str {
-  notes     | "1214.000m"      | "add w"
-  crop      | "1214.000m_crop" | "add w --corrected"
-  late      | "1210m_late"     | "add w"
+type Extra = notes | crop | late
+
+// The example's picture from 1210 m gets a mark if two of the extras clash.
+fn Extra.stem(self) -> Text {
+  match self {
+    :notes => {
+      picture =
+        files().first_where(file => file.ends_with(" Chalk/1210m.jpg")) else panic("it's kept")
+      picture.split('/').list()[1].cut_text(".jpg").0
+    }
+    :crop => "1214.000m_crop"
+    :late => "1210m_late"
+  }
 }
 
 type Errand = correct(Rock) | correct_unlisted(Rock) | add(Extra) | forget | recover
@@ -1449,9 +1458,9 @@ test "whichever lists were lost, a sample has one row, from the layer last liste
         :correct(rock) => take_to(rock.layer, :nothing)
         :correct_unlisted(rock) => take_to(rock.layer, :closed_output)
         :add(extra) => {
-          save_files(["{now.layer}/{extra.stem}.{pictures}"])
+          save_files(["{now.layer}/{extra.stem()}.{pictures}"])
           pictures += 1
-          run_with_trouble(extra.add, :nothing).stdout()
+          run_with_trouble(if extra is :crop { add_corrected } else { "add w" }, :nothing).stdout()
         }
         else => run_with_trouble("{errand} w", :nothing).stdout()
       }
