@@ -8,16 +8,18 @@ import server/scenarios {
   run_command, start_command, write_file,
 }
 
+fn with_machine(scene: fn()) { scenarios.run(main, autostart: false, scene) }
+
 // Each picture holds its own word, so that it can be recognized under any name.
 fn with_new_well(scene: fn()) {
-  files: [(Str, [u8]); 5] = [
-    ("w/Chalk/0010.000m.jpg", "ten"),
-    ("w/Chalk/0011.000m.jpg", "eleven"),
-    ("w/Marl/0012.000m.jpg", "twelve"),
-    ("pairs", "old,new\n10,11\n12,13\n"),
-    ("layers", "layer,top\nChalk,0\nShale,12\n"),
-  ]
-  scenarios.run(main, autostart: false, files: files, scene)
+  with_machine(() => {
+    write_file("w/Chalk/0010.000m.jpg", "ten")
+    write_file("w/Chalk/0011.000m.jpg", "eleven")
+    write_file("w/Marl/0012.000m.jpg", "twelve")
+    write_file("pairs", "old,new\n10,11\n12,13\n")
+    write_file("layers", "layer,top\nChalk,0\nShale,12\n")
+    scene()
+  })
 }
 
 fn with_well(scene: fn()) {
@@ -59,6 +61,10 @@ fn is_folder(path: Str) -> Bool { main_host().edit_disk((edit disk) => disk.is_f
 
 fn make_folder(path: Str) {
   main_host().edit_disk((edit disk) => { disk.folders[path] = true })
+}
+
+fn ignore_case() {
+  main_host().edit_disk((edit disk) => { disk.ignores_case = true })
 }
 
 const apply = "apply w pairs layers"
@@ -159,7 +165,7 @@ const old_register = `{"pictures": [{"label": {"prefix": "1200 to ", "measured":
 
 test "an interval's name that was recorded at a single depth stays so, as do notes that join it"
     with scenarios {
-  scenarios.run(main, autostart: false, () => {
+  with_machine(() => {
     write_file("w/refile-register.json", old_register)
     write_file("w/Shale/1200 to 1214.000m.jpg", "old")
     write_file("w/Shale/1200 to 1214.000m.xmp", "notes")
@@ -217,7 +223,7 @@ test "other spellings of an interval, and a decimal comma, are doubtful" with sc
 
 test "doubtful names are only recorded with --as-read, and aren't asked about again"
     with scenarios {
-  scenarios.run(main, autostart: false, () => {
+  with_machine(() => {
     for name in ["1200m.jpg", "Åsgard 2 1210m.jpg", "1 210.5m.jpg"] {
       write_file("w/Chalk/{name}", "")
     }
@@ -370,23 +376,19 @@ test "pictures that land on one depth survive, and can be told apart again" with
 }
 
 test "a picture's notes get its mark, in this correction and the next" with scenarios {
-  scenarios.run(main, autostart: false, () => {
-    renames = [
-      ("Chalk/A7_1200m.jpg", "Chalk/A7_1202.000m.jpg"),
-      ("Chalk/A7_1200m.xmp", "Chalk/A7_1202.000m.xmp"),
-      ("Chalk/1210m.jpg", "Marl/1214.000m~1.jpg"),
-      ("Marl/1210m.jpg", "Marl/1214.000m~2.jpg"),
-      ("Marl/1210m.jpg.xmp", "Marl/1214.000m~2.jpg.xmp"),
-      ("Marl/1210m.xmp", "Marl/1214.000m~2.xmp"),
-      ("Marl/1210m_x40.jpg", "Marl/1214.000m~1_x40.jpg"),
-      ("Chalk/1220m.jpg", "Marl/1226.000m~1.jpg"),
-      ("Marl/1220m.tif", "Marl/1226.000m~2.tif"),
-      ("Marl/1220m.xmp", "Marl/1226.000m~2.xmp"),
-    ]
-    for (from, _) in renames { write_file("w/{from}", from) }
-    write_file("pairs", "old,new\n1200,1202\n1220,1226\n")
-    write_file("layers", "layer,top\nChalk,1100\nMarl,1213\n")
-    expect run_command("add w").exit_code == 0
+  renames = [
+    ("Chalk/A7_1200m.jpg", "Chalk/A7_1202.000m.jpg"),
+    ("Chalk/A7_1200m.xmp", "Chalk/A7_1202.000m.xmp"),
+    ("Chalk/1210m.jpg", "Marl/1214.000m~1.jpg"),
+    ("Marl/1210m.jpg", "Marl/1214.000m~2.jpg"),
+    ("Marl/1210m.jpg.xmp", "Marl/1214.000m~2.jpg.xmp"),
+    ("Marl/1210m.xmp", "Marl/1214.000m~2.xmp"),
+    ("Marl/1210m_x40.jpg", "Marl/1214.000m~1_x40.jpg"),
+    ("Chalk/1220m.jpg", "Marl/1226.000m~1.jpg"),
+    ("Marl/1220m.tif", "Marl/1226.000m~2.tif"),
+    ("Marl/1220m.xmp", "Marl/1226.000m~2.xmp"),
+  ]
+  with_added(renames.map(((from, _)) => from), () => {
     expect run_unchanging("preview w pairs layers --renames").stdout
       == "from,to\n" + renames.map(((from, to)) => "{from},{to}\n").join("")
     expect run_command(apply).stdout
@@ -514,12 +516,9 @@ const add_corrected = "add w --corrected"
 
 // The samples are at 1202 m in Chalk, and at 1202-1214 m, 1214 m and 1226 m in Marl.
 fn with_corrected_well(scene: fn()) {
-  scenarios.run(main, autostart: false, () => {
-    save_files(["Chalk/1200m.jpg", "Chalk/1200-1210m_DC.jpg", "Chalk/1210m.jpg", "Marl/1220m.jpg"])
-    write_file("pairs", "old,new\n1200,1202\n1220,1226\n")
+  paths = ["Chalk/1200m.jpg", "Chalk/1200-1210m_DC.jpg", "Chalk/1210m.jpg", "Marl/1220m.jpg"]
+  with_added(paths, () => {
     write_file("later", "old,new\n1200,1201\n1220,1222\n")
-    write_file("layers", "layer,top\nChalk,1100\nMarl,1213\n")
-    expect run_command("add w").exit_code == 0
     expect run_command(apply).stdout.lines()[1..]
       == ["1200.000-1210.000,1202.000-1214.000,Chalk,Marl,1", "1210.000,1214.000,Chalk,Marl,1"]
     scene()
@@ -730,7 +729,7 @@ test "--corrected lifts no other refusal" with scenarios {
 }
 
 test "--corrected records nothing in a well that has no register" with scenarios {
-  scenarios.run(main, autostart: false, () => {
+  with_machine(() => {
     save_files(["Chalk/10m.jpg", "Chalk/10m_crop.jpg", "Marl/12m.jpg"])
     outcome = run_unchanging(add_corrected)
     expect outcome.exit_code == 1 and outcome.stderr.count("no sample") == 3
@@ -738,7 +737,7 @@ test "--corrected records nothing in a well that has no register" with scenarios
 }
 
 test "a file whose name is left alone joins nothing, even with a recorded stem" with scenarios {
-  scenarios.run(main, autostart: false, () => {
+  with_machine(() => {
     write_file("w/refile-register.json", old_register.replace("1214", "1195"))
     save_files(["Shale/1200 to 1195.000m.jpg", "Shale/1200 to 1195.000m.xmp"])
     expect run_command(each("add w", add_corrected)).stderr.lines() == [
@@ -757,22 +756,19 @@ test "--corrected and another command at once act as if one ran after the other"
 }
 
 fn with_cuttings(scene: fn()) {
-  scenarios.run(main, autostart: false, () => {
-    paths = [
-      "Chalk/1190-1200m_DC.jpg",
-      "Chalk/1200-1210m.jpg",
-      "Chalk/1200-1210m.xmp",
-      "Chalk/1200m-1210m.jpg",
-      "Chalk/1205m.jpg",
-      "Chalk/1210m.jpg",
-      "Chalk/A7_1207.5 to 1210m.tif",
-      "Marl/1210m to 1220m.jpg",
-      "Marl/1230-1220m.jpg",
-    ]
-    for path in paths { write_file("w/{path}", path) }
-    write_file("pairs", "old,new\n1200,1202\n1220,1226\n")
+  paths = [
+    "Chalk/1190-1200m_DC.jpg",
+    "Chalk/1200-1210m.jpg",
+    "Chalk/1200-1210m.xmp",
+    "Chalk/1200m-1210m.jpg",
+    "Chalk/1205m.jpg",
+    "Chalk/1210m.jpg",
+    "Chalk/A7_1207.5 to 1210m.tif",
+    "Marl/1210m to 1220m.jpg",
+    "Marl/1230-1220m.jpg",
+  ]
+  with_added(paths, () => {
     write_file("layers", "layer,top\nChalk,1195\nMarl,1213\nSand,1220.5\nShale,1226\n")
-    expect run_command("add w").exit_code == 0
     scene()
   })
 }
@@ -895,9 +891,7 @@ test "the samples that changed layers are listed once" with scenarios {
 
 test "a list that couldn't be printed comes with the next run" with scenarios {
   with_well(() => {
-    process = start_command(apply)
-    process.close_output()
-    expect process.wait_for_exit(1m) == 3
+    _ = run_with_trouble(apply, :closed_output)
     expect files() == as_corrected
     expect run_command(apply).stdout == changes
   })
@@ -906,9 +900,7 @@ test "a list that couldn't be printed comes with the next run" with scenarios {
 test "changes that couldn't be printed are listed with those of the next correction"
     with scenarios {
   with_well(() => {
-    process = start_command(apply)
-    process.close_output()
-    expect process.wait_for_exit(1m) == 3
+    _ = run_with_trouble(apply, :closed_output)
     expect run_command(each("add w", "forget w")).exit_code == 0
     write_file("layers", "layer,top\nChalk,0\nClay,13\n")
     expect run_command(apply).stdout
@@ -989,9 +981,7 @@ fn rename_folder(from: Str, to: Str) {
 
 test "a list that couldn't be printed isn't lost when a folder is renamed" with scenarios {
   with_well(() => {
-    process = start_command(apply)
-    process.close_output()
-    expect process.wait_for_exit(1m) == 3
+    _ = run_with_trouble(apply, :closed_output)
     rename_folder("Shale", "Clay")
     write_file("layers", "layer,top\nChalk,0\nClay,12\n")
     expect run_command(apply).stdout == changes.replace("Shale", "Clay")
@@ -1238,15 +1228,20 @@ test "one of two pictures with the same name and measurement can be moved by han
   })
 }
 
-// README.md's example, before its `apply`, which takes 1210 m to Marl/1214.000m.jpg.
-fn with_example(scene: fn()) {
-  scenarios.run(main, autostart: false, () => {
-    save_files(["Chalk/1200m.jpg", "Chalk/1210m.jpg", "Marl/1220.5m_x40.jpg"])
+// A well with these files added, and the two tables of README.md's example.
+fn with_added(paths: [Str], scene: fn()) {
+  with_machine(() => {
+    save_files(paths)
     write_file("pairs", "old,new\n1200,1202\n1220,1226\n")
     write_file("layers", "layer,top\nChalk,1100\nMarl,1213\n")
     expect run_command("add w").exit_code == 0
     scene()
   })
+}
+
+// README.md's example, before its `apply`, which takes 1210 m to Marl/1214.000m.jpg.
+fn with_example(scene: fn()) {
+  with_added(["Chalk/1200m.jpg", "Chalk/1210m.jpg", "Marl/1220.5m_x40.jpg"], scene)
 }
 
 fn with_applied_example(scene: fn()) {
@@ -1584,7 +1579,7 @@ test "a layer that's named like the register is a fault in its table, even with 
 test "nobody is told to move the register, on a disk that takes a layer's name for it"
     with scenarios {
   with_well(() => {
-    main_host().edit_disk((edit disk) => { disk.ignores_case = true })
+    ignore_case()
     write_file("layers", "layer,top\nChalk,0\nRefile-Register.JSON,12\n")
     expect run_unchanging(apply) == refusal(
       "Refile-Register.JSON can't be a layer, since it's the register's name on this disk"
@@ -1649,22 +1644,34 @@ fn during_apply(operation: Int, interfere: concurrent fn(HostProcess)) {
 }
 
 fn during(process: HostProcess, operation: Int, interfere: concurrent fn(HostProcess)) {
+  has_interfered = interfere_with(process, operation, interfere)
+  if operation <= max_operations / 2 { expect has_interfered }
+  if operation == max_operations { expect not has_interfered }
+}
+
+// Returns false if the process ended before that file operation.
+fn interfere_with(
+  process: HostProcess,
+  operation: Int,
+  interfere: concurrent fn(HostProcess),
+) -> Bool {
   (_, paused) = sim.pause_at_file_operation(
     operation,
     1m,
     () => process.wait_for_exit(5m),
     _ => interfere(process),
   )
-  if operation <= max_operations / 2 { expect paused is not none }
-  if operation == max_operations { expect paused is none }
+  paused is not none
 }
+
+fn kill(process: HostProcess) { process.signal(:kill) }
 
 fn has_pictures_set_aside() -> Bool { files().any(file => file.starts_with(".refile-holding")) }
 
 test "when `recover` finishes a correction, it lists the samples that changed layers, once"
     with scenarios {
   with_well(() => {
-    during_apply(each(1..=max_operations), process => process.signal(:kill))
+    during_apply(each(1..=max_operations), kill)
     if not has_pictures_set_aside() { return }
     recovered = run_command("recover w")
     expect recovered == CommandResult { stdout: if files() == as_corrected { changes } else { "" } }
@@ -1678,7 +1685,7 @@ test "an interval that was set aside by a kill is recovered" with scenarios {
     expect run_command("add w").exit_code == 0
     before = files()
     after = as_corrected[..1] + ["Shale/0010.000-0013.000m.jpg twelve", as_corrected[1]]
-    during_apply(each(1..=max_operations), process => process.signal(:kill))
+    during_apply(each(1..=max_operations), kill)
     expect_recovery(changes.replace("12.000,13.000", "9.000-12.000,10.000-13.000"))
     expect files() == before or files() == after
     expect run_command(apply).exit_code == 0 and files() == after
@@ -1689,7 +1696,7 @@ test "a change that was printed just before a kill is listed again when it's tak
     with scenarios {
   with_well(() => {
     killed = start_command(apply)
-    during(killed, each(1..=max_operations), process => process.signal(:kill))
+    during(killed, each(1..=max_operations), kill)
     if killed.stdout() != changes { return }
     write_file("pairs", "old,new\n0,0\n")
     write_file("layers", "layer,top\nChalk,0\nMarl,12\n")
@@ -1704,7 +1711,7 @@ test "whatever is run after a kill, the user gets the list, or is told how to ge
     with scenarios {
   with_well(() => {
     killed = start_command(apply)
-    during(killed, each(1..=max_operations), process => process.signal(:kill))
+    during(killed, each(1..=max_operations), kill)
     next = run_command(each(apply, "add w", "forget w", "recover w"))
     expect next.exit_code == 0
     asked_for = if next.stderr.contains(reminder) { run_command("recover w").stdout } else { "" }
@@ -1725,12 +1732,7 @@ fn run_with_trouble(command: Str, trouble: Trouble) -> HostProcess {
       process.close_output()
       expect process.wait_for_exit(1m) == 3
     }
-    :kill(operation) => _ = sim.pause_at_file_operation(
-      1 + Int(operation) % max_operations,
-      1m,
-      () => process.wait_for_exit(5m),
-      _ => process.signal(:kill),
-    )
+    :kill(operation) => _ = interfere_with(process, 1 + Int(operation) % max_operations, kill)
   }
 
   process
@@ -1776,7 +1778,7 @@ test "whatever came before, a run that succeeds leaves the user knowing each sam
 test "a kill and then a power cut during recovery lose nothing" (operation: u16, changes_made: u8)
     with scenarios {
   with_well(() => {
-    during_apply(1 + operation % max_operations, process => process.signal(:kill))
+    during_apply(1 + operation % max_operations, kill)
     if has_pictures_set_aside() {
       expect run_unchanging("list w")
         == refusal("a correction was interrupted: run `refile recover` first")
@@ -1797,7 +1799,7 @@ test "a kill and then a power cut during recovery lose nothing" (operation: u16,
 // Kills `apply` at each point at which it has set aside "ten", the first picture.
 fn with_ten_set_aside(scene: fn()) {
   with_well(() => {
-    during_apply(each(1..=max_operations), process => process.signal(:kill))
+    during_apply(each(1..=max_operations), kill)
     if files().has(".refile-holding/0 ten") { scene() }
     expect_recovery(changes)
     expect files() == as_measured or files() == as_corrected
@@ -1838,7 +1840,7 @@ test "undoing a correction doesn't undo a move by hand" with scenarios {
   with_well(() => {
     move_by_hand("Chalk/0010.000m.jpg", "Marl/0010.000m.jpg")
     as_dragged = files()
-    during_apply(each(1..=max_operations), process => process.signal(:kill))
+    during_apply(each(1..=max_operations), kill)
     expect_recovery(changes.replace(no_changes, "{no_changes}10.000,11.000,Marl,Chalk,1\n"))
     expect files() == as_dragged or files() == as_corrected
   })
@@ -2166,8 +2168,8 @@ fn correct(edit model: List<Filed>, round: Round) {
 }
 
 fn compare_with_model(shots: [Shot], rounds: [Round], ignores_case: Bool) {
-  scenarios.run(main, autostart: false, () => {
-    main_host().edit_disk((edit disk) => { disk.ignores_case = ignores_case })
+  with_machine(() => {
+    if ignores_case { ignore_case() }
     var model = List<Filed>()
     for id, shot in shots { shoot(edit model, id, shot, "L{id}") }
     expect run_command("add w").exit_code == 0
@@ -2251,7 +2253,7 @@ test "notes that outlive their picture are named as it would be, whatever its ma
 test "on a disk that ignores case, a name can be taken over in another spelling" with scenarios {
   with_new_well(() => {
     move_by_hand("Chalk/0011.000m.jpg", "Chalk/0011.000m.JPG")
-    main_host().edit_disk((edit disk) => { disk.ignores_case = true })
+    ignore_case()
     expect run_command("add w").exit_code == 0 and run_command(apply).exit_code == 0
     expect files() == [as_corrected[0], "Shale/0012.000m.JPG eleven", as_corrected[2]]
   })
