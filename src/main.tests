@@ -4,85 +4,23 @@ import io
 import sim
 import unix { SignalKind }
 import server/scenarios {
-  CommandResult, HostProcess, check_concurrent, main_host, power_loss, read_file, remove_file,
-  run_command, start_command, write_file,
+  CommandResult, check_concurrent, main_host, power_loss, read_file, remove_file, run_command,
+  start_command, write_file,
+}
+import ./tests/helpers/disk {
+  edit_register, files, ignore_case, in_well, is_folder, is_taken, make_folder, move_by_hand,
+  rename_folder, replace_with_link, save_files,
+}
+import ./tests/helpers/runs { add_corrected, apply, list_rows, no_changes, refusal, run_unchanging }
+import ./tests/helpers/trouble {
+  Trouble, during, during_apply, kill, max_operations, run_with_trouble,
+}
+import ./tests/helpers/wells {
+  Folder, as_corrected, as_measured, changes, folders, with_added, with_applied_example,
+  with_cuttings, with_example, with_new_well, with_tied_samples, with_well,
 }
 
-fn with_machine(scene: fn()) { scenarios.run(main, autostart: false, scene) }
-
-// Each picture holds its own word, so that it can be recognized under any name.
-fn with_new_well(scene: fn()) {
-  with_machine(() => {
-    write_file("w/Chalk/0010.000m.jpg", "ten")
-    write_file("w/Chalk/0011.000m.jpg", "eleven")
-    write_file("w/Marl/0012.000m.jpg", "twelve")
-    write_file("pairs", "old,new\n10,11\n12,13\n")
-    write_file("layers", "layer,top\nChalk,0\nShale,12\n")
-    scene()
-  })
-}
-
-fn with_well(scene: fn()) {
-  with_new_well(() => {
-    expect run_command("add w")
-      == CommandResult { stderr: "refile: recorded the measured depth of 3 pictures\n" }
-    scene()
-  })
-}
-
-fn refusal(message: Str) -> CommandResult {
-  CommandResult { exit_code: 1, stderr: "refile: {message}\n" }
-}
-
-// Every file in the well but the register and its drafts, with what it holds.
-fn files() -> List<Text> {
-  found = main_host().edit_disk((edit disk) => disk.files.filter_map((path, contents) => {
-    if path.contains("refile-register") { return none }
-    "{try path.strip_prefix("w/")} {contents.utf8_lossy()}"
-  }))
-
-  found.sorted()
-}
-
-// Runs a command that has to leave the whole disk as it was, with the register and empty folders.
-fn run_unchanging(command: Str) -> CommandResult {
-  before = disk_state()
-  outcome = run_command(command)
-  expect disk_state() == before
-  outcome
-}
-
-// The count of changes gives away one that was undone again.
-fn disk_state() -> (Map<Text, List<u8>>, Map<Text, Bool>, Int) {
-  main_host().edit_disk((edit disk) => (disk.files, disk.folders, disk.changes_tried))
-}
-
-fn is_folder(path: Str) -> Bool { main_host().edit_disk((edit disk) => disk.is_folder(path)) }
-
-fn make_folder(path: Str) {
-  main_host().edit_disk((edit disk) => { disk.folders[path] = true })
-}
-
-fn ignore_case() {
-  main_host().edit_disk((edit disk) => { disk.ignores_case = true })
-}
-
-const apply = "apply w pairs layers"
-
-const as_measured: List<Text> = [
-  "Chalk/0010.000m.jpg ten",
-  "Chalk/0011.000m.jpg eleven",
-  "Marl/0012.000m.jpg twelve",
-]
-
-const as_corrected: List<Text> = [
-  "Chalk/0011.000m.jpg ten",
-  "Shale/0012.000m.jpg eleven",
-  "Shale/0013.000m.jpg twelve",
-]
-
-const no_changes = "measured,depth,old layer,new layer,pictures\n"
-const changes = "{no_changes}11.000,12.000,Chalk,Shale,1\n12.000,13.000,Marl,Shale,1\n"
+pub fn with_machine(scene: fn()) { scenarios.run(main, autostart: false, scene) }
 
 test "new pictures are recorded once, and listed from top to bottom" with scenarios {
   with_well(() => {
@@ -337,12 +275,6 @@ test "a register whose labels would hide a picture, or make two names clash, cou
   })
 }
 
-fn edit_register(from: Str, to: Str) {
-  saved = read_file("w/refile-register.json") else panic("the well has a register")
-  expect saved.contains(from)
-  write_file("w/refile-register.json", saved.replace(from, to))
-}
-
 test "each kind of failure has its exit code" with scenarios {
   with_new_well(() => {
     write_file("empty/notes.txt", "")
@@ -446,10 +378,6 @@ test "notes that are added beside a corrected picture take its measurement" with
   })
 }
 
-fn list_rows() -> List<Text> {
-  run_unchanging("list w").stdout.lines()[1..].map(row => copy row)
-}
-
 test "a file only joins a set if it has exactly its folder and stem" with scenarios {
   with_well(() => {
     write_file("w/Chalk/9m_a.jpg", "nine")
@@ -512,8 +440,6 @@ test "sets go by where the files are when a correction begins" with scenarios {
   })
 }
 
-const add_corrected = "add w --corrected"
-
 // The samples are at 1202 m in Chalk, and at 1202-1214 m, 1214 m and 1226 m in Marl.
 fn with_corrected_well(scene: fn()) {
   paths = ["Chalk/1200m.jpg", "Chalk/1200-1210m_DC.jpg", "Chalk/1210m.jpg", "Marl/1220m.jpg"]
@@ -523,10 +449,6 @@ fn with_corrected_well(scene: fn()) {
       == ["1200.000-1210.000,1202.000-1214.000,Chalk,Marl,1", "1210.000,1214.000,Chalk,Marl,1"]
     scene()
   })
-}
-
-fn save_files(paths: [Str]) {
-  for path in paths { write_file("w/{path}", path) }
 }
 
 test "files that are named at the corrected depth join their samples, and are refiled with them"
@@ -755,24 +677,6 @@ test "--corrected and another command at once act as if one ran after the other"
   })
 }
 
-fn with_cuttings(scene: fn()) {
-  paths = [
-    "Chalk/1190-1200m_DC.jpg",
-    "Chalk/1200-1210m.jpg",
-    "Chalk/1200-1210m.xmp",
-    "Chalk/1200m-1210m.jpg",
-    "Chalk/1205m.jpg",
-    "Chalk/1210m.jpg",
-    "Chalk/A7_1207.5 to 1210m.tif",
-    "Marl/1210m to 1220m.jpg",
-    "Marl/1230-1220m.jpg",
-  ]
-  with_added(paths, () => {
-    write_file("layers", "layer,top\nChalk,1195\nMarl,1213\nSand,1220.5\nShale,1226\n")
-    scene()
-  })
-}
-
 test "cuttings are refiled by both ends, with their notes, in this correction and the next"
     with scenarios {
   with_cuttings(() => {
@@ -922,11 +826,6 @@ test "a preview says what would happen, and changes nothing" with scenarios {
   })
 }
 
-fn move_by_hand(from: Str, to: Str) {
-  write_file("w/{to}", read_file("w/{from}") else panic("the picture is there"))
-  remove_file("w/{from}")
-}
-
 test "a late picture is only refiled once it has been added" with scenarios {
   with_well(() => {
     expect run_command(apply).exit_code == 0
@@ -975,10 +874,6 @@ test "a picture that was dragged to another folder keeps its measurement" with s
   })
 }
 
-fn rename_folder(from: Str, to: Str) {
-  main_host().run_function(() => if io.exists("w/{from}") { io.rename_new("w/{from}", "w/{to}") })
-}
-
 test "a list that couldn't be printed isn't lost when a folder is renamed" with scenarios {
   with_well(() => {
     _ = run_with_trouble(apply, :closed_output)
@@ -988,24 +883,11 @@ test "a list that couldn't be printed isn't lost when a folder is renamed" with 
   })
 }
 
-// Moves a folder or a file out of the well, and leaves a link to `target` in its place.
-fn replace_with_link(path: Str, target: Path) {
-  main_host().run_function(() => {
-    io.rename_new(in_well(path), "elsewhere")
-    file_details.make_symlink(target, in_well(path))
-  })
-}
-
 fn put_back(path: Str) {
   main_host().run_function(() => {
     io.remove(in_well(path))
     io.rename_new("elsewhere", in_well(path))
   })
-}
-
-fn in_well(path: Str) -> Path {
-  top: Path = "w"
-  top.inside(path) else panic("the path is in the well")
 }
 
 test "a picture keeps its measurement while its folder is a link" with scenarios {
@@ -1228,29 +1110,6 @@ test "one of two pictures with the same name and measurement can be moved by han
   })
 }
 
-// A well with these files added, and the two tables of README.md's example.
-fn with_added(paths: [Str], scene: fn()) {
-  with_machine(() => {
-    save_files(paths)
-    write_file("pairs", "old,new\n1200,1202\n1220,1226\n")
-    write_file("layers", "layer,top\nChalk,1100\nMarl,1213\n")
-    expect run_command("add w").exit_code == 0
-    scene()
-  })
-}
-
-// README.md's example, before its `apply`, which takes 1210 m to Marl/1214.000m.jpg.
-fn with_example(scene: fn()) {
-  with_added(["Chalk/1200m.jpg", "Chalk/1210m.jpg", "Marl/1220.5m_x40.jpg"], scene)
-}
-
-fn with_applied_example(scene: fn()) {
-  with_example(() => {
-    expect run_command(apply).exit_code == 0
-    scene()
-  })
-}
-
 test "a picture whose folder was renamed keeps its measurement, though a copy came or went"
     with scenarios {
   with_applied_example(() => {
@@ -1272,11 +1131,6 @@ test "a picture whose folder was renamed keeps its measurement, though a copy ca
     expect files().has("Marl/1214.000m.jpg Chalk/1210m.jpg")
   })
 }
-
-// These are in byte order, which isn't that of their paths, or a dictionary's.
-const folders: List<Text> = ["Best", "Marl", "Marl 2", "Marlstone", "best"]
-
-type Folder = Int where 0 <= it <= 4
 
 test "wherever the files of one name end up, each takes a record while there's one left" (
   recorded: [Folder; 4],
@@ -1314,16 +1168,6 @@ test "wherever the files of one name end up, each takes a record while there's o
       == kept.map(at => "5.000,5.000,{folders[at]}/5m.jpg")
     expect run_command("add w").stderr
       .ends_with("depth of {unrecorded.size.with_noun("picture", "pictures")}\n")
-  })
-}
-
-// The samples from 1210 m and 1211 m are at Marl/1215.000m~1.jpg and Marl/1215.000m~2.jpg.
-fn with_tied_samples(scene: fn()) {
-  with_example(() => {
-    save_files(["Chalk/1211m.jpg"])
-    write_file("pairs", "old,new\n1200,1202\n1210,1215\n1211,1215\n")
-    expect run_command("add w").exit_code == 0 and run_command(apply).exit_code == 0
-    scene()
   })
 }
 
@@ -1635,37 +1479,6 @@ test "whatever fails, a correction happens whole or not at all, and its list isn
   })
 }
 
-// Somewhat more file operations than `apply` makes on this well, as `during_apply` checks.
-const max_operations = 150
-
-// Runs `apply`, with `interfere` just before one of its file operations.
-fn during_apply(operation: Int, interfere: concurrent fn(HostProcess)) {
-  during(start_command(apply), operation, interfere)
-}
-
-fn during(process: HostProcess, operation: Int, interfere: concurrent fn(HostProcess)) {
-  has_interfered = interfere_with(process, operation, interfere)
-  if operation <= max_operations / 2 { expect has_interfered }
-  if operation == max_operations { expect not has_interfered }
-}
-
-// Returns false if the process ended before that file operation.
-fn interfere_with(
-  process: HostProcess,
-  operation: Int,
-  interfere: concurrent fn(HostProcess),
-) -> Bool {
-  (_, paused) = sim.pause_at_file_operation(
-    operation,
-    1m,
-    () => process.wait_for_exit(5m),
-    _ => interfere(process),
-  )
-  paused is not none
-}
-
-fn kill(process: HostProcess) { process.signal(:kill) }
-
 fn has_pictures_set_aside() -> Bool { files().any(file => file.starts_with(".refile-holding")) }
 
 test "when `recover` finishes a correction, it lists the samples that changed layers, once"
@@ -1721,22 +1534,7 @@ test "whatever is run after a kill, the user gets the list, or is told how to ge
 }
 
 type Boundary = Int where 10 <= it <= 13
-type Trouble = nothing | closed_output | kill(u8)
 type Step = correct(Boundary, Trouble) | add | forget | recover | rename_upper | rename_lower
-
-fn run_with_trouble(command: Str, trouble: Trouble) -> HostProcess {
-  process = start_command(command)
-  match trouble {
-    :nothing => expect process.wait_for_exit(1m) == 0
-    :closed_output => {
-      process.close_output()
-      expect process.wait_for_exit(1m) == 3
-    }
-    :kill(operation) => _ = interfere_with(process, 1 + Int(operation) % max_operations, kill)
-  }
-
-  process
-}
 
 // The user believes every row that's printed, and knows a renamed layer by its first letter.
 test "whatever came before, a run that succeeds leaves the user knowing each sample's layer" (
@@ -2020,9 +1818,6 @@ fn Filed.clashes_with(self, other: Filed) -> Bool {
 
 fn Filed.name(self) -> Text { @stem + @extension }
 fn Filed.path(self) -> Text { "{@layer}/{@name()}" }
-
-// The disk decides whether case counts.
-fn is_taken(path: Str) -> Bool { main_host().run_function(() => io.exists(in_well(path))) }
 
 fn first_of_set(model: [Filed], picture: Filed) -> Int {
   model.find_where(
