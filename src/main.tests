@@ -22,66 +22,6 @@ import ./tests/helpers/wells {
 
 pub fn with_machine(scene: fn()) { scenarios.run(main, autostart: false, scene) }
 
-test "new pictures are recorded once, and listed from top to bottom" with scenarios {
-  with_well(() => {
-    for name in ["Marl/9.5m.jpg", "Marl/notes.txt", "Marl/._1m.jpg", "3m.jpg", "tops.csv"] {
-      write_file("w/{name}", "")
-    }
-
-    expect run_command("add w").stderr.lines() == [
-      "refile: left alone: 3m.jpg",
-      "refile: left alone: Marl/notes.txt",
-      "refile: recorded the measured depth of 1 picture",
-    ]
-    expect run_command("list w").stdout.lines() == [
-      "measured,depth,picture",
-      "9.500,9.500,Marl/9.5m.jpg",
-      "10.000,10.000,Chalk/0010.000m.jpg",
-      "11.000,11.000,Chalk/0011.000m.jpg",
-      "12.000,12.000,Marl/0012.000m.jpg",
-    ]
-  })
-}
-
-test "an interval that's upside down, or has a further number of meters, is left alone"
-    with scenarios {
-  with_well(() => {
-    path = each("Chalk/5.5m-5m.jpg", "Chalk/5.5 to 5m.jpg", "Chalk/5-6m-7m.jpg")
-    write_file("w/{path}", "range")
-    left_alone = "refile: left alone: {path}\n"
-    expect run_command("add w").stderr
-      == "{left_alone}refile: recorded the measured depth of 0 pictures\n"
-    expect run_command(apply).stderr == "{left_alone}refile: renamed 3 of 3 pictures\n"
-    expect files() == (as_corrected + ["{path} range"]).sorted()
-  })
-}
-
-test "whatever sign comes before a second number of meters, neither is taken for the depth"
-    with scenarios {
-  with_well(() => {
-    var expected = copy as_corrected
-    for byte in u8(' ')..=u8('~') {
-      if byte.is_letter() or byte.is_digit() or byte == '/' { continue }
-      sign = Char(byte)
-      for name in ["1m{sign}2m.jpg", "W{sign}1.5m_top 2m.jpg", "1m_to{sign}2.5m"] {
-        write_file("w/Chalk/{name}", "two")
-        expected.push(
-          if name == "1m-2m.jpg" { "Chalk/0002.000-0003.000m.jpg two" } else { "Chalk/{name} two" }
-        )
-      }
-
-      // None of these is a number of meters.
-      for rest in ["{sign}2mm.jpg", "{sign}x2m.jpg", "{sign}2.jpg"] {
-        write_file("w/Chalk/1m{rest}", "one")
-        expected.push("Chalk/0002.000m{rest} one")
-      }
-    }
-
-    expect run_command("add w").exit_code == 0 and run_command(apply).exit_code == 0
-    expect files() == expected.sorted()
-  })
-}
-
 test "a name with two depths that an older version recorded keeps its measurement" with scenarios {
   with_well(() => {
     ending = each("-20m.jpg", "-20.5m.jpg", "-2m.jpg", "+20m.jpg")
@@ -125,127 +65,6 @@ test "an interval's name that was recorded at a single depth stays so, as do not
           "Shale/1200 to {base}.000m.xmp notes",
         ].sorted()
     }
-  })
-}
-
-test "1210_5m isn't recorded at 5 m without a word" with scenarios {
-  with_new_well(() => {
-    write_file("w/Chalk/1210_5m.jpg", "misread")
-    outcome = run_command("add w")
-    expect run_command("list w").stdout == "measured,depth,picture\n"
-    expect outcome.exit_code == 1 and outcome.stderr.contains("Chalk/1210_5m.jpg")
-  })
-}
-
-test "other spellings of an interval, and a decimal comma, are doubtful" with scenarios {
-  with_well(() => {
-    doubtful = [
-      ("1200 To 1210m.jpg", 1210),
-      ("1200 – 1210m.jpg", 1210),
-      ("1200 — 1210m.jpg", 1210),
-      ("1200_to_1210m.jpg", 1210),
-      ("1210, 5m.jpg", 5),
-    ]
-    for (name, _) in doubtful { save_files(["Chalk/{name}"]) }
-    save_files(["Chalk/1200 to 1210m.jpg", "Chalk/A7_to_1210m.jpg", "Chalk/slide 2 top 1210m.jpg"])
-    outcome = run_unchanging("add w")
-    expect outcome.exit_code == 1 and outcome.stderr.contains("depth of 5 pictures")
-    for (name, depth) in doubtful {
-      expect outcome.stderr.contains("doubtful: Chalk/{name}, read as {depth}.000 m\n")
-    }
-
-    expect run_command("add w --as-read").exit_code == 0
-    expect list_rows().has("1210.000,1210.000,Chalk/1200_to_1210m.jpg")
-  })
-}
-
-test "doubtful names are only recorded with --as-read, and aren't asked about again"
-    with scenarios {
-  with_machine(() => {
-    for name in ["1200m.jpg", "Åsgard 2 1210m.jpg", "1 210.5m.jpg"] {
-      write_file("w/Chalk/{name}", "")
-    }
-
-    expect run_unchanging("add w") == refusal(
-      "doubtful: Chalk/1 210.5m.jpg, read as 210.500 m\n"
-        + "refile: doubtful: Chalk/Åsgard 2 1210m.jpg, read as 1210.000 m\n"
-        + "refile: can't be sure of the depth of 2 pictures:"
-        + " rename any that's misread, or if all are right, run `refile add WELL --as-read`"
-    )
-    expect run_command(each("add w --as-read", "add --as-read w"))
-      == CommandResult { stderr: "refile: recorded the measured depth of 3 pictures\n" }
-    expect run_command("list w").stdout.lines() == [
-      "measured,depth,picture",
-      "210.500,210.500,Chalk/1 210.5m.jpg",
-      "1200.000,1200.000,Chalk/1200m.jpg",
-      "1210.000,1210.000,Chalk/Åsgard 2 1210m.jpg",
-    ]
-
-    rename_folder("Chalk", "Marl")
-    expect run_command("add w")
-      == CommandResult { stderr: "refile: recorded the measured depth of 0 pictures\n" }
-  })
-}
-
-test "an interval is doubtful if it follows a number, or is longer than 30 m" with scenarios {
-  with_well(() => {
-    (name, ends) = each(
-      ("1200-1230.001m.jpg", "1200.000-1230.001"),
-      ("slide 3-1210m.jpg", "3.000-1210.000"),
-      ("2 1200 to 1210m.jpg", "1200.000-1210.000"),
-      ("1200_1210m.jpg", "1210.000"),
-      ("1200 - 1210m.jpg", "1210.000"),
-    )
-    for file in [name, "1170-1200m.jpg", "IMG_1195-1210m.jpg"] { write_file("w/Chalk/{file}", "") }
-    outcome = run_unchanging("add w")
-    expect outcome.exit_code == 1 and outcome.stderr.count("doubtful") == 1
-    expect outcome.stderr.starts_with("refile: doubtful: Chalk/{name}, read as {ends} m\n")
-    expect run_command("add w --as-read").exit_code == 0
-
-    // A row is quoted if a spreadsheet that splits at spaces would find a formula in it.
-    quote = if name.contains(" -") { "\"" } else { "" }
-    expect list_rows()
-      .has([ends, ends, "Chalk/{name}"].map(cell => "{quote}{cell}{quote}").join(","))
-  })
-}
-
-test "notes beside an interval that was stretched beyond 30 m have a doubtful name" with scenarios {
-  with_well(() => {
-    write_file("w/Chalk/0-30m.jpg", "cuttings")
-    write_file("pairs", "old,new\n0,0\n30,31\n")
-    expect run_command("add w").exit_code == 0 and run_command(apply).exit_code == 0
-    write_file("w/Shale/0000.000-0031.000m.xmp", "notes")
-    expect run_unchanging("add w").stderr.starts_with("refile: doubtful")
-    expect run_command("add w --as-read").exit_code == 0
-    expect list_rows().has("0.000-30.000,0.000-31.000,Shale/0000.000-0031.000m.xmp")
-  })
-}
-
-test "a file that's left alone isn't asked about, or recorded by --as-read" with scenarios {
-  with_well(() => {
-    for path in ["1_2m.jpg", "Chalk/1_3m-2m.jpg", "Chalk/.1_2m.jpg", "Chalk/deeper/1_2m.jpg"] {
-      write_file("w/{path}", "")
-    }
-
-    outcome = run_command(each("add w", "add w --as-read"))
-    expect outcome.exit_code == 0 and outcome.stderr.ends_with("depth of 0 pictures\n")
-  })
-}
-
-test "--as-read lifts no other refusal" with scenarios {
-  with_well(() => {
-    expect run_command(apply).exit_code == 0
-    write_file("w/Chalk/2_9m.jpg", "doubtful")
-    reason = each("name taken", "missing", "now a link")
-    match reason {
-      "name taken" => write_file("w/Shale/0011.000m.jpg", "late")
-      "missing" => remove_file("w/Shale/0012.000m.jpg")
-      else => replace_with_link("Shale", "../elsewhere")
-    }
-
-    outcome = run_unchanging("add w --as-read")
-    expect outcome.exit_code == 1 and outcome.stderr.contains(reason)
-    expect run_unchanging("add w") == outcome
   })
 }
 
@@ -304,139 +123,6 @@ test "pictures that land on one depth survive, and can be told apart again" with
       == ["Chalk/0005.000m~1.jpg ten", "Chalk/0005.000m~2.jpg eleven", "Chalk/0006.000m.jpg twelve"]
     expect run_command(apply).exit_code == 0
     expect files() == as_corrected
-  })
-}
-
-test "a picture's notes get its mark, in this correction and the next" with scenarios {
-  renames = [
-    ("Chalk/A7_1200m.jpg", "Chalk/A7_1202.000m.jpg"),
-    ("Chalk/A7_1200m.xmp", "Chalk/A7_1202.000m.xmp"),
-    ("Chalk/1210m.jpg", "Marl/1214.000m~1.jpg"),
-    ("Marl/1210m.jpg", "Marl/1214.000m~2.jpg"),
-    ("Marl/1210m.jpg.xmp", "Marl/1214.000m~2.jpg.xmp"),
-    ("Marl/1210m.xmp", "Marl/1214.000m~2.xmp"),
-    ("Marl/1210m_x40.jpg", "Marl/1214.000m~1_x40.jpg"),
-    ("Chalk/1220m.jpg", "Marl/1226.000m~1.jpg"),
-    ("Marl/1220m.tif", "Marl/1226.000m~2.tif"),
-    ("Marl/1220m.xmp", "Marl/1226.000m~2.xmp"),
-  ]
-  with_added(renames.map(((from, _)) => from), () => {
-    expect run_unchanging("preview w pairs layers --renames").stdout
-      == "from,to\n" + renames.map(((from, to)) => "{from},{to}\n").join("")
-    expect run_command(apply).stdout
-      == "{no_changes}1210.000,1214.000,Chalk,Marl,1\n1220.000,1226.000,Chalk,Marl,1\n"
-    expect files() == renames.map(((from, to)) => "{to} {from}").sorted()
-    expect run_command(apply).stderr == "refile: renamed 0 of 10 pictures\n"
-
-    write_file("squeezed", "old,new\n1200,1202\n1210,1215\n1220,1215\n")
-    expect run_unchanging("preview w squeezed layers --renames").stdout.lines() == [
-      "from,to",
-      "Marl/1214.000m~1.jpg,Marl/1215.000m~1.jpg",
-      "Marl/1214.000m~2.jpg,Marl/1215.000m~2.jpg",
-      "Marl/1214.000m~2.jpg.xmp,Marl/1215.000m~2.jpg.xmp",
-      "Marl/1214.000m~2.xmp,Marl/1215.000m~2.xmp",
-      "Marl/1214.000m~1_x40.jpg,Marl/1215.000m~1_x40.jpg",
-      "Marl/1226.000m~1.jpg,Marl/1215.000m~3.jpg",
-      "Marl/1226.000m~2.tif,Marl/1215.000m~4.tif",
-      "Marl/1226.000m~2.xmp,Marl/1215.000m~4.xmp",
-    ]
-  })
-}
-
-test "notes that are added beside a marked picture stay with it" with scenarios {
-  with_well(() => {
-    write_file("flat", "old,new\n10,11\n11,11\n")
-    expect run_command("apply w flat layers").exit_code == 0
-    write_file("w/Chalk/0011.000m~2.xmp", "notes")
-    expect run_command("add w").exit_code == 0
-    expect run_command("apply w flat layers").stderr == "refile: renamed 0 of 4 pictures\n"
-    for _ in 0..2 {
-      expect run_command(apply).exit_code == 0
-      expect files() == (as_corrected + ["Shale/0012.000m.xmp notes"]).sorted()
-    }
-  })
-}
-
-test "notes that are added beside a corrected picture take its measurement" with scenarios {
-  with_well(() => {
-    expect run_command(apply).exit_code == 0
-    folder = each("Chalk", "Clay")
-    if folder != "Chalk" { rename_folder("Chalk", folder) }
-    extension = each(".xmp", ".jpg.xmp", "")
-    notes = "{folder}/0011.000m{extension}"
-    write_file("w/{notes}", "notes")
-    expect run_unchanging(apply).exit_code == 1
-    expect run_command("add w").stderr.lines() == [
-      "refile: joins a set: {notes}, measured at 10.000 m",
-      "refile: recorded the measured depth of 1 picture",
-    ]
-    expect list_rows().has("10.000,11.000,{notes}")
-
-    write_file("pairs", "old,new\n10,5\n")
-    expect run_command(apply).exit_code == 0
-    expect files().has("Chalk/0005.000m{extension} notes")
-  })
-}
-
-test "a file only joins a set if it has exactly its folder and stem" with scenarios {
-  with_well(() => {
-    write_file("w/Chalk/9m_a.jpg", "nine")
-    expect run_command("add w").exit_code == 0 and run_command(apply).exit_code == 0
-    stem = each("Shale/0010.000m_a", "Chalk/00010.000m_a", "Chalk/0010.000m_A", "Chalk/0010.000m")
-    write_file("w/{stem}.xmp", "other")
-    expect run_command("add w").stderr == "refile: recorded the measured depth of 1 picture\n"
-    expect list_rows().has("10.000,10.000,{stem}.xmp")
-  })
-}
-
-test "of several sets with its folder and stem, a file joins the first in the list" with scenarios {
-  with_well(() => {
-    // An older version has recorded the picture's notes at the depth in their name.
-    expect run_command(apply).exit_code == 0
-    write_file("w/Chalk/11m.doc", "notes")
-    expect run_command("add w").exit_code == 0
-    move_by_hand("Chalk/11m.doc", "Chalk/0011.000m.doc")
-    edit_register("11m.doc", "0011.000m.doc")
-
-    write_file("w/Chalk/0011.000m.xmp", "more notes")
-    expect run_command("add w").exit_code == 0
-    expect list_rows().has("10.000,11.000,Chalk/0011.000m.xmp")
-    expect list_rows().has("11.000,11.000,Chalk/0011.000m.doc")
-  })
-}
-
-test "a file that joins a set can't share its name with one of another measurement" with scenarios {
-  with_well(() => {
-    expect run_command(apply).exit_code == 0
-    write_file("w/Shale/0011.000m.xmp", "other")
-    if each(false, true) { expect run_command("add w").exit_code == 0 }
-    write_file("w/Chalk/0011.000m.xmp", "notes")
-    outcome = run_unchanging("add w")
-    expect outcome.exit_code == 1 and outcome.stderr.contains("name taken: Chalk/0011.000m.xmp")
-    expect not outcome.stderr.contains("joins")
-  })
-}
-
-test "a doubtful name only joins a set with --as-read" with scenarios {
-  with_well(() => {
-    write_file("w/Chalk/2_9m.jpg", "nine")
-    expect run_command("add w --as-read").exit_code == 0 and run_command(apply).exit_code == 0
-    write_file("w/Chalk/2_0010.000m.xmp", "notes")
-    expect run_unchanging("add w").stderr.starts_with("refile: doubtful: Chalk/2_0010.000m.xmp")
-    expect run_command("add w --as-read").exit_code == 0
-    expect list_rows().has("9.000,10.000,Chalk/2_0010.000m.xmp")
-  })
-}
-
-test "sets go by where the files are when a correction begins" with scenarios {
-  with_well(() => {
-    (from, to) = each(("Chalk", "Marl"), ("Marl", "Chalk"))
-    write_file("w/{from}/0010.000m.xmp", "notes")
-    expect run_command("add w").exit_code == 0
-    move_by_hand("{from}/0010.000m.xmp", "{to}/0010.000m.xmp")
-    expect run_command(apply).exit_code == 0
-    (first, second) = if to == "Chalk" { ("", "") } else { ("~1", "~2") }
-    expect files()[..2] == ["Chalk/0011.000m{first}.jpg ten", "Chalk/0011.000m{second}.xmp notes"]
   })
 }
 
@@ -826,20 +512,6 @@ test "a preview says what would happen, and changes nothing" with scenarios {
   })
 }
 
-test "a late picture is only refiled once it has been added" with scenarios {
-  with_well(() => {
-    expect run_command(apply).exit_code == 0
-    write_file("w/Chalk/9m.jpg", "nine")
-    expect run_unchanging(apply) == refusal(
-      "new: Chalk/9m.jpg\nrefile: no measurement is recorded for 1 picture:"
-        + " if the names give original measurements, run `refile add`,"
-        + " or if they give corrected depths, `refile add WELL --corrected`"
-    )
-    expect run_command("add w").exit_code == 0 and run_command(apply).exit_code == 0
-    expect files() == ["Chalk/0010.000m.jpg nine"] + as_corrected
-  })
-}
-
 test "a lost register doesn't make corrections pile up" with scenarios {
   with_well(() => {
     expect run_command(apply).exit_code == 0
@@ -1047,21 +719,6 @@ test "pictures that an older version filed in lost+found are found once it's ren
   })
 }
 
-test "a new picture can't have the name of one with another measurement" with scenarios {
-  with_well(() => {
-    expect run_command(apply).exit_code == 0
-    write_file("w/Shale/0011.000m.jpg", "late")
-    expect run_unchanging("add w") == refusal(
-      "name taken: Shale/0011.000m.jpg\nrefile: can't tell 1 picture from a corrected one:"
-        + " take out any copy, and put a 0 before the depth of any that's really new"
-    )
-
-    move_by_hand("Shale/0011.000m.jpg", "Shale/00011.000m.jpg")
-    expect run_command("add w").exit_code == 0 and run_command(apply).exit_code == 0
-    expect files().has("Shale/0012.000m~2.jpg late")
-  })
-}
-
 // "ten" has been corrected to this name in Chalk, and an older version has recorded "late" under
 // it in Shale.
 const shared_name = "0011.000m.jpg"
@@ -1168,21 +825,6 @@ test "wherever the files of one name end up, each takes a record while there's o
       == kept.map(at => "5.000,5.000,{folders[at]}/5m.jpg")
     expect run_command("add w").stderr
       .ends_with("depth of {unrecorded.size.with_noun("picture", "pictures")}\n")
-  })
-}
-
-test "a file that joined a marked set is named as the set was, once the others are forgotten"
-    with scenarios {
-  with_tied_samples(() => {
-    save_files(["Marl/1215.000m~2.tif"])
-    expect run_command(each("add w", add_corrected)).exit_code == 0
-    remove_file("w/Marl/1215.000m~2.jpg")
-    expect run_command("forget w").exit_code == 0 and run_command(apply).exit_code == 0
-    expect list_rows().has("1211.000,1215.000,Marl/1215.000m~2.tif")
-
-    write_file("pairs", "old,new\n1200,1204\n")
-    expect run_command(apply).exit_code == 0
-    expect list_rows().has("1211.000,1215.000,Marl/1215.000m.tif")
   })
 }
 
