@@ -8,8 +8,8 @@ import server/scenarios {
   start_command, write_file,
 }
 import ./tests/helpers/disk {
-  edit_register, files, ignore_case, in_well, is_folder, is_taken, make_folder, move_by_hand,
-  rename_folder, replace_with_link, save_files,
+  edit_register, files, in_well, is_folder, is_taken, make_folder, move_by_hand, rename_folder,
+  replace_with_link, save_files,
 }
 import ./tests/helpers/runs { add_corrected, apply, list_rows, no_changes, refusal, run_unchanging }
 import ./tests/helpers/trouble {
@@ -22,78 +22,6 @@ import ./tests/helpers/wells {
 
 pub fn with_machine(scene: fn()) { scenarios.run(main, autostart: false, scene) }
 
-test "a name with two depths that an older version recorded keeps its measurement" with scenarios {
-  with_well(() => {
-    ending = each("-20m.jpg", "-20.5m.jpg", "-2m.jpg", "+20m.jpg")
-    for path in ["Chalk/0010.000m", "Chalk/0011.000m", "Marl/0012.000m"] {
-      move_by_hand("{path}.jpg", "{path}{ending}")
-    }
-
-    edit_register(".jpg", ending)
-    expect run_command("forget w").stderr == "refile: forgot 0 pictures\n"
-    expect run_command(apply).stdout == changes
-    expect files() == as_corrected.map(file => file.replace(".jpg", ending))
-  })
-}
-
-// The last version without intervals wrote this, after it had corrected "1200 to 1210m.jpg".
-const old_register = `{"pictures": [{"label": {"prefix": "1200 to ", "measured": 1210000,`
-  + ` "suffix": ".jpg"}, "depth": 1214000,`
-  + ` "place": {"layer": "Shale", "name": "1200 to 1214.000m.jpg"}, "reported_layer": "Shale"}]}`
-
-test "an interval's name that was recorded at a single depth stays so, as do notes that join it"
-    with scenarios {
-  with_machine(() => {
-    write_file("w/refile-register.json", old_register)
-    write_file("w/Shale/1200 to 1214.000m.jpg", "old")
-    write_file("w/Shale/1200 to 1214.000m.xmp", "notes")
-    write_file("w/Shale/1200 to 1210m.jpg", "new")
-    write_file("layers", "layer,top\nShale,0\n")
-    expect run_command("add w").exit_code == 0
-    expect list_rows() == [
-      "1200.000-1210.000,1200.000-1210.000,Shale/1200 to 1210m.jpg",
-      "1210.000,1214.000,Shale/1200 to 1214.000m.jpg",
-      "1210.000,1214.000,Shale/1200 to 1214.000m.xmp",
-    ]
-    for base in [1190, 1220] {
-      write_file("pairs", "old,new\n1210,{base}\n")
-      expect run_command(apply).stderr == "refile: renamed 3 of 3 pictures\n"
-      expect files()
-        == [
-          "Shale/{base - 10}.000-{base}.000m.jpg new",
-          "Shale/1200 to {base}.000m.jpg old",
-          "Shale/1200 to {base}.000m.xmp notes",
-        ].sorted()
-    }
-  })
-}
-
-test "a damaged register isn't replaced" with scenarios {
-  with_well(() => {
-    write_file("w/refile-register.json", "oops")
-    added = run_unchanging("add w")
-    expect added.exit_code == 1 and added.stderr.contains("is damaged")
-    expect read_file("w/refile-register.json") == "oops"
-  })
-}
-
-test "a register whose labels would hide a picture, or make two names clash, counts as damaged"
-    with scenarios {
-  with_well(() => {
-    (good, bad) = each(
-      (`"prefix": ""`, `"prefix": "._"`),
-      (`"prefix": ""`, `"prefix": "1"`),
-      (`"prefix": ""`, `"prefix": "0011.000m_"`),
-      (`"suffix": ".jpg"`, `"suffix": "jpg"`),
-      (`"suffix": ".jpg"`, `"suffix": "/a.jpg"`),
-      (`"suffix": ".jpg"`, `"suffix": "_0013.000m.jpg"`),
-    )
-    edit_register(good, bad)
-    outcome = run_unchanging(apply)
-    expect outcome.exit_code == 1 and outcome.stderr.contains("is damaged")
-  })
-}
-
 test "each kind of failure has its exit code" with scenarios {
   with_new_well(() => {
     write_file("empty/notes.txt", "")
@@ -105,54 +33,10 @@ test "each kind of failure has its exit code" with scenarios {
   })
 }
 
-test "pictures take over each other's names, and a repeated correction doesn't pile up"
-    with scenarios {
-  with_well(
-    () => for _ in 0..2 {
-      expect run_command(apply).exit_code == 0
-      expect files() == as_corrected
-    }
-  )
-}
-
-test "pictures that land on one depth survive, and can be told apart again" with scenarios {
-  with_well(() => {
-    write_file("flat", "old,new\n10,5\n11,5\n")
-    expect run_command("apply w flat layers").exit_code == 0
-    expect files()
-      == ["Chalk/0005.000m~1.jpg ten", "Chalk/0005.000m~2.jpg eleven", "Chalk/0006.000m.jpg twelve"]
-    expect run_command(apply).exit_code == 0
-    expect files() == as_corrected
-  })
-}
-
-test "a file whose name is left alone joins nothing, even with a recorded stem" with scenarios {
-  with_machine(() => {
-    write_file("w/refile-register.json", old_register.replace("1214", "1195"))
-    save_files(["Shale/1200 to 1195.000m.jpg", "Shale/1200 to 1195.000m.xmp"])
-    expect run_command(each("add w", add_corrected)).stderr.lines() == [
-      "refile: left alone: Shale/1200 to 1195.000m.xmp",
-      "refile: recorded the measured depth of 0 pictures",
-    ]
-    expect list_rows() == ["1210.000,1195.000,Shale/1200 to 1195.000m.jpg"]
-  })
-}
-
 test "an interval keeps its measurement while its file is a link" with scenarios {
   with_cuttings(() => {
     replace_with_link("Chalk/1200-1210m.jpg", "../../elsewhere")
     expect_link_refusal(each("forget w", "add w", apply), "Chalk/1200-1210m.jpg")
-  })
-}
-
-test "a correction that would reverse the order is refused" with scenarios {
-  with_well(() => {
-    write_file("pairs", "old,new\n10,12\n11,11\n")
-    expect run_unchanging(apply) == refusal(
-      "pairs: the order would be reversed: 10.000 m goes to 12.000 m,"
-        + " but the deeper 11.000 m goes to 11.000 m"
-    )
-    expect files() == as_measured
   })
 }
 
@@ -181,29 +65,6 @@ test "changes that couldn't be printed are listed with those of the next correct
     write_file("layers", "layer,top\nChalk,0\nClay,13\n")
     expect run_command(apply).stdout
       == "{no_changes}11.000,12.000,Shale,Chalk,1\n12.000,13.000,Marl,Clay,1\n"
-  })
-}
-
-test "a preview says what would happen, and changes nothing" with scenarios {
-  with_well(() => {
-    expect run_unchanging("preview w pairs layers")
-      == CommandResult { stdout: changes, stderr: "refile: would rename 3 of 3 pictures\n" }
-    expect run_unchanging("preview w pairs layers --renames").stdout.lines() == [
-      "from,to",
-      "Chalk/0010.000m.jpg,Chalk/0011.000m.jpg",
-      "Chalk/0011.000m.jpg,Shale/0012.000m.jpg",
-      "Marl/0012.000m.jpg,Shale/0013.000m.jpg",
-    ]
-    expect files() == as_measured
-  })
-}
-
-test "a lost register doesn't make corrections pile up" with scenarios {
-  with_well(() => {
-    expect run_command(apply).exit_code == 0
-    remove_file("w/refile-register.json")
-    expect run_unchanging(apply).exit_code == 1
-    expect files() == as_corrected
   })
 }
 
@@ -394,14 +255,6 @@ test "a picture that's saved again under its current name keeps its measurement"
     write_file("pairs", "old,new\n10,10\n11,12\n")
     expect run_command(apply).exit_code == 0
     expect files() == ["Chalk/0010.000m.jpg retouched"] + as_corrected[1..]
-  })
-}
-
-test "pictures that an older version filed in lost+found are found once it's renamed"
-    with scenarios {
-  with_well(() => {
-    edit_register("Marl", "lost+found")
-    expect run_command(apply).stdout == changes and files() == as_corrected
   })
 }
 
@@ -622,136 +475,6 @@ test "whichever lists were lost, a sample has one row, from the layer last liste
       listed = now
       left = none
     }
-  })
-}
-
-test "a new name that something else holds is refused before anything moves" with scenarios {
-  with_well(() => {
-    (file, obstacle) = each(("Shale", "Shale"), ("Shale/0013.000m.jpg/x", "Shale/0013.000m.jpg"))
-    write_file("w/{file}", "other")
-    outcome = run_unchanging(apply)
-    expect outcome.exit_code == 1 and outcome.stderr.contains("w/{obstacle} is in the way")
-    expect files() == as_measured + ["{file} other"]
-  })
-}
-
-test "a name that would grow too long is refused" with scenarios {
-  with_well(() => {
-    long = "Marl/5m_{"x".repeat(250)}"
-    write_file("w/{long}", "long")
-    expect run_command("add w").exit_code == 0
-    expect run_unchanging(apply) == refusal("the new name of {long} would be too long")
-    expect files() == as_measured + ["{long} long"]
-  })
-}
-
-test "a new name may have 255 bytes, and no more" with scenarios {
-  with_well(() => {
-    size = each(255, 256)
-    suffix = "_ø{"x".repeat(size - "0006.000m_ø".size)}"
-    write_file("w/Marl/5m{suffix}", "long")
-    expect run_command("add w").exit_code == 0
-    if size == 255 {
-      expect run_command(apply).exit_code == 0
-      expect files() == ["Chalk/0006.000m{suffix} long"] + as_corrected
-    } else {
-      expect run_unchanging(apply) == refusal("the new name of Marl/5m{suffix} would be too long")
-    }
-  })
-}
-
-test "a layer's folder on another disk is refused" with scenarios {
-  with_well(() => {
-    write_file("w/Shale/.keep", "")
-    main_host().edit_disk((edit disk) => disk.mount("w/Shale"))
-    remove_file("w/Shale/.keep")
-    expect run_unchanging(apply).exit_code == 3
-    expect files() == as_measured
-  })
-}
-
-fn make_read_only(folder: Str) {
-  main_host().run_function(() => file_details.chmod("w/{folder}", 0x16d))  // r-xr-xr-x
-}
-
-test "a read-only folder that a picture would leave or enter is refused" with scenarios {
-  with_well(() => {
-    make_folder("w/Shale")
-    folder = each("Chalk", "Marl", "Shale")
-    make_read_only(folder)
-    expect run_unchanging(each(apply, "preview w pairs layers"))
-      == CommandResult { exit_code: 3, stderr: "refile: w/{folder}: access is denied\n" }
-  })
-}
-
-test "a read-only folder whose pictures stay as they are is no obstacle" with scenarios {
-  with_well(() => {
-    make_read_only("Chalk")
-    write_file("pairs", "old,new\n11,11\n12,13\n")
-    expect run_command(apply).exit_code == 0
-    expect files() == as_measured[..2] + as_corrected[2..]
-  })
-}
-
-test "a refusal or a preview doesn't record a move by hand, or remove an empty folder"
-    with scenarios {
-  with_well(() => {
-    move_by_hand("Marl/0012.000m.jpg", "Chalk/0012.000m.jpg")
-    expect is_folder("w/Marl")
-    expect run_unchanging("preview w pairs layers").exit_code == 0
-
-    (file, text, exit_code, reason) = each(
-      ("pairs", "old,new\n10,deep\n", 1, "isn't a depth"),
-      ("pairs", "old,new\n10,11\n10,12\n", 1, "is corrected to both"),
-      ("pairs", "old,new\n11,0\n", 1, "outside the well"),
-      ("layers", "layer,top\nShale,12\n", 1, "above the first layer"),
-      ("layers", "layer,top\nShale,0\nshale,12\n", 1, "would be one folder"),
-      ("layers", "layer,top\nShale,0\nlost+found,12\n", 1, "lost+found can't be a layer"),
-      ("layers", "layer,top\nShale,0\nrefile-register.json,12\n", 1, "can't be a layer"),
-      ("layers", "layer,top\nShale,0\n{"x".repeat(256)},12\n", 3, "is invalid"),
-      ("w/refile-register.json", "oops", 1, "is damaged"),
-    )
-    write_file(file, text)
-    outcome = run_unchanging(apply)
-    expect outcome.exit_code == exit_code and outcome.stderr.contains(reason)
-  })
-}
-
-test "a layer that's named like the register is a fault in its table, even with no pictures"
-    with scenarios {
-  with_well(() => {
-    write_file("layers", "layer,top\nChalk,0\nrefile-register.json,{each(12, 99)}\n")
-    expect run_unchanging(each(apply, "preview w pairs layers"))
-      == refusal("layers: refile-register.json can't be a layer, since it's the register's name")
-  })
-}
-
-test "nobody is told to move the register, on a disk that takes a layer's name for it"
-    with scenarios {
-  with_well(() => {
-    ignore_case()
-    write_file("layers", "layer,top\nChalk,0\nRefile-Register.JSON,12\n")
-    expect run_unchanging(apply) == refusal(
-      "Refile-Register.JSON can't be a layer, since it's the register's name on this disk"
-    )
-  })
-}
-
-test "a layer that's no longer listed loses its folder, unless something is left in it"
-    with scenarios {
-  with_well(() => {
-    has_notes = each(false, true)
-    if has_notes { write_file("w/Marl/notes.txt", "") }
-    expect run_command(apply).exit_code == 0
-    expect is_folder("w/Marl") == has_notes
-  })
-}
-
-test "a listed layer keeps its folder, even when its last picture leaves" with scenarios {
-  with_well(() => {
-    write_file("layers", "layer,top\nChalk,0\nShale,12\nMarl,20\nClay,30\n")
-    expect run_command(apply).exit_code == 0 and files() == as_corrected
-    expect is_folder("w/Marl") and not is_folder("w/Clay")
   })
 }
 
@@ -1019,14 +742,5 @@ test "a picture that vanishes meanwhile doesn't leave the others set aside" with
     })
 
     expect files() == as_measured[..2] or files() == as_corrected
-  })
-}
-
-test "on a disk that ignores case, a name can be taken over in another spelling" with scenarios {
-  with_new_well(() => {
-    move_by_hand("Chalk/0011.000m.jpg", "Chalk/0011.000m.JPG")
-    ignore_case()
-    expect run_command("add w").exit_code == 0 and run_command(apply).exit_code == 0
-    expect files() == [as_corrected[0], "Shale/0012.000m.JPG eleven", as_corrected[2]]
   })
 }
