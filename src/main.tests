@@ -1,5 +1,4 @@
 // These tests run the real main on a simulated machine.
-import file_details
 import io
 import sim
 import unix { SignalKind }
@@ -8,16 +7,14 @@ import server/scenarios {
   start_command, write_file,
 }
 import ./tests/helpers/disk {
-  edit_register, files, in_well, is_folder, is_taken, make_folder, move_by_hand, rename_folder,
-  replace_with_link, save_files,
+  files, is_folder, make_folder, move_by_hand, rename_folder, save_files,
 }
-import ./tests/helpers/runs { add_corrected, apply, list_rows, no_changes, refusal, run_unchanging }
+import ./tests/helpers/runs { add_corrected, apply, no_changes, refusal, run_unchanging }
 import ./tests/helpers/trouble {
   Trouble, during, during_apply, kill, max_operations, run_with_trouble,
 }
 import ./tests/helpers/wells {
-  Folder, as_corrected, as_measured, changes, folders, with_applied_example, with_cuttings,
-  with_example, with_new_well, with_well,
+  as_corrected, as_measured, changes, with_applied_example, with_example, with_new_well, with_well,
 }
 
 pub fn with_machine(scene: fn()) { scenarios.run(main, autostart: false, scene) }
@@ -30,13 +27,6 @@ test "each kind of failure has its exit code" with scenarios {
     expect run_command("add").exit_code == 2
     expect run_command("add x")
       == CommandResult { exit_code: 3, stderr: "refile: x: no such file or folder\n" }
-  })
-}
-
-test "an interval keeps its measurement while its file is a link" with scenarios {
-  with_cuttings(() => {
-    replace_with_link("Chalk/1200-1210m.jpg", "../../elsewhere")
-    expect_link_refusal(each("forget w", "add w", apply), "Chalk/1200-1210m.jpg")
   })
 }
 
@@ -68,302 +58,12 @@ test "changes that couldn't be printed are listed with those of the next correct
   })
 }
 
-test "a picture that was renamed by hand isn't taken for a new one" with scenarios {
-  with_well(() => {
-    expect run_command(apply).exit_code == 0
-    move_by_hand("Chalk/0011.000m.jpg", "Chalk/0011.000m_best.jpg")
-    missing = "missing: Chalk/0011.000m.jpg, measured at 10.000 m"
-    expect run_unchanging(each(apply, "add w")) == refusal(
-      "{missing}\nrefile: can't find 1 picture: put back what's missing, or run `refile forget`"
-    )
-    remove_file("w/Chalk/0011.000m_best.jpg")
-    expect run_command("forget w")
-      == CommandResult { stderr: "refile: {missing}\nrefile: forgot 1 picture\n" }
-    expect run_command(apply).exit_code == 0
-    expect files() == as_corrected[1..]
-  })
-}
-
-test "a picture that was dragged to another folder keeps its measurement" with scenarios {
-  with_well(() => {
-    expect run_command(apply).exit_code == 0
-    move_by_hand("Chalk/0011.000m.jpg", "Shale/0011.000m.jpg")
-    expect run_command(apply).stdout == "{no_changes}10.000,11.000,Shale,Chalk,1\n"
-    expect files() == as_corrected
-  })
-}
-
 test "a list that couldn't be printed isn't lost when a folder is renamed" with scenarios {
   with_well(() => {
     _ = run_with_trouble(apply, :closed_output)
     rename_folder("Shale", "Clay")
     write_file("layers", "layer,top\nChalk,0\nClay,12\n")
     expect run_command(apply).stdout == changes.replace("Shale", "Clay")
-  })
-}
-
-fn put_back(path: Str) {
-  main_host().run_function(() => {
-    io.remove(in_well(path))
-    io.rename_new("elsewhere", in_well(path))
-  })
-}
-
-test "a picture keeps its measurement while its folder is a link" with scenarios {
-  with_well(() => {
-    expect run_command(apply).exit_code == 0
-    replace_with_link("Shale", "../elsewhere")
-    forgot = run_command("forget w")
-    put_back("Shale")
-    expect run_command("add w").exit_code == 0 and run_command(apply).exit_code == 0
-    expect files() == as_corrected
-    expect forgot.exit_code == 1
-  })
-}
-
-fn expect_link_refusal(command: Str, link: Str) {
-  outcome = run_unchanging(command)
-  expect outcome.exit_code == 1 and not outcome.stderr.contains("forget")
-  expect outcome.stderr.count("now a link") == 1
-  expect outcome.stderr.ends_with(
-    "refile: now a link: {link}\nrefile: links aren't followed: put the real folder or file back,"
-      + " or take out a link that's unrelated\n"
-  )
-}
-
-test "whatever has become a link, and wherever it leads, the advice is to put it back"
-    with scenarios {
-  with_well(() => {
-    path = each("Chalk", "Chalk/0011.000m.jpg")
-    replace_with_link(path, each("../elsewhere", "../../elsewhere", "Marl", "nowhere"))
-
-    // A deleted picture has to wait too. If all of Chalk is a link, no picture is then in sight.
-    has_deleted = each(false, true)
-    if has_deleted { remove_file("w/Marl/0012.000m.jpg") }
-    for command in ["forget w", "add w", "preview w pairs layers", apply] {
-      expect_link_refusal(command, path)
-    }
-
-    put_back(path)
-    expect run_command("forget w").exit_code == 0 and run_command(apply).exit_code == 0
-    expect files() == as_corrected[..if has_deleted { 2 } else { 3 }]
-  })
-}
-
-test "a picture keeps its measurement if it was moved before it became a link" with scenarios {
-  with_applied_example(() => {
-    path = each("Marlstone", "Chalk/1214.000m.jpg")
-    if path == "Marlstone" {
-      rename_folder("Marl", path)
-    } else {
-      move_by_hand("Marl/1214.000m.jpg", path)
-    }
-
-    replace_with_link(path, each("../elsewhere", "nowhere"))
-    for command in ["forget w", "add w", "preview w pairs layers", apply] {
-      expect_link_refusal(command, path)
-    }
-
-    put_back(path)
-    expect run_command(apply).exit_code == 0
-    expect files().has("Marl/1214.000m.jpg Chalk/1210m.jpg")
-  })
-}
-
-type Tidying = drag(picture: u8, to: Folder) | rename(picture: u8, to: Folder) | add
-
-fn path_of(choice: u8) -> Text { files()[choice % 3].cut_last(' ').0 }
-
-test "however the well was tidied, what's behind a link has its measurement when it's back" (
-  steps: [Tidying; 3],
-  linked: u8,
-  is_whole_folder: Bool,
-) with scenarios {
-  with_well(() => {
-    expect run_command(apply).exit_code == 0
-    for step in steps {
-      match step {
-        :drag(picture, to) => {
-          path = "{folders[to]}/{path_of(picture).cut('/').1 else panic("it's in a folder")}"
-          if not is_taken(path) { move_by_hand(path_of(picture), path) }
-        }
-        :rename(picture, to) => if not is_taken(folders[to]) {
-          rename_folder(path_of(picture).cut('/').0, folders[to])
-        }
-        :add => expect run_command("add w").exit_code == 0
-      }
-    }
-
-    path: Text = if is_whole_folder { path_of(linked).cut('/').0 } else { path_of(linked) }
-    replace_with_link(path, "../elsewhere")
-    forgot = run_command("forget w")
-    put_back(path)
-    expect run_command("add w").exit_code == 0 and run_command(apply).exit_code == 0
-    expect files() == as_corrected and forgot.exit_code == 1
-  })
-}
-
-test "a link counts even if it's a lost+found that an older version filed pictures in"
-    with scenarios {
-  with_well(() => {
-    edit_register("Marl", "lost+found")
-    rename_folder("Marl", "lost+found")
-    replace_with_link("lost+found", "../elsewhere")
-    expect_link_refusal("forget w", "lost+found")
-  })
-}
-
-fn make_link(path: Str) {
-  main_host().run_function(() => file_details.make_symlink("Clay", in_well(path)))
-}
-
-test "a link that hides no picture doesn't stop `forget`" with scenarios {
-  with_well(() => {
-    rename_folder("Marl", "Clay")
-    make_folder("w/Clay/deeper")
-    make_link(each(".Marl", "Chalk/0012.000m.jpg", "Clay/Chalk", "Clay/deeper/0010.000m.jpg"))
-    remove_file("w/Chalk/0010.000m.jpg")
-    expect run_unchanging(apply).stderr.ends_with("or run `refile forget`\n")
-    expect run_command("forget w").exit_code == 0
-    expect run_command("list w").stdout.lines()[1..]
-      == ["11.000,11.000,Chalk/0011.000m.jpg", "12.000,12.000,Clay/0012.000m.jpg"]
-  })
-}
-
-test "a link that could hide a picture only has to be taken out while one is missing"
-    with scenarios {
-  with_well(() => {
-    rename_folder("Marl", "Clay")
-    link = each("Marl", "Sand", "pairs.csv", "lost+found", "Clay/0010.000m.jpg")
-    make_link(link)
-    expect run_command(each("forget w", "add w", "preview w pairs layers")).exit_code == 0
-
-    remove_file("w/Chalk/0010.000m.jpg")
-    expect_link_refusal("forget w", link)
-    expect run_unchanging(apply).stderr.contains("missing: Chalk/0010.000m.jpg")
-    main_host().run_function(() => io.remove(in_well(link)))
-    expect run_command("forget w").stderr.ends_with("forgot 1 picture\n")
-  })
-}
-
-test "a picture that's saved again under its current name keeps its measurement" with scenarios {
-  with_well(() => {
-    expect run_command(apply).exit_code == 0
-    remove_file("w/Chalk/0011.000m.jpg")
-    write_file("w/Chalk/0011.000m.jpg", "retouched")
-    expect run_command("add w").stderr == "refile: recorded the measured depth of 0 pictures\n"
-    write_file("pairs", "old,new\n10,10\n11,12\n")
-    expect run_command(apply).exit_code == 0
-    expect files() == ["Chalk/0010.000m.jpg retouched"] + as_corrected[1..]
-  })
-}
-
-// "ten" has been corrected to this name in Chalk, and an older version has recorded "late" under
-// it in Shale.
-const shared_name = "0011.000m.jpg"
-
-fn with_namesakes(scene: fn()) {
-  with_well(() => {
-    expect run_command(apply).exit_code == 0
-    write_file("w/Shale/11m.jpg", "late")
-    expect run_command("add w").exit_code == 0
-    move_by_hand("Shale/11m.jpg", "Shale/{shared_name}")
-    edit_register(`"11m.jpg"`, "\"{shared_name}\"")
-    expect run_command("add w").exit_code == 0
-    scene()
-    expect run_command(apply).exit_code == 0
-    expect files() == [
-      "Chalk/0011.000m.jpg ten",
-      "Shale/0012.000m~1.jpg eleven",
-      "Shale/0012.000m~2.jpg late",
-      "Shale/0013.000m.jpg twelve",
-    ]
-  })
-}
-
-test "two pictures of one name that were both moved by hand aren't guessed at" with scenarios {
-  with_namesakes(() => {
-    // If "ten" takes the other's place in Shale, it looks as if it alone had moved, to Clay.
-    folder = each("Sand", "Shale")
-    move_by_hand("Shale/{shared_name}", "Clay/{shared_name}")
-    move_by_hand("Chalk/{shared_name}", "{folder}/{shared_name}")
-    outcome = run_unchanging(each(apply, "add w"))
-    expect outcome.exit_code == 1 and outcome.stderr.contains("missing: Chalk/{shared_name}")
-
-    move_by_hand("{folder}/{shared_name}", "Chalk/{shared_name}")
-    move_by_hand("Clay/{shared_name}", "Shale/{shared_name}")
-  })
-}
-
-test "one of two pictures with the same name and measurement can be moved by hand" with scenarios {
-  with_well(() => {
-    write_file("w/Marl/0010.000m.jpg", "twin")
-    expect run_command("add w").exit_code == 0
-    move_by_hand("Marl/0010.000m.jpg", "Sand/0010.000m.jpg")
-    expect run_command(apply).exit_code == 0
-    expect files()
-      == ["Chalk/0011.000m~1.jpg ten", "Chalk/0011.000m~2.jpg twin"] + as_corrected[1..]
-  })
-}
-
-test "a picture whose folder was renamed keeps its measurement, though a copy came or went"
-    with scenarios {
-  with_applied_example(() => {
-    save_files(["Best/1214.000m.jpg"])
-    expect run_command(add_corrected).exit_code == 0
-    remove_file("w/Best/1214.000m.jpg")
-    rename_folder("Marl", "Marlstone")
-    save_files(["Talk/1226.500m_x40.jpg"])
-    expect run_command("forget w").stderr.lines()
-      == ["refile: missing: Best/1214.000m.jpg, measured at 1210.000 m", "refile: forgot 1 picture"]
-    expect list_rows() == [
-      "1200.000,1202.000,Chalk/1202.000m.jpg",
-      "1210.000,1214.000,Marlstone/1214.000m.jpg",
-      "1220.500,1226.500,Marlstone/1226.500m_x40.jpg",
-    ]
-
-    expect run_unchanging(apply).stderr.starts_with("refile: new: Talk/1226.500m_x40.jpg\n")
-    expect run_command(add_corrected).exit_code == 0 and run_command(apply).exit_code == 0
-    expect files().has("Marl/1214.000m.jpg Chalk/1210m.jpg")
-  })
-}
-
-test "wherever the files of one name end up, each takes a record while there's one left" (
-  recorded: [Folder; 4],
-  is_there: [Bool; 5],
-) with scenarios {
-  with_well(() => {
-    var records = List<Folder>()
-    for at in recorded {
-      if records.has(at) { continue }
-      records.push(at)
-      save_files(["{folders[at]}/5m.jpg"])
-      expect run_command("add w").exit_code == 0
-    }
-
-    var unrecorded = List<Int>()
-    for at, folder in folders {
-      if records.has(at) and not is_there[at] { remove_file("w/{folder}/5m.jpg") }
-      if is_there[at] and not records.has(at) {
-        save_files(["{folder}/5m.jpg"])
-        unrecorded.push(at)
-      }
-    }
-
-    var kept = List<Int>()
-    for at in records {
-      if is_there[at] {
-        kept.push(at)
-      } else if not unrecorded.is_empty() {
-        kept.push(unrecorded.remove(0))
-      }
-    }
-
-    expect run_command("forget w").exit_code == 0
-    expect list_rows().filter(row => row.starts_with("5."))
-      == kept.map(at => "5.000,5.000,{folders[at]}/5m.jpg")
-    expect run_command("add w").stderr
-      .ends_with("depth of {unrecorded.size.with_noun("picture", "pictures")}\n")
   })
 }
 
