@@ -1,8 +1,8 @@
 // What `apply` does to the pictures and their folders, and what `preview` says of it.
 import server/scenarios { CommandResult, run_command, write_file }
 import ./helpers/disk { files, ignore_case, is_folder, move_by_hand }
-import ./helpers/runs { apply, run_unchanging }
-import ./helpers/wells { as_corrected, as_measured, changes, with_new_well, with_well }
+import ./helpers/runs { apply, list_rows, no_changes, run_unchanging }
+import ./helpers/wells { as_corrected, as_measured, changes, with_added, with_new_well, with_well }
 
 test "pictures take over each other's names, and a repeated correction doesn't pile up"
     with scenarios {
@@ -63,5 +63,27 @@ test "a listed layer keeps its folder, even when its last picture leaves" with s
     write_file("layers", "layer,top\nChalk,0\nShale,12\nMarl,20\nClay,30\n")
     expect run_command(apply).exit_code == 0 and files() == as_corrected
     expect is_folder("w/Marl") and not is_folder("w/Clay")
+  })
+}
+
+test "a correction rounds to the millimeter, widens the names, and may repeat a layer"
+    with scenarios {
+  paths = ["Chalk/5m.jpg", "Chalk/10m.jpg", "Chalk/10.001m.jpg", "Chalk/20m.jpg", "Marl/9999m.jpg"]
+  with_added(paths, () => {
+    write_file("layers", "layer,top\nChalk,0\nMarl,11.001\nChalk,21\n")
+    write_file("pairs", "old,new\n30,41\n40,40.999\n")
+    refused = run_unchanging(apply)
+    expect refused.exit_code == 1 and refused.stdout == "" and refused.stderr.contains("reversed:")
+
+    write_file("pairs", "old,new\n20,21\n10,11\n10.002,11.001\n")
+    expect run_command(apply).stdout
+      == "{no_changes}10.001,11.001,Chalk,Marl,1\n9999.000,10000.000,Marl,Chalk,1\n"
+    expect list_rows() == [
+      "5.000,6.000,Chalk/00006.000m.jpg",
+      "10.000,11.000,Chalk/00011.000m.jpg",
+      "10.001,11.001,Marl/00011.001m.jpg",
+      "20.000,21.000,Chalk/00021.000m.jpg",
+      "9999.000,10000.000,Chalk/10000.000m.jpg",
+    ]
   })
 }

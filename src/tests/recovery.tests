@@ -3,16 +3,16 @@ import io
 import sim
 import unix { SignalKind }
 import server/scenarios {
-  CommandResult, main_host, power_loss, read_file, remove_file, run_command, write_file,
+  CommandResult, main_host, power_loss, remove_file, run_command, write_file,
 }
-import ./helpers/disk { files, move_by_hand }
+import ./helpers/disk { files, move_by_hand, saved_register }
 import ./helpers/runs { apply, no_changes, refusal, run_unchanging }
 import ./helpers/trouble { during_apply, kill, max_operations }
 import ./helpers/wells { as_corrected, as_measured, changes, with_new_well, with_well }
 
 // Whether the correction has taken effect, while the register still has "twelve" reported in Marl.
 fn is_list_owed() -> Bool {
-  saved = read_file("w/refile-register.json") else panic("the well has a register")
+  saved = saved_register()
   saved.contains("Shale") and saved.contains("Marl")
 }
 
@@ -117,7 +117,7 @@ fn with_ten_set_aside(scene: fn()) {
 
 test "a picture that's saved again while it's set aside survives in both versions" with scenarios {
   with_ten_set_aside(() => {
-    is_committed = read_file("w/refile-register.json") is some(saved) and saved.contains("Shale")
+    is_committed = saved_register().contains("Shale")
     place = if is_committed { "Chalk/0011.000m.jpg" } else { "Chalk/0010.000m.jpg" }
     write_file("w/{place}", "TEN")
     outcome = run_command("recover w")

@@ -3,7 +3,7 @@ import file_details
 import server/scenarios { CommandResult, main_host, remove_file, run_command, write_file }
 import ./helpers/disk { files, ignore_case, is_folder, make_folder, move_by_hand }
 import ./helpers/runs { apply, refusal, run_unchanging }
-import ./helpers/wells { as_corrected, as_measured, with_well }
+import ./helpers/wells { as_corrected, as_measured, with_new_well, with_well }
 
 test "a correction that would reverse the order is refused" with scenarios {
   with_well(() => {
@@ -125,5 +125,18 @@ test "a read-only folder whose pictures stay as they are is no obstacle" with sc
     write_file("pairs", "old,new\n11,11\n12,13\n")
     expect run_command(apply).exit_code == 0
     expect files() == as_measured[..2] + as_corrected[2..]
+  })
+}
+
+test "only `list` and `recover` accept a well with no pictures" with scenarios {
+  with_new_well(() => {
+    write_file("empty/Chalk/notes.txt", "No pictures yet.\n")
+    expect run_unchanging("list empty") == CommandResult { stdout: "measured,depth,picture\n" }
+    expect run_unchanging("recover empty") == CommandResult {}
+    command =
+      each("add empty", "forget empty", "preview empty pairs layers", "apply empty pairs layers")
+    expect run_unchanging(command) == refusal(
+      "left alone: Chalk/notes.txt\nrefile: empty has no pictures filed like Chalk/1234.5m.jpg"
+    )
   })
 }

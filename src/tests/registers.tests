@@ -1,8 +1,8 @@
-// Registers that are lost, damaged or from an older version.
-import server/scenarios { read_file, remove_file, run_command, write_file }
+// Registers that are lost, damaged or from an older version, and the form of their file.
+import server/scenarios { CommandResult, read_file, remove_file, run_command, write_file }
 import ../main { with_machine }
-import ./helpers/disk { edit_register, files, move_by_hand, save_files }
-import ./helpers/runs { add_corrected, apply, list_rows, run_unchanging }
+import ./helpers/disk { edit_register, files, move_by_hand, save_files, saved_register }
+import ./helpers/runs { add_corrected, apply, list_rows, no_changes, run_unchanging }
 import ./helpers/wells { as_corrected, changes, with_well }
 
 test "a lost register doesn't make corrections pile up" with scenarios {
@@ -103,5 +103,59 @@ test "pictures that an older version filed in lost+found are found once it's ren
   with_well(() => {
     edit_register("Marl", "lost+found")
     expect run_command(apply).stdout == changes and files() == as_corrected
+  })
+}
+
+// The file's entry for a picture that's named like 1214.000m.jpg. `waiting` is its last members.
+fn entry(measured: Int, depth: Int, layer: Str, waiting: Str) -> Text {
+  label = "\{\"prefix\":\"\",\"measured\":{measured * 1000},\"suffix\":\".jpg\"}"
+  place = "\{\"layer\":\"{layer}\",\"name\":\"{depth}.000m.jpg\"}"
+  "\{\"label\":{label},\"depth\":{depth * 1000},\"place\":{place},{waiting}}"
+}
+
+fn register_of(entries: [Text]) -> Text {
+  `{"stet_version":2,"pictures":[` + entries.join(",") + "]}"
+}
+
+const from_chalk = `"reported_layer":"Chalk"`
+const back_from_marl = `"reported_layer":"Marl","is_back":true`
+
+test "the register's file keeps its form, whatever waits to be listed" with scenarios {
+  with_machine(() => {
+    saved = register_of([
+      entry(1200, 1202, "Chalk", from_chalk),
+      entry(1205, 1208, "Chalk", back_from_marl),
+      entry(1210, 1214, "Marl", from_chalk),
+    ])
+    write_file("w/refile-register.json", saved)
+    save_files(["Chalk/1202.000m.jpg", "Chalk/1208.000m.jpg", "Marl/1214.000m.jpg"])
+    expect run_command("add w").exit_code == 0
+    written = saved_register()
+    expect written != saved and written.words().list().join("") == saved
+  })
+}
+
+test "a saved change of layer is listed once its picture is recovered" with scenarios {
+  with_machine(() => {
+    entries = [entry(1200, 1202, "Chalk", from_chalk), entry(1210, 1214, "Marl", from_chalk)]
+    write_file("w/refile-register.json", register_of(entries))
+    save_files(["Chalk/1202.000m.jpg", ".refile-holding/1"])
+    expect run_command("recover w")
+      == CommandResult { stdout: "{no_changes}1210.000,1214.000,Chalk,Marl,1\n" }
+  })
+}
+
+test "a saved way back is listed, unless the picture leaves again" with scenarios {
+  with_machine(() => {
+    entries = [
+      entry(1200, 1202, "Chalk", back_from_marl),
+      entry(1210, 1214, "Chalk", back_from_marl),
+    ]
+    write_file("w/refile-register.json", register_of(entries))
+    save_files(["Chalk/1202.000m.jpg", "Chalk/1214.000m.jpg"])
+    write_file("pairs", "old,new\n1200,1202\n1220,1226\n")
+    write_file("layers", "layer,top\nChalk,1100\nSand,1213\nMarl,1220\n")
+    expect run_command(apply).stdout
+      == "{no_changes}1200.000,1202.000,Marl,Chalk,1\n1210.000,1214.000,Chalk,Sand,1\n"
   })
 }

@@ -140,3 +140,18 @@ test "a file that joins a set can't share its name with one of another measureme
     expect not outcome.stderr.contains("joins")
   })
 }
+
+test "a sample's sets are numbered in `list` order, even if two then trade numbers" with scenarios {
+  with_added(["Chalk/1210m.jpg", "Marl/1210m.jpg"], () => {
+    expect run_command(apply).exit_code == 0
+    save_files(["Marl/1214.000m~1.tif"])
+    expect run_command("add w").exit_code == 0
+    remove_file("w/Marl/1214.000m~1.jpg")
+    expect run_command("forget w").exit_code == 0
+    expect run_unchanging("preview w pairs layers --renames").stdout.lines() == [
+      "from,to",
+      "Marl/1214.000m~2.jpg,Marl/1214.000m~1.jpg",
+      "Marl/1214.000m~1.tif,Marl/1214.000m~2.tif",
+    ]
+  })
+}

@@ -48,8 +48,12 @@ pub fn replace_with_link(path: Str, target: Path) {
   })
 }
 
+pub fn saved_register() -> Text {
+  read_file("w/refile-register.json") else panic("the well has a register")
+}
+
 pub fn edit_register(from: Str, to: Str) {
-  saved = read_file("w/refile-register.json") else panic("the well has a register")
+  saved = saved_register()
   expect saved.contains(from)
   write_file("w/refile-register.json", saved.replace(from, to))
 }
