@@ -75,8 +75,7 @@ pub fn additions(recorded: [Picture], files: [Picture], naming: Naming) -> List<
     }
 
     if neighbors.get(folder_and_sample(addition.picture)) is some(at) {
-      addition.picture.reported_layer = recorded[at].reported_layer
-      addition.picture.is_back = recorded[at].is_back
+      addition.picture.waiting = recorded[at].waiting
     }
 
     addition
@@ -86,9 +85,7 @@ pub fn additions(recorded: [Picture], files: [Picture], naming: Naming) -> List<
 // Whether a file is listed as one of its sample's pictures in its folder is, if there are any.
 pub spec fn shares_a_row(file: Picture, recorded: [Picture]) -> Bool {
   (every member in recorded { not are_neighbors(member, file) }) or any member in recorded {
-    are_neighbors(member, file)
-      and member.reported_layer == file.reported_layer
-      and member.is_back == file.is_back
+    are_neighbors(member, file) and member.waiting == file.waiting
   }
 }
 

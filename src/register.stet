@@ -1,5 +1,5 @@
 // The register of a well's pictures: each one's original measurement, and where it's filed now.
-part register_v1
+part register_saved
 
 import json { Json }
 import system
@@ -9,6 +9,7 @@ import ./layers { LayerName, Layers }
 import ./names { Label, LabelV1, is_passed_over, reads_as }
 import ./renaming { new_names }
 import ./span { Kind, Span }
+import ./waiting { Waiting }
 
 pub data Place { layer: LayerName, name: Text }
 
@@ -20,18 +21,8 @@ pub data Picture {
   label: Label,
   depth: Span,
   place: Place,
-  // The layer that it's to be listed as coming from. This lags behind `place` until the change has
-  // been printed, so that an interrupted run can't lose the news.
-  reported_layer: LayerName,
-  // Whether it has left the layer last listed and come back, so that it's the way back that waits.
-  is_back: Bool = false,
-}
-
-pub Picture is Json { omits_defaults = true }
-
-fn Picture.last_listed_layer(self) -> LayerName {
-  if @is_back { @place.layer } else { @reported_layer }
-}
+  waiting: Waiting = :nothing,
+} where waiting.old_layer() != place.layer
 
 pub fn Picture.kind(self) -> Kind { @label.measured.kind() }
 pub fn Picture.stem(self) -> Str { names.stem(@place.name, @kind()) }
@@ -44,15 +35,6 @@ pub spec fn are_one_set(a: Picture, b: Picture) -> Bool {
 // The pictures that share a measurement make up one sample.
 pub data Register { pictures: List<Picture> = [] }
   where is_top_to_bottom(pictures) and has_distinct_places(pictures)
-
-pub Register is Json {
-  is_saved = true
-  version = 2
-
-  fn upgrade(take old: RegisterV1) -> Register {
-    Register { pictures: old.pictures.map(picture => picture.upgraded()) }
-  }
-}
 
 fn is_top_to_bottom(pictures: [Picture]) -> Bool {
   pictures.map(picture => picture.label.measured.rank()).is_sorted()
@@ -158,11 +140,10 @@ pub fn Register.following_moves(self, found: [Picture]) -> Register {
     }
   }
 
-  // A change that's waiting to be listed stays so, unless the user has put the picture back.
+  // No move makes a change wait. One that's waiting stays so, unless the user has undone it.
   claim every i, was in @pictures {
-    if was.reported_layer != was.place.layer {
-      result.pictures[i].reported_layer == was.reported_layer
-    }
+    now = result.pictures[i]
+    now.waiting == if was.waiting.old_layer() == now.place.layer { :nothing } else { was.waiting }
   }
 
   present = Set.of(found.map(file => file.place))
@@ -186,11 +167,8 @@ pub fn Register.following_moves(self, found: [Picture]) -> Register {
         and candidates.get(name) is some(files)
         and files.get(taken.get(name) else 0) is some(moved) {
       taken.increment(name)
+      pictures[at].waiting = picture.waiting.after_move_by_hand(moved.place.layer)
       pictures[at].place = moved.place
-      if picture.reported_layer == picture.place.layer {
-        pictures[at].reported_layer = moved.place.layer
-      }
-
       prove @has_moved(picture, pictures[at], found)
     }
   }
@@ -274,7 +252,6 @@ spec fn Register.has_moved(self, was: Picture, now: Picture, found: [Picture]) -
     and has_place(found, now.place)
     and not has_place(@pictures, now.place)
     and now.place.name == was.place.name
-    and (was.reported_layer != was.place.layer or now.reported_layer == now.place.layer)
     and every other in @pictures {
       if other.place.name == now.place.name { other.label.measured == now.label.measured }
     }
@@ -320,9 +297,8 @@ pub fn Register.layer_changes(self) -> Map<LayerChange, Tally> {
         and any seen in @pictures { seen.underwent(change) and seen.depth == tally.depth }
     }
 
-    (from, to) = (picture.reported_layer, picture.place.layer)
-    if from != to {
-      change = LayerChange { measured: picture.label.measured, from, to }
+    if picture.waiting.old_layer() is some(from) {
+      change = LayerChange { measured: picture.label.measured, from, to: picture.place.layer }
       tallies.get_or_insert(change, Tally { depth: picture.depth, pictures: 0 }).pictures += 1
     }
   }
@@ -333,7 +309,7 @@ pub fn Register.layer_changes(self) -> Map<LayerChange, Tally> {
 spec fn Picture.underwent(self, change: LayerChange) -> Bool {
   change.from != change.to
     and change.measured == @label.measured
-    and change.from == @reported_layer
+    and @waiting.old_layer() == change.from
     and change.to == @place.layer
 }
 
@@ -344,17 +320,10 @@ pub fn Register.as_reported(self) -> Register {
     picture.label == @pictures[i].label
       and picture.depth == @pictures[i].depth
       and picture.place == @pictures[i].place
-      and picture.reported_layer == picture.place.layer
-      and not picture.is_back
+      and picture.waiting is :nothing
   }
 
-  Register {
-    pictures: @pictures.map(picture => Picture {
-      ..picture,
-      reported_layer: picture.place.layer,
-      is_back: false,
-    }),
-  }
+  Register { pictures: @pictures.map(picture => Picture { ..picture, waiting: :nothing }) }
 }
 
 pub type Unfileable = out_of_range(Place) | above_layers(Place, Span)
@@ -455,30 +424,22 @@ fn Picture.corrected(self, correction: Correction, layers: Layers) -> Picture {
 
   depth = correction.correct_span(@label.measured) else fail Unfileable.out_of_range(@place)
   layer = layers.name_at(depth.base()) else fail Unfileable.above_layers(@place, depth)
-  var picture = Picture { ..self, depth, place: Place { ..@place, layer } }
-  if layer != @place.layer {
-    // A run may have printed its list and then stopped, so going back is a change too.
-    listed = @last_listed_layer()
-    picture.is_back = layer == listed
-    picture.reported_layer = if picture.is_back { @place.layer } else { listed }
-  }
-
-  picture
+  waiting = @waiting.after_correction(@place.layer, layer)
+  Picture { ..self, depth, place: Place { ..@place, layer }, waiting }
 }
 
 // Whether a corrected picture is listed as coming from the layer last listed, which no correction
 // changes. If it's in that layer, it's listed by the way that it came back, if it ever left.
 spec fn has_its_old_layer(now: Picture, was: Picture) -> Bool {
-  listed = was.last_listed_layer()
-  now.last_listed_layer() == listed
-    and now.reported_layer
-      == if now.place.layer != listed {
-        listed
-      } else if now.place.layer != was.place.layer {
-        was.place.layer
-      } else {
-        was.reported_layer
-      }
+  listed = was.waiting.last_listed_layer(was.place.layer)
+  now.waiting.last_listed_layer(now.place.layer) == listed
+    and if now.place.layer != listed {
+      now.waiting.old_layer() == listed
+    } else if now.place.layer != was.place.layer {
+      now.waiting.old_layer() == was.place.layer
+    } else {
+      now.waiting == was.waiting
+    }
 }
 
 // After any earlier correction, a picture gets the depth that it would have got without it.
@@ -522,14 +483,11 @@ pub proof fn no_change_of_layer_goes_unlisted(
   require at < register.pictures.size
   claim if register.refiled(correction, layers) returns after {
     (was, now) = (register.pictures[at], after.pictures[at])
-    if was.place.layer != now.place.layer or was.reported_layer != was.place.layer {
-      change = LayerChange {
-        measured: was.label.measured,
-        from: now.reported_layer,
-        to: now.place.layer,
-      }
-
-      after.layer_changes().get(change)?.depth == now.depth
+    if was.place.layer != now.place.layer or was.waiting is not :nothing {
+      now.waiting.old_layer() is some(from)
+        and after.layer_changes()
+            .get(LayerChange { measured: was.label.measured, from, to: now.place.layer })?.depth
+          == now.depth
     }
   }
 }

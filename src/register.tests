@@ -5,12 +5,7 @@ import ./tables { parse_layers, parse_pairs }
 fn register_of(file_names: [Str]) -> Register {
   pictures = file_names.map(name => {
     label = names.parse(name) else panic("the name has a depth")
-    Picture {
-      label,
-      depth: label.measured,
-      place: Place { layer: "Old", name },
-      reported_layer: "Old",
-    }
+    Picture { label, depth: label.measured, place: Place { layer: "Old", name } }
   })
 
   Register { pictures }

@@ -41,7 +41,7 @@ fn Survey.add_layer(edit self, well: io.Folder, layer: LayerName) {
   for entry in @read_folder(well, layer) {
     place = Place { layer, name: entry.name }
     if entry.stat.kind is :file and names.parse(entry.name) is some(label) {
-      @pictures.push(Picture { label, depth: label.measured, place, reported_layer: layer })
+      @pictures.push(Picture { label, depth: label.measured, place })
     } else {
       @left_alone.push(place.path())
     }
