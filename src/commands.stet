@@ -3,11 +3,13 @@ import io
 import sockets
 import ./correction { Correction }
 import ./joining { Addition, Naming, is_with_its_sample }
+import ./layer_changes
 import ./layers { Layers }
 import ./moves { Plan }
 import ./names { is_passed_over, is_unclear }
 import ./obstacles
-import ./register { Picture, Register, absent_from, has_place, is_filed_by }
+import ./refiling { is_filed_by, refiled }
+import ./register { Picture, Register, absent_from, has_place }
 import ./report
 import ./survey { Survey }
 import ./tables { BadTable }
@@ -115,11 +117,11 @@ fn remove_retired_folders(well: Well, layers: Layers) {
 
 fn list_changes(well: Well, register: Register) {
   io.write_stdout(report.layer_changes(register))
-  well.save(register.as_reported())
+  well.save(layer_changes.as_reported(register))
 }
 
 fn remind_of_changes(register: Register) {
-  if register.has_unreported_changes() {
+  if layer_changes.are_waiting(register) {
     report.remark("some samples changed layers: `refile recover` lists them")
   }
 }
@@ -143,7 +145,7 @@ pub fn preview(path: Path, revision: Revision, listing: Listing) {
 pub fn recover(path: Path) {
   well = open_and_recover(path)
   register = well.load()
-  if register.has_unreported_changes() { list_changes(well, register) }
+  if layer_changes.are_waiting(register) { list_changes(well, register) }
 }
 
 fn make_plan(well: Well, revision: Revision) -> Plan {
@@ -156,7 +158,7 @@ fn make_plan(well: Well, revision: Revision) -> Plan {
   (survey, before) = look_at(well)
   refuse_missing(before, survey)
   refuse_unknown(before, survey)
-  after = before.refiled(revision.correction, revision.layers) catch e {
+  after = refiled(before, revision.correction, revision.layers) catch e {
     fail Refusal { message: e.message() }
   }
 

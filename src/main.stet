@@ -4,6 +4,7 @@ import cli
 import io
 import ./commands { Listing, Revision }
 import ./joining { Naming, is_with_its_sample, shares_a_row, takes_after_its_set }
+import ./layer_changes
 import ./moves
 import ./names
 import ./register {
@@ -79,7 +80,7 @@ claim before Well.save(_, now) {
 }
 
 // Changes only count as reported once their own list has been printed.
-claim before Register.as_reported(register) {
+claim before layer_changes.as_reported(register) {
   last report.layer_changes(listed) returned list
     and listed == register
     and io.write_stdout(list) returned _

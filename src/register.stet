@@ -3,11 +3,9 @@ part register_saved
 
 import json { Json }
 import system
-import ./correction { Correction }
 import ./depth { Depth }
-import ./layers { LayerName, Layers }
-import ./names { Label, LabelV1, is_passed_over, reads_as }
-import ./renaming { new_names }
+import ./layers { LayerName }
+import ./names { Label, LabelV1 }
 import ./span { Kind, Span }
 import ./waiting { Waiting }
 
@@ -267,245 +265,4 @@ fn by_name(pictures: [Picture]) -> Map<Text, List<Picture>> {
   }
 
   pictures.group_by(picture => picture.place.name)
-}
-
-pub data LayerChange { measured: Span, from: LayerName, to: LayerName }
-
-// The depth is the first picture's, since a later one may not have been corrected yet.
-pub data Tally { depth: Span, pictures: Int }
-
-// The changes that the user hasn't been told of, from the top.
-pub fn Register.layer_changes(self) -> Map<LayerChange, Tally> {
-  claim every change: LayerChange {
-    result.has(change) == any picture in @pictures { picture.underwent(change) }
-  }
-
-  claim every change, tally in result {
-    tally.pictures == @pictures.count(picture => picture.underwent(change))
-      and any picture in @pictures { picture.underwent(change) and picture.depth == tally.depth }
-  }
-
-  var tallies = Map<LayerChange, Tally>()
-  for at, picture in @pictures {
-    invariant every change: LayerChange {
-      (tallies.get(change)?.pictures else 0)
-        == @pictures[..at].count(seen => seen.underwent(change))
-    }
-
-    invariant every change, tally in tallies {
-      tally.pictures > 0
-        and any seen in @pictures { seen.underwent(change) and seen.depth == tally.depth }
-    }
-
-    if picture.waiting.old_layer() is some(from) {
-      change = LayerChange { measured: picture.label.measured, from, to: picture.place.layer }
-      tallies.get_or_insert(change, Tally { depth: picture.depth, pictures: 0 }).pictures += 1
-    }
-  }
-
-  tallies
-}
-
-spec fn Picture.underwent(self, change: LayerChange) -> Bool {
-  change.from != change.to
-    and change.measured == @label.measured
-    and @waiting.old_layer() == change.from
-    and change.to == @place.layer
-}
-
-pub fn Register.has_unreported_changes(self) -> Bool { not @layer_changes().is_empty() }
-
-pub fn Register.as_reported(self) -> Register {
-  claim result.pictures.size == @pictures.size and every i, picture in result.pictures {
-    picture.label == @pictures[i].label
-      and picture.depth == @pictures[i].depth
-      and picture.place == @pictures[i].place
-      and picture.waiting is :nothing
-  }
-
-  Register { pictures: @pictures.map(picture => Picture { ..picture, waiting: :nothing }) }
-}
-
-pub type Unfileable = out_of_range(Place) | above_layers(Place, Span)
-
-pub fn Unfileable.message(self) -> Text {
-  match self {
-    :out_of_range(place) => "{place.path()} would be corrected to a depth outside the well"
-    :above_layers(place, corrected) =>
-      "{place.path()} would be at {corrected.meters()} m, above the first layer"
-  }
-}
-
-// Works out where every picture belongs. Each keeps its position in the list.
-pub fn Register.refiled(self, correction: Correction, layers: Layers) -> Register {
-  claim succeeds == every picture in @pictures { lands_in_a_layer(picture, correction, layers) }
-  claim if succeeds {
-    result.pictures.size == @pictures.size and every i, picture in result.pictures {
-      picture.label == @pictures[i].label
-        and has_its_old_layer(picture, @pictures[i])
-        and is_filed_by(picture, correction, layers)
-    }
-  }
-
-  claim if succeeds { keeps_order(result.pictures) }
-
-  claim if succeeds { result.pictures.all_distinct(picture => picture.place.name) }
-
-  // No set is split, and no two are joined.
-  claim if succeeds {
-    every i, a in @pictures {
-      every j, b in @pictures {
-        are_one_set(result.pictures[i], result.pictures[j]) == are_one_set(a, b)
-      }
-    }
-  }
-
-  // The next run looks in every place that this gives, and takes what's there for a picture.
-  claim if succeeds {
-    every picture in result.pictures {
-      not is_passed_over(picture.place.layer) and reads_as(picture.place.name, picture.depth)
-    }
-  }
-
-  var pictures = @pictures.map(picture => picture.corrected(correction, layers))
-  proof filing_keeps_order(pictures, correction, layers)
-  depths = pictures.map(picture => picture.depth)
-  for i, name in new_names(@pictures, depths) { pictures[i].place.name = name }
-
-  // Register's own test of its places can't fail here.
-  prove pictures.all_distinct(picture => picture.place)
-  Register { pictures }
-}
-
-spec fn lands_in_a_layer(picture: Picture, correction: Correction, layers: Layers) -> Bool {
-  correction.correct(picture.label.measured.top()) is not none
-    and correction.correct(picture.label.measured.base()) is some(base)
-    and any layer in layers.all { layer.top <= base }
-}
-
-pub spec fn is_filed_by(picture: Picture, correction: Correction, layers: Layers) -> Bool {
-  correction.takes(picture.label.measured, picture.depth)
-    and layers.is_in(picture.place.layer, picture.depth.base())
-}
-
-spec fn keeps_order(pictures: [Picture]) -> Bool {
-  every upper in pictures {
-    every lower in pictures {
-      (a, b) = (upper.label.measured, lower.label.measured)
-      (a.top() > b.top() or upper.depth.top() <= lower.depth.top())
-        and (a.base() > b.base() or upper.depth.base() <= lower.depth.base())
-    }
-  }
-}
-
-proof fn filing_keeps_order(pictures: [Picture], correction: Correction, layers: Layers) {
-  require every picture in pictures { is_filed_by(picture, correction, layers) }
-  claim keeps_order(pictures)
-
-  // Tops and bases are corrected alike, so one fact covers both.
-  prove every upper: Depth {
-    every lower: Depth {
-      if upper <= lower
-          and correction.correct(upper) is some(a)
-          and correction.correct(lower) is some(b) {
-        a <= b
-      }
-    }
-  }
-}
-
-fn Picture.corrected(self, correction: Correction, layers: Layers) -> Picture {
-  claim succeeds == lands_in_a_layer(self, correction, layers)
-  claim if succeeds {
-    result.label == @label
-      and has_its_old_layer(result, self)
-      and is_filed_by(result, correction, layers)
-  }
-
-  depth = correction.correct_span(@label.measured) else fail Unfileable.out_of_range(@place)
-  layer = layers.name_at(depth.base()) else fail Unfileable.above_layers(@place, depth)
-  waiting = @waiting.after_correction(@place.layer, layer)
-  Picture { ..self, depth, place: Place { ..@place, layer }, waiting }
-}
-
-// Whether a corrected picture is listed as coming from the layer last listed, which no correction
-// changes. If it's in that layer, it's listed by the way that it came back, if it ever left.
-spec fn has_its_old_layer(now: Picture, was: Picture) -> Bool {
-  listed = was.waiting.last_listed_layer(was.place.layer)
-  now.waiting.last_listed_layer(now.place.layer) == listed
-    and if now.place.layer != listed {
-      now.waiting.old_layer() == listed
-    } else if now.place.layer != was.place.layer {
-      now.waiting.old_layer() == was.place.layer
-    } else {
-      now.waiting == was.waiting
-    }
-}
-
-// After any earlier correction, a picture gets the depth that it would have got without it.
-pub proof fn corrections_never_pile_up(
-  register: Register,
-  earlier: Correction,
-  earlier_layers: Layers,
-  latest: Correction,
-  layers: Layers,
-) {
-  claim if (register.refiled(earlier, earlier_layers).refiled(latest, layers) catch _ { none })
-        is some(twice)
-      and (register.refiled(latest, layers) catch _ { none }) is some(once) {
-    every i, picture in once.pictures { twice.pictures[i].depth == picture.depth }
-  }
-}
-
-// However its pictures were added, and wherever they are, a correction gives a sample one depth and
-// one layer. They keep their measurements, so the same goes for every later one.
-pub proof fn a_sample_stays_together(register: Register, correction: Correction, layers: Layers) {
-  claim if register.refiled(correction, layers) returns after {
-    every i, a in register.pictures {
-      every j, b in register.pictures {
-        if a.label.measured == b.label.measured {
-          after.pictures[i].depth == after.pictures[j].depth
-            and after.pictures[i].place.layer == after.pictures[j].place.layer
-        }
-      }
-    }
-  }
-}
-
-// Whatever became of the lists before it, a correction lists every picture that it takes to another
-// folder, and every one that was still waiting to be listed.
-pub proof fn no_change_of_layer_goes_unlisted(
-  register: Register,
-  correction: Correction,
-  layers: Layers,
-  at: Size,
-) {
-  require at < register.pictures.size
-  claim if register.refiled(correction, layers) returns after {
-    (was, now) = (register.pictures[at], after.pictures[at])
-    if was.place.layer != now.place.layer or was.waiting is not :nothing {
-      now.waiting.old_layer() is some(from)
-        and after.layer_changes()
-            .get(LayerChange { measured: was.label.measured, from, to: now.place.layer })?.depth
-          == now.depth
-    }
-  }
-}
-
-// Once one list has been printed, the next has just the pictures that the correction takes to
-// another folder.
-pub proof fn just_the_changed_layers_are_listed(
-  register: Register,
-  correction: Correction,
-  layers: Layers,
-  change: LayerChange,
-) {
-  claim if register.as_reported().refiled(correction, layers) returns after {
-    after.layer_changes().has(change) == any i, was in register.pictures {
-      was.place.layer != after.pictures[i].place.layer
-        and change.measured == was.label.measured
-        and change.from == was.place.layer
-        and change.to == after.pictures[i].place.layer
-    }
-  }
 }

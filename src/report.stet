@@ -2,6 +2,7 @@
 import csv
 import system
 import ./depth { meters }
+import ./layer_changes { unreported }
 import ./layers { Layers }
 import ./moves { Move }
 import ./register { Register }
@@ -20,7 +21,7 @@ pub fn pictures(register: Register) -> Text {
 // A sample has one row, unless its pictures come from several folders.
 pub fn layer_changes(register: Register) -> Text {
   var table = new_table(["measured", "depth", "old layer", "new layer", "pictures"])
-  for change, tally in register.layer_changes() {
+  for change, tally in unreported(register) {
     table.write_row([
       change.measured.meters(),
       tally.depth.meters(),
