@@ -9,7 +9,7 @@ import ./moves { Plan }
 import ./names { is_passed_over, is_unclear }
 import ./obstacles
 import ./refiling { is_filed_by, refiled }
-import ./register { Picture, Register, absent_from, has_place }
+import ./register { Picture, Register, absent_from, has_ambiguous_name, has_place }
 import ./report
 import ./survey { Survey }
 import ./tables { BadTable }
@@ -44,8 +44,7 @@ pub fn add(path: Path, naming: Naming, accepts_doubtful: Bool) {
   extended = register.with_added(added)
   prove every picture in register.pictures { extended.pictures.has(picture) }
 
-  // Two new files of one name can clash too, if just one of them joins a set.
-  refuse_clashes(extended, added)
+  refuse_taken_names(extended, added)
   if not accepts_doubtful { refuse_doubtful(as_named, naming) }
   well.save(extended)
   for addition in additions {
@@ -294,10 +293,14 @@ fn refuse_strays(additions: [Addition]) {
   }
 }
 
-fn refuse_clashes(register: Register, added: [Picture]) {
-  claim succeeds == every picture in added { not register.clashes_with(picture) }
+// The register has to have the added pictures, since two of those can share a name too, if just one
+// of them joins a set.
+fn refuse_taken_names(register: Register, added: [Picture]) {
+  proved require every picture in added { register.pictures.has(picture) }
+  claim succeeds == every picture in added { not has_ambiguous_name(picture, register.pictures) }
 
-  taken = register.name_clashes(added)
+  ambiguous = register.ambiguous_names()
+  taken = added.filter(picture => ambiguous.has(picture.place.name))
   if taken.is_empty() { return }
   for picture in taken { report.remark("name taken: {picture.place.path()}") }
   fail Refusal {

@@ -8,7 +8,8 @@ import ./layer_changes
 import ./moves
 import ./names
 import ./register {
-  Register, are_twins, has_name, has_one_measurement_per_name, has_place, have_same_labels,
+  Register, are_twins, has_ambiguous_name, has_name, has_one_measurement_per_name, has_place,
+  have_same_labels,
 }
 import ./report
 import ./survey { Survey }
@@ -44,7 +45,8 @@ claim before Well.save(_, now) {
   last Well.load returned was
     and (have_same_labels(was, now)
       or last Survey.of returned survey and every picture in was.pictures {
-        if not was.clashes_with(picture) and has_name(survey.pictures, picture.place.name) {
+        if not has_ambiguous_name(picture, was.pictures)
+            and has_name(survey.pictures, picture.place.name) {
           any kept in now.pictures { are_twins(kept, picture) }
         }
       })

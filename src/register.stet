@@ -60,6 +60,13 @@ pub spec fn are_twins(a: Picture, b: Picture) -> Bool {
   a.place.name == b.place.name and a.label.measured == b.label.measured
 }
 
+// Whether `pictures` has this one's name with another measurement.
+pub spec fn has_ambiguous_name(picture: Picture, pictures: [Picture]) -> Bool {
+  any other in pictures {
+    other.place.name == picture.place.name and other.label.measured != picture.label.measured
+  }
+}
+
 pub spec fn has_one_measurement_per_name(pictures: [Picture]) -> Bool {
   every a in pictures {
     every b in pictures {
@@ -97,23 +104,6 @@ pub fn Register.with_added(self, added: [Picture]) -> Register {
   Register { pictures: (@pictures + added).sorted_by(picture => picture.label.measured.rank()) }
 }
 
-// Returns those of `pictures` whose name is recorded with another measurement.
-pub fn Register.name_clashes(self, pictures: [Picture]) -> List<Picture> {
-  claim result.is_empty() == every picture in pictures { not @clashes_with(picture) }
-
-  recorded = by_name(@pictures)
-  pictures.filter(
-    picture => recorded.get(picture.place.name) is some(namesakes)
-      and namesakes.any(other => other.label.measured != picture.label.measured)
-  )
-}
-
-pub spec fn Register.clashes_with(self, picture: Picture) -> Bool {
-  any other in @pictures {
-    other.place.name == picture.place.name and other.label.measured != picture.label.measured
-  }
-}
-
 pub fn Register.without(self, removed: [Picture]) -> Register {
   claim result.pictures == @pictures.filter(picture => not has_place(removed, picture.place))
   claim every picture in result.pictures { @pictures.has(picture) }
@@ -133,7 +123,7 @@ pub fn Register.following_moves(self, found: [Picture]) -> Register {
   claim if has_one_measurement_per_name(@pictures) { has_one_measurement_per_name(result.pictures) }
 
   claim every picture in @pictures {
-    if not @clashes_with(picture) and has_name(found, picture.place.name) {
+    if not has_ambiguous_name(picture, @pictures) and has_name(found, picture.place.name) {
       any kept in result.pictures { are_twins(kept, picture) and has_place(found, kept.place) }
     }
   }
@@ -178,7 +168,7 @@ pub fn Register.following_moves(self, found: [Picture]) -> Register {
   }
 
   prove every was in @pictures {
-    if not @clashes_with(was) and has_name(found, was.place.name) {
+    if not has_ambiguous_name(was, @pictures) and has_name(found, was.place.name) {
       any i in 0..pictures.size {
         @pictures[i].place.name == was.place.name and has_place(found, pictures[i].place)
       }
@@ -199,13 +189,13 @@ fn Register.candidates(self, found: [Picture]) -> Map<Text, List<Picture>> {
 
   claim every picture in @pictures {
     if result.get(picture.place.name) is some(files) and files.size > 0 {
-      not @clashes_with(picture)
+      not has_ambiguous_name(picture, @pictures)
     }
   }
 
   claim every picture in @pictures {
     every file in found {
-      if file.place.name == picture.place.name and not @clashes_with(picture) {
+      if file.place.name == picture.place.name and not has_ambiguous_name(picture, @pictures) {
         has_place(@pictures, file.place)
           or (result.get(picture.place.name) is some(files) and files.size > 0)
       }
@@ -220,8 +210,10 @@ fn Register.candidates(self, found: [Picture]) -> Map<Text, List<Picture>> {
 }
 
 // The names that are recorded with several measurements.
-fn Register.ambiguous_names(self) -> Set<Str> {
-  claim every picture in @pictures { result.has(picture.place.name) == @clashes_with(picture) }
+pub fn Register.ambiguous_names(self) -> Set<Str> {
+  claim every picture in @pictures {
+    result.has(picture.place.name) == has_ambiguous_name(picture, @pictures)
+  }
 
   var measurements = Map<Str, Span>(), ambiguous = Set<Str>()
   for at, picture in @pictures {
@@ -234,7 +226,7 @@ fn Register.ambiguous_names(self) -> Set<Str> {
     }
 
     invariant every other in @pictures {
-      if ambiguous.has(other.place.name) { @clashes_with(other) }
+      if ambiguous.has(other.place.name) { has_ambiguous_name(other, @pictures) }
     }
 
     (name, measured) = (picture.place.name[..], picture.label.measured)
