@@ -2,6 +2,7 @@
 import io
 import sockets
 import ./correction { Correction }
+import ./hand_moves
 import ./joining { Addition, Naming, is_with_its_sample }
 import ./layer_changes
 import ./layers { Layers }
@@ -201,7 +202,7 @@ fn open_finished(path: Path) -> Well {
 fn look_at(well: Well) -> (Survey, Register) {
   survey = Survey.of(well.folder)
   for path in survey.left_alone { report.remark("left alone: {path}") }
-  register = well.load().following_moves(survey.pictures)
+  register = hand_moves.follow(well.load(), survey.pictures)
   refuse_links(register, survey)
   if survey.pictures.is_empty() {
     fail Refusal { message: "{well.folder.name} has no pictures filed like Chalk/1234.5m.jpg" }

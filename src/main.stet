@@ -3,12 +3,13 @@
 import cli
 import io
 import ./commands { Listing, Revision }
+import ./hand_moves
 import ./joining { Naming, is_with_its_sample, shares_a_row, takes_after_its_set }
 import ./layer_changes
 import ./moves
 import ./names
 import ./register {
-  Register, are_twins, has_ambiguous_name, has_name, has_one_measurement_per_name, has_place,
+  are_twins, has_ambiguous_name, has_name, has_one_measurement_per_name, has_place,
   have_same_labels,
 }
 import ./report
@@ -74,7 +75,7 @@ claim before Well.save(_, now) {
 claim before Well.save(_, now) {
   last Well.load returned was
     and (have_same_labels(was, now)
-      or last Register.following_moves(was, _) returned known and every picture in now.pictures {
+      or last hand_moves.follow(was, _) returned known and every picture in now.pictures {
         known.pictures.has(picture)
           or (takes_after_its_set(picture, known.pictures)
             and shares_a_row(picture, known.pictures))
@@ -125,19 +126,18 @@ fn run(command: Command) {
     (command is :add(_, options) and options.as_read)
       or last Well.load returned was
         and (have_same_labels(was, now)
-          or last Register.following_moves(was, _) returned known
-            and every picture in now.pictures {
-              if names.parse(picture.place.name) is some(label) and label.may_be_misread() {
-                known.pictures.has(picture)
-              }
-            })
+          or last hand_moves.follow(was, _) returned known and every picture in now.pictures {
+            if names.parse(picture.place.name) is some(label) and label.may_be_misread() {
+              known.pictures.has(picture)
+            }
+          })
   }
 
   // With `--corrected`, whatever is newly recorded goes with a recorded set or sample.
   claim before Well.save(_, now) {
     if command is :add(_, options) and options.corrected {
       last Well.load returned was
-        and last Register.following_moves(was, _) returned known
+        and last hand_moves.follow(was, _) returned known
         and every picture in now.pictures {
           known.pictures.has(picture) or is_with_its_sample(picture, known.pictures)
         }

@@ -2,7 +2,6 @@
 part register_saved
 
 import json { Json }
-import system
 import ./depth { Depth }
 import ./layers { LayerName }
 import ./names { Label, LabelV1 }
@@ -111,104 +110,6 @@ pub fn Register.without(self, removed: [Picture]) -> Register {
   Register { pictures: absent_from(removed, @pictures) }
 }
 
-// Follows pictures that were dragged to another folder, or whose folder was renamed. Each one that
-// has gone takes the next unrecorded file of its name, while there's one left.
-pub fn Register.following_moves(self, found: [Picture]) -> Register {
-  claim have_same_labels(self, result)
-  claim every i, picture in result.pictures {
-    picture == @pictures[i] or @has_moved(@pictures[i], picture, found)
-  }
-
-  claim every picture in @pictures { result.shares(picture, self) }
-  claim if has_one_measurement_per_name(@pictures) { has_one_measurement_per_name(result.pictures) }
-
-  claim every picture in @pictures {
-    if not has_ambiguous_name(picture, @pictures) and has_name(found, picture.place.name) {
-      any kept in result.pictures { are_twins(kept, picture) and has_place(found, kept.place) }
-    }
-  }
-
-  // No move makes a change wait. One that's waiting stays so, unless the user has undone it.
-  claim every i, was in @pictures {
-    now = result.pictures[i]
-    now.waiting == if was.waiting.old_layer() == now.place.layer { :nothing } else { was.waiting }
-  }
-
-  present = Set.of(found.map(file => file.place))
-  candidates = @candidates(found)
-  var pictures = copy @pictures, taken = Map<Text, Int>()
-  for at, picture in @pictures {
-    invariant every name, _ in taken {
-      any i in 0..at {
-        @pictures[i].place.name == name and has_place(found, pictures[i].place)
-      }
-    }
-
-    invariant every i in 0..at {
-      if candidates.get(@pictures[i].place.name) is some(files) and files.size > 0 {
-        has_place(found, pictures[i].place) or taken.has(@pictures[i].place.name)
-      }
-    }
-
-    name = picture.place.name
-    if not present.has(picture.place)
-        and candidates.get(name) is some(files)
-        and files.get(taken.get(name) else 0) is some(moved) {
-      taken.increment(name)
-      pictures[at].waiting = picture.waiting.after_move_by_hand(moved.place.layer)
-      pictures[at].place = moved.place
-      prove @has_moved(picture, pictures[at], found)
-    }
-  }
-
-  // If a name has a file, either that was in a recorded place all along, or a picture has taken it.
-  prove every i, was in @pictures { are_twins(pictures[i], was) }
-  prove every i, was in @pictures {
-    if has_place(found, was.place) { pictures[i].place == was.place }
-  }
-
-  prove every was in @pictures {
-    if not has_ambiguous_name(was, @pictures) and has_name(found, was.place.name) {
-      any i in 0..pictures.size {
-        @pictures[i].place.name == was.place.name and has_place(found, pictures[i].place)
-      }
-    }
-  }
-
-  Register { pictures }
-}
-
-// The unrecorded files of each name, in the byte order of their folders. A name with several
-// measurements has none: its file may be a namesake, whose place the lost picture has taken.
-fn Register.candidates(self, found: [Picture]) -> Map<Text, List<Picture>> {
-  claim every name, files in result {
-    every file in files {
-      file.place.name == name and found.has(file) and not has_place(@pictures, file.place)
-    }
-  }
-
-  claim every picture in @pictures {
-    if result.get(picture.place.name) is some(files) and files.size > 0 {
-      not has_ambiguous_name(picture, @pictures)
-    }
-  }
-
-  claim every picture in @pictures {
-    every file in found {
-      if file.place.name == picture.place.name and not has_ambiguous_name(picture, @pictures) {
-        has_place(@pictures, file.place)
-          or (result.get(picture.place.name) is some(files) and files.size > 0)
-      }
-    }
-  }
-
-  ambiguous = @ambiguous_names()
-  files = absent_from(@pictures, found).filter(file => not ambiguous.has(file.place.name))
-  in_order = files.sorted_by(file => system.raw_name_bytes(file.place.layer))
-  prove every file in in_order { not ambiguous.has(file.place.name) }
-  by_name(in_order)
-}
-
 // The names that are recorded with several measurements.
 pub fn Register.ambiguous_names(self) -> Set<Str> {
   claim every picture in @pictures {
@@ -234,27 +135,4 @@ pub fn Register.ambiguous_names(self) -> Set<Str> {
   }
 
   ambiguous
-}
-
-// Whichever recorded picture has turned up in the new place, it has this one's measurement.
-spec fn Register.has_moved(self, was: Picture, now: Picture, found: [Picture]) -> Bool {
-  not has_place(found, was.place)
-    and has_place(found, now.place)
-    and not has_place(@pictures, now.place)
-    and now.place.name == was.place.name
-    and every other in @pictures {
-      if other.place.name == now.place.name { other.label.measured == now.label.measured }
-    }
-}
-
-fn by_name(pictures: [Picture]) -> Map<Text, List<Picture>> {
-  claim every name, group in result {
-    every picture in group { picture.place.name == name and pictures.has(picture) }
-  }
-
-  claim every picture in pictures {
-    result.get(picture.place.name) is some(group) and group.has(picture)
-  }
-
-  pictures.group_by(picture => picture.place.name)
 }
