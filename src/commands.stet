@@ -10,7 +10,7 @@ import ./moves { Plan }
 import ./names { is_passed_over, is_unclear }
 import ./obstacles
 import ./refiling { is_filed_by, refiled }
-import ./register { Picture, Register, absent_from, has_ambiguous_name, has_place }
+import ./register { Picture, Register, has_ambiguous_name }
 import ./report
 import ./survey { Survey }
 import ./tables { BadTable }
@@ -18,8 +18,8 @@ import ./well { Refusal, Well }
 
 pub fn add(path: Path, naming: Naming, accepts_doubtful: Bool) {
   well = open_and_recover(path)
-  (survey, register) = look_at(well)
-  refuse_missing(register, survey)
+  Inventory { survey, register, missing } = look_at(well)
+  refuse_missing(missing)
   as_named = new_pictures(register, survey)
   additions = joining.additions(register.pictures, as_named, naming)
   if naming is :corrected { refuse_strays(additions) }
@@ -58,8 +58,7 @@ pub fn add(path: Path, naming: Naming, accepts_doubtful: Bool) {
 
 pub fn forget(path: Path) {
   well = open_and_recover(path)
-  (survey, register) = look_at(well)
-  missing = absent_from(survey.pictures, register.pictures)
+  Inventory { register, missing, .. } = look_at(well)
   remark_on_missing(missing)
   kept = register.without(missing)
   well.save(kept)
@@ -155,8 +154,8 @@ fn make_plan(well: Well, revision: Revision) -> Plan {
     }
   }
 
-  (survey, before) = look_at(well)
-  refuse_missing(before, survey)
+  Inventory { survey, register: before, missing } = look_at(well)
+  refuse_missing(missing)
   refuse_unknown(before, survey)
   after = refiled(before, revision.correction, revision.layers) catch e {
     fail Refusal { message: e.message() }
@@ -198,26 +197,26 @@ fn open_finished(path: Path) -> Well {
   well
 }
 
-// Returns what's in the well, and its register with any moves by hand.
-fn look_at(well: Well) -> (Survey, Register) {
+// What's in the well, its register with any moves by hand, and the pictures that are still missing.
+data Inventory { survey: Survey, register: Register, missing: List<Picture> }
+
+fn look_at(well: Well) -> Inventory {
   survey = Survey.of(well.folder)
   for path in survey.left_alone { report.remark("left alone: {path}") }
   register = hand_moves.follow(well.load(), survey.pictures)
-  refuse_links(register, survey)
+  missing = register.missing(survey.pictures)
+  refuse_links(missing, survey)
   if survey.pictures.is_empty() {
     fail Refusal { message: "{well.folder.name} has no pictures filed like Chalk/1234.5m.jpg" }
   }
 
-  (survey, register)
+  Inventory { survey, register, missing }
 }
 
 // A picture behind a link looks deleted, though it may still exist.
-fn refuse_links(register: Register, survey: Survey) {
-  claim succeeds == every picture in register.pictures {
-    has_place(survey.pictures, picture.place) or not survey.may_be_behind_link(picture)
-  }
+fn refuse_links(missing: [Picture], survey: Survey) {
+  claim succeeds == every picture in missing { not survey.may_be_behind_link(picture) }
 
-  missing = absent_from(survey.pictures, register.pictures)
   links = survey.links_over(missing)
   if links.is_empty() { return }
   remark_on_missing(missing)
@@ -233,7 +232,7 @@ fn refuse_links(register: Register, survey: Survey) {
 fn new_pictures(register: Register, survey: Survey) -> List<Picture> {
   claim every picture in result { survey.pictures.has(picture) }
 
-  unknown = absent_from(register.pictures, survey.pictures)
+  unknown = register.unrecorded(survey.pictures)
   for picture in unknown {
     if is_unclear(picture.place.name, picture.label) {
       report.remark("left alone: {picture.place.path()}")
@@ -245,8 +244,7 @@ fn new_pictures(register: Register, survey: Survey) -> List<Picture> {
 
 // A missing picture may have been renamed by hand. If it were then added as a new one, its
 // corrected depth would pass for a measurement.
-fn refuse_missing(register: Register, survey: Survey) {
-  missing = absent_from(survey.pictures, register.pictures)
+fn refuse_missing(missing: [Picture]) {
   if missing.is_empty() { return }
   remark_on_missing(missing)
   fail Refusal {

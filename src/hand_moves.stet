@@ -1,8 +1,8 @@
 // Follows pictures that were dragged to another folder, or whose folder was renamed.
 import system
 import ./register {
-  Picture, Register, absent_from, are_twins, has_ambiguous_name, has_name,
-  has_one_measurement_per_name, has_place, have_same_labels,
+  Picture, Register, are_twins, has_ambiguous_name, has_name, has_one_measurement_per_name,
+  has_place, have_same_labels, places_of,
 }
 
 // Each picture that has gone takes the next unrecorded file of its name, while there's one left.
@@ -29,8 +29,8 @@ pub fn follow(register: Register, found: [Picture]) -> Register {
     now.waiting == if was.waiting.old_layer() == now.place.layer { :nothing } else { was.waiting }
   }
 
-  present = Set.of(found.map(file => file.place))
-  unrecorded = candidates(register, found)
+  present = places_of(found)
+  files_by_name = candidates(register, found)
   var pictures = copy register.pictures, taken = Map<Text, Int>()
   for at, picture in register.pictures {
     invariant every name, _ in taken {
@@ -40,14 +40,14 @@ pub fn follow(register: Register, found: [Picture]) -> Register {
     }
 
     invariant every i in 0..at {
-      if unrecorded.get(register.pictures[i].place.name) is some(files) and files.size > 0 {
+      if files_by_name.get(register.pictures[i].place.name) is some(files) and files.size > 0 {
         has_place(found, pictures[i].place) or taken.has(register.pictures[i].place.name)
       }
     }
 
     name = picture.place.name
     if not present.has(picture.place)
-        and unrecorded.get(name) is some(files)
+        and files_by_name.get(name) is some(files)
         and files.get(taken.get(name) else 0) is some(moved) {
       taken.increment(name)
       pictures[at].waiting = picture.waiting.after_move_by_hand(moved.place.layer)
@@ -99,7 +99,7 @@ fn candidates(register: Register, found: [Picture]) -> Map<Text, List<Picture>> 
   }
 
   ambiguous = register.ambiguous_names()
-  files = absent_from(register.pictures, found).filter(file => not ambiguous.has(file.place.name))
+  files = register.unrecorded(found).filter(file => not ambiguous.has(file.place.name))
   in_order = files.sorted_by(file => system.raw_name_bytes(file.place.layer))
   prove every file in in_order { not ambiguous.has(file.place.name) }
   by_name(in_order)

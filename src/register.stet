@@ -84,16 +84,29 @@ pub spec fn Register.shares(self, picture: Picture, other: Register) -> Bool {
   }
 }
 
-// Returns those of `pictures` whose places none of `others` has.
-pub fn absent_from(others: [Picture], pictures: [Picture]) -> List<Picture> {
+// Returns the recorded pictures that weren't found in their places.
+pub fn Register.missing(self, found: [Picture]) -> List<Picture> {
   claim every picture in result {
-    pictures.has(picture) and not has_place(others, picture.place)
+    @pictures.has(picture) and not has_place(found, picture.place)
   }
 
-  claim every picture in pictures { result.has(picture) or has_place(others, picture.place) }
+  claim every picture in @pictures { result.has(picture) or has_place(found, picture.place) }
 
-  places = Set.of(others.map(picture => picture.place))
-  pictures.filter(picture => not places.has(picture.place))
+  present = places_of(found)
+  @pictures.filter(picture => not present.has(picture.place))
+}
+
+// Returns the files that were found in places with no record.
+pub fn Register.unrecorded(self, found: [Picture]) -> List<Picture> {
+  claim every file in result { found.has(file) and not has_place(@pictures, file.place) }
+  claim every file in found { result.has(file) or has_place(@pictures, file.place) }
+
+  recorded = places_of(@pictures)
+  found.filter(file => not recorded.has(file.place))
+}
+
+pub fn places_of(pictures: [Picture]) -> Set<Place> {
+  Set.of(pictures.map(picture => picture.place))
 }
 
 pub fn Register.with_added(self, added: [Picture]) -> Register {
@@ -107,7 +120,8 @@ pub fn Register.without(self, removed: [Picture]) -> Register {
   claim result.pictures == @pictures.filter(picture => not has_place(removed, picture.place))
   claim every picture in result.pictures { @pictures.has(picture) }
 
-  Register { pictures: absent_from(removed, @pictures) }
+  emptied = places_of(removed)
+  Register { pictures: @pictures.filter(picture => not emptied.has(picture.place)) }
 }
 
 // The names that are recorded with several measurements.
