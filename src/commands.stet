@@ -3,7 +3,7 @@ import io
 import sockets
 import ./correction { Correction }
 import ./hand_moves
-import ./joining { Addition, Naming, is_with_its_sample }
+import ./joining { Naming, Stray }
 import ./layer_changes
 import ./layers { Layers }
 import ./moves { Plan }
@@ -20,36 +20,18 @@ pub fn add(path: Path, naming: Naming, accepts_doubtful: Bool) {
   well = open_and_recover(path)
   Inventory { survey, register, missing } = look_at(well)
   refuse_missing(missing)
-  as_named = new_pictures(register, survey)
-  additions = joining.additions(register.pictures, as_named, naming)
-  if naming is :corrected { refuse_strays(additions) }
+  files = new_pictures(register, survey)
+  additions = joining.additions(register.pictures, files, naming) catch strays {
+    fail explain_strays(strays.all)
+  }
+
   added = additions.map(addition => addition.picture)
-
-  // So the names that `refuse_doubtful` sees are those that get recorded.
-  prove every picture in added {
-    any file in as_named { names.parse(picture.place.name) == file.label }
-  }
-
-  // These carry what's known of each addition over to the claims of main's `run`.
-  prove every file in as_named { names.parse(file.place.name) == file.label }
-  prove if naming is :corrected {
-    every picture in added { is_with_its_sample(picture, register.pictures) }
-  }
-
-  prove if naming is :corrected {
-    every picture in added {
-      any member in register.pictures { member.label.measured == picture.label.measured }
-    }
-  }
-
   extended = register.with_added(added)
-  prove every picture in register.pictures { extended.pictures.has(picture) }
-
   refuse_taken_names(extended, added)
-  if not accepts_doubtful { refuse_doubtful(as_named, naming) }
+  if not accepts_doubtful { refuse_doubtful(files, naming) }
   well.save(extended)
   for addition in additions {
-    if addition.found is :set | :sample { remark_on("joins a {addition.found}", addition.picture) }
+    if addition.joined is some(joined) { remark_on("joins a {joined}", addition.picture) }
   }
 
   report.remark("recorded the measured depth of {count(added)}")
@@ -263,30 +245,15 @@ fn refuse_unknown(register: Register, survey: Survey) {
   }
 }
 
-// Of several samples at one depth, none is guessed at, since a wrong measurement would stay for
-// good.
-fn refuse_strays(additions: [Addition]) {
-  claim succeeds == every addition in additions { addition.found is :set | :sample }
-
-  strays = additions.filter(addition => addition.found is not :set | :sample)
-  if strays.is_empty() { return }
-  for stray in strays {
-    reason = match stray.found {
-      :mark => "marked"
-      :several_samples => "several samples"
-      else => "no sample"
-    }
-
-    remark_on_reading(reason, stray.picture)
-  }
-
-  if strays.any(stray => stray.found is :mark) {
+fn explain_strays(strays: [Stray]) -> Refusal {
+  for stray in strays { remark_on_reading(stray.fault.words, stray.file) }
+  if strays.any(stray => stray.fault is :marked) {
     report.remark(
       "a mark never chooses a sample: name the file by its measurement, without the mark"
     )
   }
 
-  fail Refusal {
+  Refusal {
     message: "can't tell the sample of {count(strays)}: rename any that's misnamed, or take it out,"
       + " and add it later under its measured depth, without `--corrected`",
   }

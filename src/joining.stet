@@ -1,85 +1,145 @@
 // Lets a new file join a recorded set, as notes do when they're saved beside a corrected picture,
 // or a recorded sample, as a crop does that's named at the corrected depth.
-import ./names { parse, starts_with_mark, stem_as_read }
+import ./names { Label, parse, starts_with_mark, stem_as_read }
 import ./register { Picture, Place }
 import ./span { Span }
+import ./waiting { Waiting }
 
 // Which depths the new files' names give.
 pub type Naming = measured | corrected
 
-// What a new file was found to belong to, or why that can't be told.
-pub type Found = set | sample | nothing | several_samples | mark
+pub type Joined = set | sample
 
-// A new file, with the measurement of any one set or sample that it belongs to.
-pub data Addition { picture: Picture, found: Found }
+// A new file as it's to be recorded. One that joins nothing has the measurement in its name.
+pub data Addition { picture: Picture, joined: Joined? }
+
+// Why the sample of a file that's named at a corrected depth can't be told.
+pub table Fault   | words: Str {
+  marked          | "marked"
+  no_sample       | "no sample"
+  several_samples | "several samples"
+}
+
+pub data Stray { file: Picture, fault: Fault }
+pub data Strays { all: List<Stray> }
+
+// Returns an addition for each file, or fails with all those whose sample can't be told.
+pub fn additions(recorded: [Picture], files: [Picture], naming: Naming) -> List<Addition> {
+  claim succeeds == every file in files { not is_stray(file, recorded, naming) }
+  claim if fails Strays { all: strays } {
+    every file in files {
+      is_stray(file, recorded, naming) == any stray in strays { stray.file == file }
+    }
+  }
+
+  claim if succeeds {
+    result.size == files.size
+      and every i, addition in result { is_addition_of(files[i], addition, recorded, naming) }
+  }
+
+  lookup = Lookup(recorded, naming)
+  var added = List<Addition>(), strays = List<Stray>()
+  for file in files {
+    added.push(lookup.addition(file)) catch fault { strays.push(Stray { file, fault }) }
+  }
+
+  if not strays.is_empty() { fail Strays { all: strays } }
+  added
+}
+
+// The recorded pictures, with the position of the first one that has each key.
+type Lookup {
+  recorded: [Picture],
+  naming: Naming,
+  sets: Map<(Str, Str), Int>,
+  neighbors: Map<(Str, Span), Int>,
+  samples: Map<Span, Samples>,
+}
+
+fn Lookup.new(recorded: [Picture], naming: Naming) -> Lookup {
+  Lookup {
+    recorded,
+    naming,
+    sets: first_positions(recorded.map(picture => folder_and_stem(picture.place))),
+    neighbors: first_positions(recorded.map(picture => folder_and_sample(picture))),
+    samples: if naming is :corrected { samples_by_depth(recorded) } else { Map() },
+  }
+}
 
 // A file joins the first recorded one that has its folder and stem. Failing that, one that's named
-// at a corrected depth joins the sample there, unless it has a mark. That may be of a sample that's
-// no longer there, and would stay in its name.
-pub fn additions(recorded: [Picture], files: [Picture], naming: Naming) -> List<Addition> {
-  claim result.size == files.size and every i, addition in result {
-    addition.picture.place == files[i].place
-      and takes_after_its_set(addition.picture, recorded)
-      and (addition.found is :set)
-        == (any member in recorded { lie_together(member.place, files[i].place) })
-      and (addition.found is :set | :sample
-        or (addition.picture.label == files[i].label and addition.picture.depth == files[i].depth))
-      and (naming is :corrected or addition.found is :set | :nothing)
+// at a corrected depth joins the sample there.
+fn Lookup.addition(self, file: Picture) -> Addition {
+  if @sets.get(folder_and_stem(file.place)) is some(at) {
+    // The file's own name may have a mark from the last correction, so it takes the set's label.
+    return Addition { picture: Picture { ..@recorded[at], place: file.place }, joined: :set }
   }
 
-  // A change that's waiting to be listed goes for the new files beside a picture too.
-  claim every addition in result { shares_a_row(addition.picture, recorded) }
-
-  // A file that joins no set finds a sample just if it has no mark, and there's exactly one at the
-  // depth in its name.
-  claim every i, addition in result {
-    if naming is :corrected and addition.found is not :set {
-      (addition.found is :sample)
-        == (not starts_with_mark(files[i].label.suffix) and any member in recorded {
-          is_only_sample_at(files[i].label.measured, member.label.measured, recorded)
-        })
+  match @naming {
+    :measured => Addition { picture: @record(file.label, file.depth, file.place), joined: none }
+    :corrected => {
+      member = @recorded[@find_sample(file)]
+      label = file.label.measured_at(member.label.measured)
+      Addition { picture: @record(label, member.depth, file.place), joined: :sample }
     }
   }
+}
 
-  claim every addition in result {
-    if addition.found is :set | :sample {
-      any member in recorded { member.label.measured == addition.picture.label.measured }
-    }
+// Of several samples at one depth, none is guessed at, since a wrong measurement would stay for
+// good. A mark may be of a sample that's no longer there, and would stay in the file's name.
+fn Lookup.find_sample(self, file: Picture) -> Int {
+  if file.label.is_marked() { fail Fault.marked }
+  match @samples.get(file.label.measured) {
+    some(:one(first)) => first
+    some(:several) => fail Fault.several_samples
+    none => fail Fault.no_sample
   }
+}
 
-  claim every i, addition in result {
-    if addition.found is :sample {
-      addition.picture.depth == files[i].label.measured
-        and addition.picture.label.suffix == files[i].label.suffix
-        and is_only_sample_at(addition.picture.depth, addition.picture.label.measured, recorded)
+// A change that's waiting to be listed goes for the new files of that sample in that folder too.
+fn Lookup.record(self, take label: Label, depth: Span, place: Place) -> Picture {
+  neighbor = @neighbors.get((place.layer, label.measured))
+  waiting: Waiting = if neighbor is some(at) { @recorded[at].waiting } else { :nothing }
+  Picture { label, depth, place, waiting }
+}
+
+// A file that's named at a corrected depth, and joins no set, finds a sample just if it has no mark
+// and there's exactly one at the depth in its name.
+pub spec fn is_stray(file: Picture, recorded: [Picture], naming: Naming) -> Bool {
+  naming is :corrected
+    and not has_a_set(file, recorded)
+    and (starts_with_mark(file.label.suffix) or every member in recorded {
+      not is_only_sample_at(file.label.measured, member.label.measured, recorded)
+    })
+}
+
+pub spec fn is_addition_of(
+  file: Picture,
+  addition: Addition,
+  recorded: [Picture],
+  naming: Naming,
+) -> Bool {
+  picture = addition.picture
+  picture.place == file.place
+    and takes_after_its_set(picture, recorded)
+    and shares_a_row(picture, recorded)
+    and (addition.joined is some(:set)) == has_a_set(file, recorded)
+    and match addition.joined {
+      some(:set) => has_measurement(recorded, picture.label.measured)
+      some(:sample) => naming is :corrected
+        and has_measurement(recorded, picture.label.measured)
+        and picture.depth == file.label.measured
+        and picture.label.suffix == file.label.suffix
+        and is_only_sample_at(picture.depth, picture.label.measured, recorded)
+      none => naming is :measured and picture.label == file.label and picture.depth == file.depth
     }
-  }
+}
 
-  sets = first_positions(recorded.map(picture => folder_and_stem(picture.place)))
-  neighbors = first_positions(recorded.map(picture => folder_and_sample(picture)))
-  samples = if naming is :corrected { samples_by_depth(recorded) } else { Map<Span, Samples>() }
-  files.map(file => {
-    if sets.get(folder_and_stem(file.place)) is some(at) {
-      // The file's own name may have a mark from the last correction, so it takes the set's label.
-      return Addition { picture: Picture { ..recorded[at], place: file.place }, found: :set }
-    }
+spec fn has_a_set(file: Picture, recorded: [Picture]) -> Bool {
+  any member in recorded { lie_together(member.place, file.place) }
+}
 
-    var addition = match samples.get(file.label.measured) {
-      _ if naming is :corrected and file.label.is_marked() => Addition {
-        picture: file,
-        found: :mark,
-      }
-      some(:one(at)) => Addition { picture: in_sample(file, recorded[at]), found: :sample }
-      some(:several) => Addition { picture: file, found: :several_samples }
-      none => Addition { picture: file, found: :nothing }
-    }
-
-    if neighbors.get(folder_and_sample(addition.picture)) is some(at) {
-      addition.picture.waiting = recorded[at].waiting
-    }
-
-    addition
-  })
+pub spec fn has_measurement(recorded: [Picture], measured: Span) -> Bool {
+  any member in recorded { member.label.measured == measured }
 }
 
 // Whether a file is listed as one of its sample's pictures in its folder is, if there are any.
@@ -107,7 +167,7 @@ pub spec fn takes_after_its_set(file: Picture, recorded: [Picture]) -> Bool {
 // Whether a file has a recorded set to join, or else has no mark, the depth in its name as its
 // corrected one, and the measurement of the sample that's there.
 pub spec fn is_with_its_sample(file: Picture, recorded: [Picture]) -> Bool {
-  (any member in recorded { lie_together(member.place, file.place) })
+  has_a_set(file, recorded)
     or (parse(file.place.name) is some(label)
       and not starts_with_mark(label.suffix)
       and not starts_with_mark(file.label.suffix)
@@ -178,8 +238,4 @@ spec fn are_samples_at(samples: Samples, depth: Span, recorded: [Picture], count
       }
     }
   }
-}
-
-fn in_sample(file: Picture, member: Picture) -> Picture {
-  Picture { ..file, label: file.label.measured_at(member.label.measured), depth: member.depth }
 }
