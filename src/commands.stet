@@ -7,7 +7,7 @@ import ./joining { Naming, Stray }
 import ./layer_changes
 import ./layers { Layers }
 import ./moves { Plan }
-import ./names { is_passed_over, is_unclear }
+import ./names { is_left_alone, is_passed_over }
 import ./obstacles
 import ./refiling { is_filed_by, refiled }
 import ./register { Picture, Register, has_ambiguous_name }
@@ -209,19 +209,19 @@ fn refuse_links(missing: [Picture], survey: Survey) {
   }
 }
 
-// The survey can't leave out unclear names, since an older version may have recorded some, and they
-// would then count as missing.
+// The survey can't drop the names that are left alone here, since an older version may have
+// recorded some, and they would then count as missing.
 fn new_pictures(register: Register, survey: Survey) -> List<Picture> {
   claim every picture in result { survey.pictures.has(picture) }
 
   unknown = register.unrecorded(survey.pictures)
   for picture in unknown {
-    if is_unclear(picture.place.name, picture.label) {
+    if is_left_alone(picture.place.name, picture.label) {
       report.remark("left alone: {picture.place.path()}")
     }
   }
 
-  unknown.filter(picture => not is_unclear(picture.place.name, picture.label))
+  unknown.filter(picture => not is_left_alone(picture.place.name, picture.label))
 }
 
 // A missing picture may have been renamed by hand. If it were then added as a new one, its

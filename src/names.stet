@@ -100,10 +100,12 @@ pub fn parse_as(name: Str, kind: Kind) -> Label? {
   }
 }
 
+fn can_name_a_picture(name: Str) -> Bool { not (is_hidden(name) or name.has('/')) }
+
 // Returns none unless the name has exactly one depth. Only an underscore or a space may come before
 // it, so that "1230-1240m" and "1234,5m" aren't mistaken for 1240 and 5 meters.
 fn parse_single(name: Str) -> Label? {
-  if name.starts_with(".") or name.has('/') { return none }
+  if not can_name_a_picture(name) { return none }
   start = try find_only_depth(name)
   end = name.skip(start, number_bytes)
   Label {
@@ -139,7 +141,7 @@ spec fn has_only_depth_at(name: [u8], start: Int) -> Bool {
 
 // Returns none if the name's first interval is upside down, or there's a depth outside it.
 fn parse_interval(name: Str) -> Label? {
-  if name.starts_with(".") or name.has('/') { return none }
+  if not can_name_a_picture(name) { return none }
   (start, base_start) = try find_interval(name)
   end = name.skip(base_start, number_bytes)
   (prefix, suffix) = (name[..start], name[end + 1..])
@@ -199,32 +201,28 @@ fn starts_a_number(name: [u8], start: Int) -> Bool {
   name[start].is_digit() and (start == 0 or name[start - 1] is '_' | ' ')
 }
 
-fn is_meters_at(name: [u8], start: Int) -> Bool {
-  name.get(start) is some(first)
-    and first.is_digit()
-    and starts_with_unit(name[name.skip(start, number_bytes)..])
-}
-
 // An "m" that begins a longer word, such as "mm" or "mesh", doesn't count.
-fn starts_with_unit(rest: [u8]) -> Bool {
-  rest.starts_with("m")
-    and not (rest.get(1) is some(next) and (next.is_letter() or next.is_digit()))
+fn is_meters_at(name: [u8], start: Int) -> Bool {
+  if not (name.get(start) is some(first) and first.is_digit()) { return false }
+  unit = name.skip(start, number_bytes)
+  name.get(unit) == 'm' and not (name.get(unit + 1) is some(next) and is_word_byte(next))
 }
 
-// Whether a new file of this name, which was read as `label`, is left alone. It may have a further
-// number of meters, after a sign that `parse` doesn't look behind, as "1230m+1240m.jpg" does. Or
-// its depth may be one end of a faulty interval, as in "1230 to 1220m.jpg".
-pub fn is_unclear(name: Str, label: Label) -> Bool {
+fn is_word_byte(byte: u8) -> Bool { byte.is_letter() or byte.is_digit() }
+
+// Whether a new file of this name, which was read as `label`, is no picture after all. It may have
+// a further number of meters, after a sign that `parse` doesn't look behind, as "1230m+1240m.jpg"
+// does. Or its depth may be one end of a faulty interval, as in "1230 to 1220m.jpg".
+pub fn is_left_alone(name: Str, label: Label) -> Bool {
   mentions_meters(label.prefix)
     or mentions_meters(label.suffix)
     or (label.measured is :single(_) and find_interval(name) is not none)
 }
 
+// Unlike a depth, such a number may follow any sign.
 fn mentions_meters(text: [u8]) -> Bool {
-  for start, byte in text {
-    if byte.is_digit()
-        and (start == 0 or not (text[start - 1].is_letter() or text[start - 1].is_digit()))
-        and starts_with_unit(text[text.skip(start, number_bytes)..]) {
+  for start in 0..text.size {
+    if (start == 0 or not is_word_byte(text[start - 1])) and is_meters_at(text, start) {
       return true
     }
   }
@@ -290,7 +288,8 @@ pub fn Label.without_extension(self) -> Label {
 
 const longest_likely_interval = 30_000
 
-// A longer interval may be another number and a single depth, as in "slide 3-1210m.jpg".
+// `add` only records a doubtful name if it's told to. A long interval may be another number and a
+// single depth, as in "slide 3-1210m.jpg".
 pub fn Label.is_doubtful(self) -> Bool {
   claim result == @may_be_misread()
 
@@ -359,7 +358,7 @@ spec fn is_gap(text: [u8]) -> Bool {
 
 // The name at another depth, whose numbers are padded with zeros to `width` and followed by `mark`.
 pub fn Label.name_at(self, depth: Span, width: Size, mark: Str) -> Text {
-  claim if is_mark(mark) and depth.kind() == @measured.kind() {
+  claim if is_mark_or_empty(mark) and depth.kind() == @measured.kind() {
     consists_of(result, @prefix, depth, mark.bytes + @suffix.bytes)
   }
 
@@ -371,14 +370,16 @@ pub fn Label.name_at(self, depth: Span, width: Size, mark: Str) -> Text {
   }
 
   spec name = @prefix.bytes + base.bytes + ['m'] + ending
-  prove if is_mark(mark) { has_depth_between(name, @prefix, depth.base(), ending) } by {
+  prove if is_mark_or_empty(mark) { has_depth_between(name, @prefix, depth.base(), ending) } by {
     parts_make_a_name(@prefix, base, depth.base(), ending)
   }
 
   "{@prefix}{base}m{mark}{@suffix}"
 }
 
-pub spec fn is_mark(mark: [u8]) -> Bool {
+// A mark is a ~ and digits. A set that needs none has the empty text in its place, so that every
+// name is put together in one way.
+pub spec fn is_mark_or_empty(mark: [u8]) -> Bool {
   every at, byte in mark {
     if at == 0 { byte == '~' } else { byte.is_digit() }
   }
@@ -391,7 +392,7 @@ pub fn Label.is_marked(self) -> Bool {
 }
 
 pub spec fn starts_with_mark(suffix: [u8]) -> Bool {
-  any end in 2..=suffix.size { is_mark(suffix[..end]) }
+  any end in 2..=suffix.size { is_mark_or_empty(suffix[..end]) }
 }
 
 // Whether this is the name of a visible file, with just `depth` between `prefix` and `suffix`.

@@ -22,7 +22,7 @@ test "an interval has four spellings, and stands wherever a depth may" {
     suffix,
   }
 
-  expect parse(name) == label and not is_unclear(name, label)
+  expect parse(name) == label and not is_left_alone(name, label)
 }
 
 test "a faulty interval is never taken for a single depth" {
@@ -39,14 +39,14 @@ test "a faulty interval is never taken for a single depth" {
     "1{to}2m 3{to}4m",
   ]
   for name in faulty {
-    if parse(name) is some(label) { expect is_unclear(name, label) }
+    if parse(name) is some(label) { expect is_left_alone(name, label) }
   }
 }
 
 test "what only resembles an interval is still a single depth" {
   name = each("1_2m", "1 - 2m", "A1 to 2m", "1 TO 2m", "1  to 2m", "2m-3", "2m to 3mm")
   label = try parse(name)
-  expect label.measured == Span.single(2000) and not is_unclear(name, label)
+  expect label.measured == Span.single(2000) and not is_left_alone(name, label)
 }
 
 test "a name is doubtful if a number of its own comes just before the depth" {

@@ -4,8 +4,8 @@ part proofs/renaming
 import unicode
 import ./depth { meters }
 import ./names {
-  Label, a_name_has_one_reading, a_name_reads_as_one_depth, consists_of, extension, is_mark,
-  reads_as, stem, with_stem,
+  Label, a_name_has_one_reading, a_name_reads_as_one_depth, consists_of, extension,
+  is_mark_or_empty, reads_as, stem, with_stem,
 }
 import ./register { Picture, are_one_set }
 import ./span { Span }

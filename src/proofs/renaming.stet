@@ -28,7 +28,7 @@ spec fn are_numbers_for(numbers: [Int], sets: [FileSet]) -> Bool {
 // Marks of one size can't be confused with the start of a suffix that already has one.
 spec fn are_marks_for(marks: [Text], sets: [FileSet]) -> Bool {
   marks.size == sets.size and every j, mark in marks {
-    is_mark(mark) and mark.size == marks[0].size and every i in 0..j {
+    is_mark_or_empty(mark) and mark.size == marks[0].size and every i in 0..j {
       if differ_only_in_depth(sets[i], sets[j]) { marks[i] != mark }
     }
   }
@@ -46,7 +46,7 @@ proof fn numbers_make_marks(numbers: [Int], highest: Int, marks: [Text], sets: [
 
   claim are_marks_for(marks, sets)
 
-  prove every j, mark in marks { is_mark(mark) and mark.size == marks[0].size } by {
+  prove every j, mark in marks { is_mark_or_empty(mark) and mark.size == marks[0].size } by {
     smaller_is_no_longer(numbers[j], highest)
     smaller_is_no_longer(numbers[0], highest)
   }
