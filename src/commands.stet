@@ -6,8 +6,9 @@ import ./hand_moves
 import ./joining { Naming, Stray }
 import ./layer_changes
 import ./layers { Layers }
+import ./layout { is_passed_over }
 import ./moves { Plan }
-import ./names { is_left_alone, is_passed_over }
+import ./names { is_left_alone }
 import ./obstacles
 import ./refiling { is_filed_by, refiled }
 import ./register { Picture, Register, has_ambiguous_name }

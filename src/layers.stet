@@ -1,9 +1,8 @@
 // A well's rock layers. Each reaches from its top down to the next one's, and the last has no base.
 import unicode
 import ./depth { Depth, meters }
-import ./names { is_passed_over }
+import ./layout { is_passed_over, register_file }
 import ./span { Span }
-import ./well { register_file }
 
 // A layer's name is also its folder's.
 pub type LayerName = Text where is_layer_name(it)

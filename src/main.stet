@@ -6,6 +6,7 @@ import ./commands { Listing, Revision }
 import ./hand_moves
 import ./joining { Naming, is_with_its_sample, shares_a_row, takes_after_its_set }
 import ./layer_changes
+import ./layout { register_file }
 import ./moves
 import ./names
 import ./register {
@@ -14,7 +15,7 @@ import ./register {
 }
 import ./report
 import ./survey { Survey }
-import ./well { Refusal, Well, register_file }
+import ./well { Refusal, Well }
 
 // No picture is written to or replaced: these are the only ways in which the program changes files.
 claim never uses files except [

@@ -6,6 +6,7 @@
 // where it says. Recovery is that last step alone: by the old register it undoes the correction,
 // and by the new one it finishes it.
 import io
+import ./layout { is_same_file }
 import ./register { Place, Register, have_same_labels }
 import ./well { Refusal, Well }
 
@@ -121,10 +122,6 @@ fn drop_second_name(folder: io.Folder, held: Str, placed: Str) {
 
   if not is_same_file(folder, held, placed) { fail in_the_way(folder, placed) }
   folder.remove(held)
-}
-
-pub fn is_same_file(folder: io.Folder, first: Str, second: Str) -> Bool {
-  folder.stat(first) is some(a) and folder.stat(second) is some(b) and a.is_same_file(b)
 }
 
 pub fn in_the_way(folder: io.Folder, path: Str) -> Refusal {

@@ -4,6 +4,7 @@ part names/reading, names/doubts, names/stems, names/writing, proofs/names
 
 import json { Json }
 import ./depth { Depth, a_number_spells_one_depth, padded_meters, parse_padded_meters, spells }
+import ./layout { is_hidden, is_passed_over }
 import ./span { Interval, Kind, Span }
 
 // A name taken apart at its depth: "A7_", 1_234_500 and "_x40.jpg".
@@ -83,9 +84,3 @@ spec fn base_of_interval_at(name: [u8], start: Int) -> Int? {
 spec fn word_ends_at(name: [u8], at: Int) -> Bool {
   not (0 <= at < name.size and (name[at].is_letter() or name[at].is_digit()))
 }
-
-// Whether a file or folder of this name goes unseen when the well is looked at. A well at the top
-// of a disk has a lost+found, which only root can read.
-pub fn is_passed_over(name: Str) -> Bool { is_hidden(name) or name == "lost+found" }
-
-pub fn is_hidden(name: Str) -> Bool { name.starts_with(".") }

@@ -1,9 +1,10 @@
 // Finds what would stop a plan halfway, before any picture has moved.
 import system
 import unix { FileInfo }
-import ./moves { Move, in_the_way, is_same_file }
+import ./layout { is_same_file, register_file }
+import ./moves { Move, in_the_way }
 import ./survey { Survey }
-import ./well { Refusal, Well, register_file }
+import ./well { Refusal, Well }
 
 const max_name_bytes = 255  // Linux's NAME_MAX
 

@@ -3,7 +3,8 @@ import ./correction { Correction }
 import ./depth { Depth }
 import ./layer_changes { LayerChange }
 import ./layers { Layers }
-import ./names { is_passed_over, reads_as }
+import ./layout { is_passed_over }
+import ./names { reads_as }
 import ./register { Picture, Place, Register, are_one_set }
 import ./renaming { new_names }
 import ./span { Span }

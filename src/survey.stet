@@ -1,6 +1,7 @@
 // Looks at what's in a well's folder, without changing anything.
 import io
 import ./layers { LayerName }
+import ./layout { is_hidden, is_passed_over }
 import ./names
 import ./register { Picture, Place }
 
@@ -57,12 +58,12 @@ spec fn are_as_named(pictures: [Picture]) -> Bool {
 fn Survey.read_folder(edit self, well: io.Folder, layer: LayerName?) -> List<io.Entry> {
   var entries = well.list(layer else "")
   for entry in entries {
-    if entry.stat.kind is :link and not names.is_hidden(entry.name) {
+    if entry.stat.kind is :link and not is_hidden(entry.name) {
       @links.push(Link { layer, name: entry.name })
     }
   }
 
-  entries.retain(entry => not names.is_passed_over(entry.name))
+  entries.retain(entry => not is_passed_over(entry.name))
   entries
 }
 

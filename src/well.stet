@@ -1,10 +1,8 @@
 // A well's folder, locked against other runs, and the register that's kept in it.
 import io
 import json
+import ./layout { register_file }
 import ./register { Register }
-
-// It isn't hidden, so that it comes along when the well is copied.
-pub const register_file = "refile-register.json"
 
 pub type Well { pub readonly path: Path, pub readonly folder: io.Folder, _lock: io.Lock }
 
