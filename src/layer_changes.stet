@@ -1,5 +1,5 @@
 // The list of samples that changed layers, as it's worked out from what each picture has waiting.
-import ./layers { LayerName }
+import ./layer_name { LayerName }
 import ./register { Picture, Register }
 import ./span { Span }
 

@@ -1,11 +1,8 @@
 // A well's rock layers. Each reaches from its top down to the next one's, and the last has no base.
-import unicode
 import ./depth { Depth, meters }
+import ./layer_name { BadName, LayerName, are_allowed }
 import ./layout { is_passed_over, register_file }
 import ./span { Span }
-
-// A layer's name is also its folder's.
-pub type LayerName = Text where is_layer_name(it)
 
 pub data Layer { name: LayerName, top: Depth }
 
@@ -17,77 +14,33 @@ pub type Layers { pub readonly all: List<Layer> }
     not is_passed_over(layer.name) and layer.name != register_file
   }
 
-pub type BadLayers =
-  | empty
-  | reserved(Text)
-  | register
-  | same_top(Layer, Layer)
-  | two_spellings(Text, Text)
+pub type BadLayers = empty | bad_name(BadName) | same_top(Layer, Layer)
 
 pub fn BadLayers.message(self) -> Text {
   match self {
     :empty => "there are no layers"
-    :reserved(name) => "{name} can't be a layer, since no pictures are looked for there"
-    :register => "{register_file} can't be a layer, since it's the register's name"
+    :bad_name(fault) => fault.message()
     :same_top(a, b) => "{a.name} and {b.name} both begin at {meters(a.top)} m"
-    :two_spellings(a, b) => "{a} and {b} would be one folder on some disks"
   }
 }
 
-fn is_layer_name(name: Str) -> Bool {
-  not (name.is_empty() or name.starts_with(".") or name.has('/') or name.bytes.any(b => b < ' '))
-}
-
-spec fn has_one_spelling_each(layers: [Layer]) -> Bool {
-  every a in layers {
-    every b in layers {
-      if unicode.name_key(a.name) == unicode.name_key(b.name) { a.name == b.name }
-    }
-  }
-}
-
-// The layers may come in any order. A name may repeat, as it does where a fault repeats the rock.
+// The layers may come in any order.
 pub fn Layers.new(layers: [Layer]) -> Layers {
   claim succeeds
     == (layers.size > 0
       and layers.all_distinct(layer => layer.top)
-      and has_one_spelling_each(layers)
-      and every layer in layers {
-        layer.name != "lost+found" and layer.name != "refile-register.json"
-      })
+      and are_allowed(layers.map(layer => layer.name)))
 
   claim if succeeds { is_permutation(result.all, layers) }
 
   if layers.is_empty() { fail BadLayers.empty }
-
-  // LayerName can't rule this out, since an older register may have it and still has to be read.
-  if layers.first_where(layer => is_passed_over(layer.name)) is some(layer) {
-    fail BadLayers.reserved(layer.name)
-  }
-
-  if layers.any(layer => layer.name == register_file) { fail BadLayers.register }
-  check_spellings(layers)
+  layer_name.check_all(layers.map(layer => layer.name)) catch e { fail BadLayers.bad_name(e) }
   all = layers.sorted_by(layer => layer.top)
   for at in 1..all.size {
     if all[at - 1].top == all[at].top { fail BadLayers.same_top(all[at - 1], all[at]) }
   }
 
   Layers { all }
-}
-
-fn check_spellings(layers: [Layer]) {
-  claim succeeds == has_one_spelling_each(layers)
-
-  var spellings = Map<Text, Text>()
-  for at, layer in layers {
-    invariant every seen in layers[..at] { spellings.get(unicode.name_key(seen.name)) == seen.name }
-    invariant every key, name in spellings {
-      any seen in layers { seen.name == name and unicode.name_key(seen.name) == key }
-    }
-
-    first = spellings.get_or_insert(unicode.name_key(layer.name), layer.name)
-    if first != layer.name { fail BadLayers.two_spellings(first, layer.name) }
-  }
 }
 
 // Returns none above the first layer. A depth on a boundary is in the layer below it.

@@ -22,10 +22,5 @@ test "an interval crosses a boundary at its base, but not one at its top" {
 test "layers that can't be told apart are refused" {
   expect of([]) fails :empty
   expect of([("Chalk", 1), ("Shale", 1)]) fails :same_top(_, _)
-  expect of([("Chalk", 1), ("chalk", 2)]) fails :two_spellings(_, _)
-}
-
-test "a layer's name has to name one visible folder" {
-  expect is_layer_name("Rødby Fm.")
-  expect not is_layer_name(each("", "..", ".refile", "a/b", "a\nb"))
+  expect of([("Chalk", 1), ("chalk", 2)]) fails :bad_name(:two_spellings(_, _))
 }

@@ -1,7 +1,7 @@
 // Finds what would stop a plan halfway, before any picture has moved.
 import system
 import unix { FileInfo }
-import ./layout { is_same_file, register_file }
+import ./layer_name { BadName }
 import ./moves { Move, in_the_way }
 import ./survey { Survey }
 import ./well { Refusal, Well }
@@ -29,10 +29,8 @@ pub fn check(well: Well, survey: Survey, moves: [Move]) {
 
 fn check_folder(well: Well, survey: Survey, layer: Str) {
   found = well.folder.stat(layer) else return
-  if is_same_file(well.folder, layer, register_file) {
-    fail Refusal {
-      message: "{layer} can't be a layer, since it's the register's name on this disk",
-    }
+  layer_name.check_on_disk(well.folder, layer) catch BadName(e) {
+    fail Refusal { message: e.message() }
   }
 
   if not survey.folders.has(layer) { fail in_the_way(well.folder, layer) }

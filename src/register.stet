@@ -3,7 +3,7 @@ part register_saved
 
 import json { Json }
 import ./depth { Depth }
-import ./layers { LayerName }
+import ./layer_name { LayerName }
 import ./names { Label, LabelV1 }
 import ./span { Kind, Span }
 import ./waiting { Waiting }

@@ -1,6 +1,6 @@
 // Looks at what's in a well's folder, without changing anything.
 import io
-import ./layers { LayerName }
+import ./layer_name { LayerName }
 import ./layout { is_hidden, is_passed_over }
 import ./names
 import ./register { Picture, Place }

@@ -2,7 +2,8 @@
 import csv
 import ./correction { BadPairs, Correction, Pair }
 import ./depth { Depth, parse_meters }
-import ./layers { BadLayers, Layer, LayerName, Layers }
+import ./layer_name { LayerName }
+import ./layers { BadLayers, Layer, Layers }
 
 pub data BadTable { message: Text }
 
@@ -61,7 +62,5 @@ fn depth_in(cell: Str, line: Int) -> Depth {
 }
 
 fn layer_name_in(cell: Str, line: Int) -> LayerName {
-  // LayerName can't rule out every control character, since an older register may have some.
-  if not cell.has_controls() and LayerName.of(cell) is some(name) { return name }
-  fail BadTable { message: "line {line}: \"{cell}\" can't name a folder" }
+  layer_name.parse(cell) catch e { fail BadTable { message: "line {line}: {e.message()}" } }
 }

@@ -1,6 +1,6 @@
 // What a picture has waiting for the next list of changed layers. A change waits in the register
 // until that list has been printed, so that an interrupted run can't lose the news.
-import ./layers { LayerName }
+import ./layer_name { LayerName }
 
 pub type Waiting =
   // It's in the layer last listed, and hasn't left it since.
