@@ -11,9 +11,9 @@ import ./moves { Plan }
 import ./names { is_left_alone }
 import ./obstacles
 import ./refiling { is_filed_by, refiled }
-import ./register { Picture, Register, has_ambiguous_name }
+import ./register { Picture, Register, has_ambiguous_name, have_same_labels }
 import ./report
-import ./survey { Survey }
+import ./survey { Survey, are_as_named }
 import ./tables { BadTable }
 import ./well { Refusal, Well }
 
@@ -137,6 +137,11 @@ fn make_plan(well: Well, revision: Revision) -> Plan {
     }
   }
 
+  // A correction keeps every measurement that was saved.
+  claim if succeeds {
+    last Well.load returned saved and have_same_labels(saved, result.after)
+  }
+
   Inventory { survey, register: before, missing } = look_at(well)
   refuse_missing(missing)
   refuse_unknown(before, survey)
@@ -214,6 +219,7 @@ fn refuse_links(missing: [Picture], survey: Survey) {
 // recorded some, and they would then count as missing.
 fn new_pictures(register: Register, survey: Survey) -> List<Picture> {
   claim every picture in result { survey.pictures.has(picture) }
+  claim if are_as_named(survey.pictures) { are_as_named(result) }
 
   unknown = register.unrecorded(survey.pictures)
   for picture in unknown {

@@ -50,8 +50,8 @@ pub fn follow(register: Register, found: [Picture]) -> Register {
         and files_by_name.get(name) is some(files)
         and files.get(taken.get(name) else 0) is some(moved) {
       taken.increment(name)
-      pictures[at].waiting = picture.waiting.after_move_by_hand(moved.place.layer)
-      pictures[at].place = moved.place
+      waiting = picture.waiting.after_move_by_hand(moved.place.layer)
+      (pictures[at].place, pictures[at].waiting) = (moved.place, waiting)
       prove has_moved(register, picture, pictures[at], found)
     }
   }

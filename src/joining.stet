@@ -3,6 +3,7 @@
 import ./names { Label, parse, starts_with_mark, stem_as_read }
 import ./register { Picture, Place }
 import ./span { Span }
+import ./survey { are_as_named }
 import ./waiting { Waiting }
 
 // Which depths the new files' names give.
@@ -37,9 +38,36 @@ pub fn additions(recorded: [Picture], files: [Picture], naming: Naming) -> List<
       and every i, addition in result { is_addition_of(files[i], addition, recorded, naming) }
   }
 
+  // This is what the claims of main's `run` need, where they only have the names to go by.
+  claim if succeeds and are_as_named(files) {
+    every addition in result {
+      picture = addition.picture
+      (any file in files { parse(picture.place.name) == file.label })
+        and if naming is :corrected {
+          is_with_its_sample(picture, recorded)
+            and has_measurement(recorded, picture.label.measured)
+        }
+    }
+  }
+
   lookup = Lookup(recorded, naming)
   var added = List<Addition>(), strays = List<Stray>()
-  for file in files {
+  for at, file in files {
+    invariant if strays.is_empty() {
+      added.size == at
+        and every i, addition in added { is_addition_of(files[i], addition, recorded, naming) }
+    }
+
+    invariant every stray in strays {
+      files.has(stray.file) and is_stray(stray.file, recorded, naming)
+    }
+
+    invariant every seen in files[..at] {
+      if is_stray(seen, recorded, naming) {
+        any stray in strays { stray.file == seen }
+      }
+    }
+
     added.push(lookup.addition(file)) catch fault { strays.push(Stray { file, fault }) }
   }
 
@@ -55,6 +83,18 @@ type Lookup {
   neighbors: Map<(Str, Span), Int>,
   samples: Map<Span, Samples>,
 }
+  claim every key, at in @sets {
+    0 <= at < @recorded.size and folder_and_stem(@recorded[at].place) == key
+  }
+  claim every key, at in @neighbors {
+    0 <= at < @recorded.size and folder_and_sample(@recorded[at]) == key
+  }
+  claim every at, member in @recorded {
+    @neighbors.has(folder_and_sample(member))
+      and @sets.get(folder_and_stem(member.place)) is some(first)
+      and first <= at
+  }
+  claim if @naming is :corrected { are_samples_of(@samples, @recorded) }
 
 fn Lookup.new(recorded: [Picture], naming: Naming) -> Lookup {
   Lookup {
@@ -69,6 +109,9 @@ fn Lookup.new(recorded: [Picture], naming: Naming) -> Lookup {
 // A file joins the first recorded one that has its folder and stem. Failing that, one that's named
 // at a corrected depth joins the sample there.
 fn Lookup.addition(self, file: Picture) -> Addition {
+  claim fails == is_stray(file, @recorded, @naming)
+  claim if succeeds { is_addition_of(file, result, @recorded, @naming) }
+
   if @sets.get(folder_and_stem(file.place)) is some(at) {
     // The file's own name may have a mark from the last correction, so it takes the set's label.
     return Addition { picture: Picture { ..@recorded[at], place: file.place }, joined: :set }
@@ -84,8 +127,9 @@ fn Lookup.addition(self, file: Picture) -> Addition {
   }
 }
 
-// Of several samples at one depth, none is guessed at, since a wrong measurement would stay for
-// good. A mark may be of a sample that's no longer there, and would stay in the file's name.
+// Returns the position of the sample's first picture. Of several samples at one depth, none is
+// guessed at, since a wrong measurement would stay for good. A mark may be of a sample that's no
+// longer there, and would stay in the file's name.
 fn Lookup.find_sample(self, file: Picture) -> Int {
   if file.label.is_marked() { fail Fault.marked }
   match @samples.get(file.label.measured) {
@@ -112,6 +156,7 @@ pub spec fn is_stray(file: Picture, recorded: [Picture], naming: Naming) -> Bool
     })
 }
 
+// Whether a file is recorded with its set if it has one, and otherwise as `naming` says.
 pub spec fn is_addition_of(
   file: Picture,
   addition: Addition,
@@ -209,8 +254,7 @@ fn folder_and_sample(picture: Picture) -> (Str, Span) {
 type Samples = one(Int) | several
 
 fn samples_by_depth(recorded: [Picture]) -> Map<Span, Samples> {
-  claim every picture in recorded { result.has(picture.depth) }
-  claim every depth, there in result { are_samples_at(there, depth, recorded, recorded.size) }
+  claim are_samples_of(result, recorded)
 
   var samples = Map<Span, Samples>()
   for at, picture in recorded {
@@ -224,6 +268,11 @@ fn samples_by_depth(recorded: [Picture]) -> Map<Span, Samples> {
   }
 
   samples
+}
+
+spec fn are_samples_of(samples: Map<Span, Samples>, recorded: [Picture]) -> Bool {
+  (every picture in recorded { samples.has(picture.depth) })
+    and every depth, there in samples { are_samples_at(there, depth, recorded, recorded.size) }
 }
 
 // Whether these are the samples that the first `count` pictures have at `depth`.

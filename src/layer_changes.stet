@@ -1,6 +1,6 @@
 // The list of samples that changed layers, as it's worked out from what each picture has waiting.
 import ./layer_name { LayerName }
-import ./register { Picture, Register }
+import ./register { Picture, Register, have_same_labels }
 import ./span { Span }
 
 pub data LayerChange { measured: Span, from: LayerName, to: LayerName }
@@ -52,9 +52,9 @@ spec fn underwent(picture: Picture, change: LayerChange) -> Bool {
 pub fn are_waiting(register: Register) -> Bool { not unreported(register).is_empty() }
 
 pub fn as_reported(register: Register) -> Register {
-  claim result.pictures.size == register.pictures.size and every i, picture in result.pictures {
-    picture.label == register.pictures[i].label
-      and picture.depth == register.pictures[i].depth
+  claim have_same_labels(register, result)
+  claim every i, picture in result.pictures {
+    picture.depth == register.pictures[i].depth
       and picture.place == register.pictures[i].place
       and picture.waiting is :nothing
   }

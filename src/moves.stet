@@ -36,6 +36,10 @@ pub fn Plan.new(take before: Register, take after: Register) -> Plan {
 
   var moves = List<Move>()
   for position, picture in before.pictures {
+    // The moves so far are of earlier pictures, so no position is repeated.
+    invariant moves.all_distinct(move => move.position)
+      and every move in moves { move.position < position }
+
     to = after.pictures[position].place
     if to != picture.place { moves.push(Move { position, from: picture.place, to }) }
   }

@@ -12,6 +12,7 @@ pub data Place { layer: LayerName, name: Text }
 
 pub fn Place.path(self) -> Text { "{@layer}/{@name}" }
 
+// A picture never waits to be listed as coming from the layer that it's in.
 pub data Picture {
   // The label of the set that it joined, whose extension isn't used. Otherwise it's from the name
   // that it was added under, with the measurement of any sample that it joined.
@@ -19,7 +20,7 @@ pub data Picture {
   depth: Span,
   place: Place,
   waiting: Waiting = :nothing,
-} where waiting.old_layer() != place.layer
+} where not (waiting is :change(from) | :way_back(from) and from == place.layer)
 
 pub fn Picture.kind(self) -> Kind { @label.measured.kind() }
 pub fn Picture.stem(self) -> Str { names.stem(@place.name, @kind()) }
@@ -111,6 +112,7 @@ pub fn places_of(pictures: [Picture]) -> Set<Place> {
 
 pub fn Register.with_added(self, added: [Picture]) -> Register {
   claim is_permutation(result.pictures, @pictures + added)
+  claim every picture in @pictures { result.pictures.has(picture) }
   claim every picture in result.pictures { @pictures.has(picture) or added.has(picture) }
 
   Register { pictures: (@pictures + added).sorted_by(picture => picture.label.measured.rank()) }

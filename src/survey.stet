@@ -49,7 +49,7 @@ fn Survey.add_layer(edit self, well: io.Folder, layer: LayerName) {
   }
 }
 
-spec fn are_as_named(pictures: [Picture]) -> Bool {
+pub spec fn are_as_named(pictures: [Picture]) -> Bool {
   every picture in pictures { names.parse(picture.place.name) == picture.label }
 }
 
