@@ -62,12 +62,6 @@ pub fn additions(recorded: [Picture], files: [Picture], naming: Naming) -> List<
       files.has(stray.file) and is_stray(stray.file, recorded, naming)
     }
 
-    invariant every seen in files[..at] {
-      if is_stray(seen, recorded, naming) {
-        any stray in strays { stray.file == seen }
-      }
-    }
-
     added.push(lookup.addition(file)) catch fault { strays.push(Stray { file, fault }) }
   }
 

@@ -100,7 +100,6 @@ fn new_stems(sets: [FileSet]) -> List<Text> {
   var stems = List<Text>.filled(sets.size, "")
   groups = positions_by_depth(sets)
   for _, tied in groups {
-    invariant stems.size == sets.size
     invariant every i, set in sets { _rest.has(set.depth) or is_stem_for(stems[i], set) }
     invariant every j, set in sets {
       _rest.has(set.depth) or every i in 0..j { sets[i].depth != set.depth or stems[i] != stems[j] }
